@@ -1,0 +1,87 @@
+// The decoder that replaces the one in C. legacy/voucher.h describes the format.
+
+import ./vouchers { Plastic, Voucher, Weight }
+
+pub const code_size = 9
+
+// The characters of a code, which may be damaged. All spellings of a code give the same Code.
+pub type Code = [u8; code_size]
+
+type Digit = Int where 0 <= it < 32
+
+const alphabet = "0123456789ABCDEFGHJKMNPQRSTVWXYZ"
+
+// Returns none unless there are nine characters, apart from hyphens and spaces.
+pub fn read(text: Str) -> Code? {
+  var code: Code = ['?'; code_size], count = 0
+  for character in text.chars {
+    if character is '-' | ' ' { continue }
+    if count == code_size { return none }
+    code[count] = standard_form(character)
+    count += 1
+  }
+
+  if count == code_size { code } else { none }
+}
+
+// Anything but a letter or a digit becomes '?', so that it keeps its place and is safe to print.
+fn standard_form(character: Char) -> u8 {
+  match character {
+    'O' | 'o' => '0'
+    'I' | 'i' | 'L' | 'l' => '1'
+    '0'..='9' | 'A'..='Z' | 'a'..='z' => u8(Int(character)).upper_ascii()
+    else => '?'
+  }
+}
+
+pub fn show(code: Code) -> Text {
+  concat([code[..3], "-", code[3..4], "-", code[4..7], "-", code[7..]]).utf8_lossy()
+}
+
+pub fn encode(voucher: Voucher) -> Code {
+  check = check_number(voucher)
+  [
+    symbol(voucher.day / 1024),
+    symbol(voucher.day / 32 % 32),
+    symbol(voucher.day % 32),
+    symbol(voucher.plastic.resin),
+    symbol(voucher.weight / 1024),
+    symbol(voucher.weight / 32 % 32),
+    symbol(voucher.weight % 32),
+    symbol(check / 10),
+    symbol(check % 10),
+  ]
+}
+
+pub fn decode(code: Code) -> Voucher? {
+  // Only a voucher's own code decodes as that voucher.
+  claim if result is some(voucher) { encode(voucher) == code }
+
+  voucher = Voucher {
+    day: try number(code[0], code[1], code[2]),
+    plastic: try Plastic.of_resin(try digit(code[3])),
+    weight: try Weight.of(try number(code[4], code[5], code[6])),
+  }
+
+  check = check_number(voucher)
+  if digit(code[7]) == check / 10 and digit(code[8]) == check % 10 { voucher } else { none }
+}
+
+pub proof fn every_code_decodes(voucher: Voucher) { claim decode(encode(voucher)) == voucher }
+
+fn check_number(voucher: Voucher) -> Int {
+  packed = (voucher.day * 32 + voucher.plastic.resin) * 32768 + voucher.weight
+  98 - packed * 100 % 97
+}
+
+fn number(high: u8, middle: u8, low: u8) -> Int? {
+  (try digit(high)) * 1024 + (try digit(middle)) * 32 + (try digit(low))
+}
+
+fn symbol(value: Digit) -> u8 {
+  claim digit(result) == value by { cases value }
+
+  alphabet[value]
+}
+
+fn digit(character: u8) -> Digit? { Digit.of(try alphabet.find(character)) }

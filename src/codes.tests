@@ -1,0 +1,66 @@
+import ./legacy { Fields, Legacy }
+
+fn expect_same_as_old_decoder(text: Str) {
+  voucher = if read(text) is some(code) { decode(code) } else { none }
+  expect voucher.map(found => Fields.of(found)) == Legacy.decode(text)
+}
+
+fn shown(text: Str) -> Text? { read(text).map(code => show(code)) }
+
+expect shown(" 2g4 l--i7O u1") == "2G4-1-170-U1"
+expect shown("2G4-1-1₦2-\x1b1") == "2G4-1-1?2-?1"
+expect shown("2G4-1-172-1") is none
+expect shown("2G4-1-172-110") is none
+
+test "it makes the same codes as the old module" (voucher: Voucher) {
+  expect Legacy.make(Fields.of(voucher)) == show(encode(voucher))
+}
+
+test "it agrees with the old decoder on every day and every weight" {
+  for day in 0..=32767 {
+    fields = Fields { day, resin: day % 7 + 1, weight: day * 5 % 32767 + 1 }
+    expect_same_as_old_decoder(Legacy.make(fields) else panic("the fields are in range"))
+  }
+}
+
+test "it agrees with the old decoder on any character in any place" {
+  code = each("2G4-1-172-11", "000-1-001-52", "ZZZ-7-ZZZ-02")
+  for at in 0..code.size {
+    for byte in 0..=255 {
+      expect_same_as_old_decoder("{code[..at]}{Char(u8(byte))}{code[at + 1..]}")
+      expect_same_as_old_decoder("{code[..at]}{Char(u8(byte))}{code[at..]}")
+    }
+  }
+}
+
+test "it agrees with the old decoder on every check, for good fields and bad" {
+  fields = each("2G4-1-172", "2g4 l oIz", "2G4-0-172", "2G4-8-172", "2G4-1-000", "2U4-1-172")
+  for tens in alphabet.chars {
+    for units in alphabet.chars { expect_same_as_old_decoder("{fields}{tens}{units}") }
+  }
+}
+
+type Respelling = lower_case | as_letter(Bool) | space_before | hyphen_before
+
+test "it agrees with the old decoder on respelled codes" (
+  voucher: Voucher,
+  changes: List<(u8, Respelling)>,
+) {
+  var text = show(encode(voucher)).into_bytes()
+  for (place, change) in changes {
+    at = Int(place) % text.size
+    match change {
+      :lower_case => text[at] = text[at].lower_ascii()
+      :as_letter(_) if text[at] == '0' => text[at] = 'O'
+      :as_letter(is_i) if text[at] == '1' => text[at] = if is_i { 'I' } else { 'L' }
+      :as_letter(_) => {}
+      :space_before => text.insert(at, ' ')
+      :hyphen_before => text.insert(at, '-')
+    }
+  }
+
+  expect Legacy.decode(text) == Fields.of(voucher)
+  expect_same_as_old_decoder(text.utf8_lossy())
+}
+
+test "it agrees with the old decoder on any text" (text: Text) { expect_same_as_old_decoder(text) }
