@@ -1,7 +1,12 @@
 // What a voucher says. The ranges are those of the old format, in legacy/voucher.h.
 
+import time
+
 pub type Day = Int where 0 <= it <= 32767     // Days since 1 January 2020.
 pub type Weight = Int where 1 <= it <= 32767  // Steps of 10 g.
+pub type Kg = Decimal(2)
+
+const first_date = time.Date { year: 2020, month: 1, day: 1 }
 
 pub table Plastic | resin: Int {
   pet             | 1
@@ -14,6 +19,30 @@ pub table Plastic | resin: Int {
 }
 
 pub data Voucher { day: Day, plastic: Plastic, weight: Weight }
+
+pub Voucher is Shown {
+  fn text(self) -> Text { "{@kg()} kg {@plastic.label()} on {@date()}" }
+}
+
+pub table BadField | message: Str {
+  date             | "the date has to be from 2020-01-01 to 2109-09-18"
+  plastic          | "the plastic has to be PET, HDPE, PVC, LDPE, PP, PS or OTHER"
+  weight           | "the weight has to be from 0.01 to 327.67 kg"
+}
+
+pub fn Voucher.of(date: time.Date, plastic: Str, kg: Kg) -> Voucher {
+  Voucher {
+    day: Day.of(time.days_between(first_date, date)) else fail BadField.date,
+    plastic: Plastic.from_name(plastic.lower_ascii()) else fail BadField.plastic,
+    weight: Weight.of(kg.units) else fail BadField.weight,
+  }
+}
+
+pub fn Voucher.date(self) -> time.Date { time.Date.from_day_number(first_date.day_number() + @day) }
+
+pub fn Voucher.kg(self) -> Kg { Kg.units(@weight) }
+
+pub fn Plastic.label(self) -> Text { @name.upper_ascii() }
 
 pub fn Plastic.of_resin(resin: Int) -> Plastic? {
   Plastic.all.first_where(plastic => plastic.resin == resin)

@@ -1,0 +1,26 @@
+// Reads the kiosk's CSV files.
+
+import csv
+import ./vouchers { BadField }
+
+pub data BadSheet { message: Text }
+
+// Passes each row and its line number to `visit`. Columns are found by name.
+pub fn each_row<Row: csv.Csv + Owned>(text: Str, visit: fn(Row, Int) fails BadField | BadSheet) {
+  var reader = csv.named_reader(text, ',') catch e { fail BadSheet { message: "{e}" } }
+  if csv.column_names<Row>().first_where(name => not reader.names.has(name)) is some(missing) {
+    fail BadSheet { message: "there's no column named {missing}" }
+  }
+
+  while (reader.next() catch e { fail BadSheet { message: "{e}" } }) {
+    // A spreadsheet saves a row that was cleared as a line of commas.
+    if reader.row.all(cell => cell.is_blank()) { continue }
+    row = reader.decode<Row>(csv.RecordOptions { trim_cells: true }) catch e {
+      fail BadSheet { message: "{e}" }
+    }
+
+    visit(row, reader.line) catch BadField(field) {
+      fail BadSheet { message: "line {reader.line}: {field.message}" }
+    }
+  }
+}
