@@ -1,0 +1,58 @@
+// The slips that a pen makes when a code is copied.
+
+import ./codes { Code, code_size }
+
+const max_slips = 2
+
+// A Code is in capitals, so B, G and Q also stand for b, g and q, which look like 6, 9 and 9.
+const lookalikes = [
+  "06", "0C", "0D", "0Q", "17", "1J", "1T", "27", "2Z", "38", "49", "4A", "56", "5S",
+  "6B", "6G", "7T", "8B", "9G", "9Q", "CG", "EF", "HN", "KX", "MN", "PR", "UV", "VY",
+]
+
+// Whether `written` is `code` with at most two slips, in different places. A slip is a lookalike
+// character, or two neighbors that were swapped.
+pub fn is_likely_copy(written: Code, code: Code) -> Bool {
+  var at = 0, slips = 0
+  while at < code_size {
+    if written[at] == code[at] {
+      at += 1
+      continue
+    }
+
+    if slips == max_slips { return false }
+    slips += 1
+    if is_swapped(written, code, at) {
+      at += 2
+    } else if looks_like(written[at], code[at]) {
+      at += 1
+    } else {
+      return false
+    }
+  }
+
+  true
+}
+
+// This also allows any one character to be wrong. That's too weak for a repair, but it's worth a
+// question, and it casts doubt on a repair to some other code.
+pub fn is_possible_copy(written: Code, code: Code) -> Bool {
+  wrong_characters(written, code) <= 1 or is_likely_copy(written, code)
+}
+
+fn wrong_characters(written: Code, code: Code) -> Int {
+  var count = 0
+  for at in 0..code_size {
+    if written[at] != code[at] { count += 1 }
+  }
+
+  count
+}
+
+fn is_swapped(written: Code, code: Code, at: Size) -> Bool {
+  at + 1 < code_size and written[at] == code[at + 1] and written[at + 1] == code[at]
+}
+
+fn looks_like(a: u8, b: u8) -> Bool {
+  lookalikes.any(pair => (pair[0] == a and pair[1] == b) or (pair[0] == b and pair[1] == a))
+}

@@ -1,0 +1,40 @@
+import ./pen { blotted_copies, code_of, likely_copies }
+import ./vouchers { Voucher }
+
+const sample = code_of("2G4-1-172-11")
+
+test "one or two lookalikes or swaps are likely" {
+  text = each("264-1-172-11", "2G4-1-127-11", "2G1-4-172-11", "ZG4-1-17Z-11", "G24-1-172-17")
+  expect is_likely_copy(code_of(text), sample)
+}
+
+test "any other wrong character is only possible" {
+  written = code_of(each("2G4-1-1X2-11", "2G4-1-172-1?"))
+  expect is_possible_copy(written, sample) and not is_likely_copy(written, sample)
+}
+
+test "worse damage is neither" {
+  text = each("Z64-1-17Z-11", "4G2-1-172-11", "ZG4-1-1X2-11", "2G4-1-172-??")
+  expect not is_possible_copy(code_of(text), sample)
+}
+
+test "it recognizes exactly the copies that the pen makes" (voucher: Voucher, pick: u16) {
+  code = codes.encode(voucher)
+  made = likely_copies(code)
+  expect made.all(written => is_likely_copy(written, code))
+
+  // Damaging a copy again gives cases on both sides of the line.
+  (likely, blotted) = (Set.of(made), Set.of(blotted_copies(code)))
+  start = made[Int(pick) % made.size]
+  for written in likely_copies(start) + blotted_copies(start) {
+    expect is_likely_copy(written, code) == likely.has(written)
+    expect is_possible_copy(written, code) == (likely.has(written) or blotted.has(written))
+  }
+}
+
+test "the check digits catch any one wrong character or swap" (voucher: Voucher) {
+  code = codes.encode(voucher)
+  for written in likely_copies(code, slips: 1) + blotted_copies(code) {
+    expect written == code or codes.decode(written) is none
+  }
+}
