@@ -7,6 +7,10 @@ pub const code_size = 9
 // The characters of a code, which may be damaged. All spellings of a code give the same Code.
 pub type Code = [u8; code_size]
 
+pub type Place = Int where 0 <= it < code_size
+
+pub const places: [Place; code_size] = [0, 1, 2, 3, 4, 5, 6, 7, 8]
+
 type Digit = Int where 0 <= it < 32
 
 const alphabet = "0123456789ABCDEFGHJKMNPQRSTVWXYZ"
@@ -68,6 +72,20 @@ pub fn decode(code: Code) -> Voucher? {
 }
 
 pub proof fn every_code_decodes(voucher: Voucher) { claim decode(encode(voucher)) == voucher }
+
+// Whether a valid code may have this character in this place.
+pub fn can_appear(character: u8, place: Place) -> Bool {
+  claim every voucher: Voucher {
+    if encode(voucher)[place] == character { result }
+  }
+
+  value = digit(character) else return false
+  match place {
+    3 => Plastic.of_resin(value) is not none
+    7 | 8 => value < 10
+    else => true
+  }
+}
 
 fn check_number(voucher: Voucher) -> Int {
   packed = (voucher.day * 32 + voucher.plastic.resin) * 32768 + voucher.weight

@@ -1,0 +1,74 @@
+import ./legacy { Fields, Legacy }
+import ./pen { blotted_copies, code_of, likely_copies }
+
+const sack = Voucher { day: 2564, plastic: :pet, weight: 1250 }  // 2G4-1-172-11
+const heavier = Voucher { ..sack, weight: 1279 }                 // 2G4-1-17Z-21
+const lighter = Voucher { ..sack, weight: 1056 }                 // 2G4-1-110-11
+
+fn reading(text: Str, known: [Voucher]) -> Reading { interpret(code_of(text), known) }
+
+fn question(place: Place, take choices: List<Voucher>) -> Reading {
+  :in_doubt(Question { place, choices })
+}
+
+test "a valid code is never repaired, even if it isn't known" {
+  expect reading("2G4-1-17Z-21", [sack]) == :exact(heavier)
+}
+
+test "a slip is repaired when one voucher fits, however often that's known" {
+  expect reading("2G4-1-17Z-71", [sack, lighter, sack]) == :repaired(sack)
+  expect reading("2G4-1-17Z-71", [heavier, lighter]) == :repaired(heavier)
+}
+
+test "when two vouchers fit, it asks about a character that tells them apart" {
+  expect reading("2G4-1-17Z-71", [sack, heavier]) == question(6, [sack, heavier])
+}
+
+test "a voucher that's one unlikely character away prevents a repair" {
+  expect reading("2G4-1-112-11", [sack]) == :repaired(sack)
+  expect reading("2G4-1-112-11", [sack, lighter]) == question(5, [sack, lighter])
+}
+
+test "a wrong character that's no lookalike is asked about, and not repaired" {
+  expect reading(each("2G4-1-1X2-11", "2G4-1-1?2-11"), [sack]) == question(5, [sack])
+}
+
+test "when nothing fits, it asks about a character that can't be right" {
+  expect reading("2U4-1-172-11", []) == question(1, [])
+  expect reading("2G4-9-172-11", []) == question(3, [])
+  expect reading("2G4-1-172-1S", []) == question(8, [])
+  expect reading("2G4-1-172-12", []) == :no_fit
+}
+
+// The valid codes that are within reach of `written`. Random vouchers would hardly ever be rivals.
+fn neighbors(written: Code) -> List<Voucher> {
+  Set.of((likely_copies(written, slips: 3) + blotted_copies(written)).filter_map(decode)).keys()
+}
+
+test "it matches trying every slip on the old decoder" (
+  voucher: Voucher,
+  pick: u16,
+  rival_picks: List<u8>,
+) {
+  copies = likely_copies(encode(voucher)) + blotted_copies(encode(voucher))
+  written = copies[Int(pick) % copies.size]
+  nearby = neighbors(written)
+  known = rival_picks.map(rival => nearby[Int(rival) % nearby.size]) + [voucher]
+
+  likely = likely_copies(written).filter_map(candidate => Legacy.decode(candidate))
+  possible = likely + blotted_copies(written).filter_map(candidate => Legacy.decode(candidate))
+  fits = Set.of(known.filter(other => possible.has(Fields.of(other))))
+  found = interpret(written, known)
+  if Legacy.decode(written) is some(fields) {
+    expect found is :exact(decoded) and Fields.of(decoded) == fields
+  } else if fits.size == 1 and likely.has(Fields.of(voucher)) {
+    expect found == :repaired(voucher)
+  } else {
+    :in_doubt(asked) = found else panic("it should have asked")
+    expect Set.of(asked.choices) == fits
+
+    // The answer rules out a choice, or corrects what was written.
+    answers = Set.of(fits.map(choice => encode(choice)[asked.place]))
+    expect if fits.size > 1 { answers.size > 1 } else { not answers.has(written[asked.place]) }
+  }
+}
