@@ -1,0 +1,155 @@
+// Decides whether to pay each voucher that's handed in.
+
+import ./codes { Code, decode, encode }
+import ./readings { Question }
+import ./slips { is_likely_copy, is_possible_copy }
+import ./vouchers { Voucher }
+import ./weighings { Naira, Ticket, Weighing }
+
+// What the clerk typed. The ticket only chooses among weighings that have the same code.
+pub data Entry { spelling: Text, ticket: Ticket? }
+
+pub data Payment { ticket: Ticket, voucher: Voucher, value: Naira }
+
+pub type Outcome =
+  | pay(Weighing)
+  | already_paid(Payment)
+  | not_listed(Voucher)
+  | ask_whose(unclaimed: List<Weighing>)
+  | ask_character(Question)
+  | no_fit
+  | wrong_length
+
+// Reads CODE or CODE#TICKET. Any other '#' is just a bad character in the code.
+pub fn Entry.parse(line: Str) -> Entry {
+  if line.cut('#') is (code, some(digits))
+      and digits.trim().parse_digits(10) is some(number)
+      and Ticket.of(number) is some(ticket) {
+    return Entry { spelling: code.trim(), ticket }
+  }
+
+  Entry { spelling: line.trim(), ticket: none }
+}
+
+// Returns none if the code is damaged.
+pub fn Entry.exact_voucher(self) -> Voucher? { decode(try codes.read(@spelling)) }
+
+// Decides the entries in order, and adds a payment for each one that's to be paid.
+pub fn settle(entries: [Entry], list: [Weighing], edit payments: List<Payment>) -> List<Outcome> {
+  claim result.size == entries.size
+  claim payments == old payments + result.filter_map(outcome => outcome.payment())
+  claim if pays_each_once(old payments) { pays_each_once(payments) }
+
+  var outcomes = List<Outcome>()
+  for entry in entries {
+    outcome = decide(entry, list, payments)
+    if outcome.payment() is some(payment) { payments.push(payment) }
+    outcomes.push(outcome)
+  }
+
+  outcomes
+}
+
+spec fn pays_each_once(payments: [Payment]) -> Bool {
+  every later in 0..payments.size {
+    every earlier in 0..later {
+      payments[earlier].voucher.day != payments[later].voucher.day
+        or payments[earlier].ticket != payments[later].ticket
+    }
+  }
+}
+
+pub fn Outcome.payment(self) -> Payment? {
+  :pay(weighing) = self else return none
+  Payment { ticket: weighing.ticket, voucher: weighing.voucher, value: weighing.value }
+}
+
+fn decide(entry: Entry, list: [Weighing], payments: [Payment]) -> Outcome {
+  // Only a listed weighing is paid, and only if its ticket hasn't been.
+  claim if result is :pay(weighing) {
+    list.has(weighing) and every paid in payments {
+      paid.voucher.day != weighing.voucher.day or paid.ticket != weighing.ticket
+    }
+  }
+
+  // A code is paid again only for a second listed weighing, whose ticket the clerk has named.
+  claim if result is :pay(weighing) {
+    every paid in payments {
+      if paid.voucher == weighing.voucher {
+        entry.ticket == weighing.ticket and any first in list {
+          first.voucher == paid.voucher and first.ticket == paid.ticket
+        }
+      }
+    }
+  }
+
+  // What's paid is the code's own voucher. If the code is damaged, it's a likely copy of that
+  // voucher's, and couldn't be a copy of any other that's listed or paid.
+  claim if result is :pay(weighing) {
+    codes.read(entry.spelling) is some(written) and match decode(written) {
+      some(voucher) => voucher == weighing.voucher
+      none => is_likely_copy(written, encode(weighing.voucher))
+        and (every other in list { not is_rival(other.voucher, weighing.voucher, written) })
+        and (every other in payments { not is_rival(other.voucher, weighing.voucher, written) })
+    }
+  }
+
+  // A valid code is paid if just one weighing has it, and neither it nor that ticket has been paid.
+  claim every weighing in list {
+    if entry.exact_voucher() == weighing.voucher
+        and entry.ticket is none
+        and list.count(other => other.voucher == weighing.voucher) == 1
+        and is_untouched(weighing, payments) {
+      result == :pay(weighing)
+    }
+  }
+
+  written = codes.read(entry.spelling) else return :wrong_length
+  known = list.map(weighing => weighing.voucher) + payments.map(paid => paid.voucher)
+  match readings.interpret(written, known) {
+    :exact(voucher) | :repaired(voucher) => redeem(voucher, entry.ticket, list, payments)
+    :in_doubt(question) => :ask_character(question)
+    :no_fit => :no_fit
+  }
+}
+
+spec fn is_rival(other: Voucher, voucher: Voucher, written: Code) -> Bool {
+  other != voucher and is_possible_copy(written, encode(other))
+}
+
+spec fn is_untouched(weighing: Weighing, payments: [Payment]) -> Bool {
+  every paid in payments {
+    paid.voucher != weighing.voucher
+      and (paid.voucher.day != weighing.voucher.day or paid.ticket != weighing.ticket)
+  }
+}
+
+fn redeem(voucher: Voucher, ticket: Ticket?, list: [Weighing], payments: [Payment]) -> Outcome {
+  matching = list.filter(weighing => weighing.voucher == voucher)
+  first = matching.first() else {
+    paid = payments.first_where(paid => paid.voucher == voucher) else return :not_listed(voucher)
+    return :already_paid(paid)
+  }
+
+  if matching.filter(weighing => ticket is none or ticket == weighing.ticket) is [chosen] {
+    paid = payment_for(chosen, matching, payments) else return :pay(chosen)
+    return :already_paid(paid)
+  }
+
+  unclaimed = matching.filter(weighing => payment_for(weighing, matching, payments) is none)
+  if unclaimed.is_empty() and payment_for(first, matching, payments) is some(paid) {
+    return :already_paid(paid)
+  }
+
+  :ask_whose(unclaimed)
+}
+
+// A payment claims its ticket, even if that row's weight is corrected later. If the list has been
+// renumbered, so that its own row can't be found, it claims every weighing that has its code.
+fn payment_for(weighing: Weighing, matching: [Weighing], payments: [Payment]) -> Payment? {
+  payments.first_where(paid => {
+    has_ticket = paid.voucher.day == weighing.voucher.day and paid.ticket == weighing.ticket
+    has_ticket
+      or (paid.voucher == weighing.voucher and not matching.any(row => row.ticket == paid.ticket))
+  })
+}

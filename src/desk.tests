@@ -1,0 +1,79 @@
+import ./pen { blotted_copies, likely_copies }
+
+const sack = Voucher { day: 2564, plastic: :pet, weight: 1250 }  // 2G4-1-172-11
+const heavier = Voucher { ..sack, weight: 1279 }                 // 2G4-1-17Z-21
+const lighter = Voucher { ..sack, weight: 1056 }                 // 2G4-1-110-11
+
+fn row(ticket: Ticket, voucher: Voucher) -> Weighing {
+  Weighing { ticket, collector: "Amina", voucher, value: Naira.units(voucher.weight) }
+}
+
+fn paid(ticket: Ticket, voucher: Voucher) -> Payment {
+  Payment { ticket, voucher, value: Naira.units(voucher.weight) }
+}
+
+fn hand_in(lines: [Text], list: [Weighing], take payments: List<Payment> = []) -> List<Outcome> {
+  settle(lines.map(line => Entry.parse(line)), list, edit payments)
+}
+
+expect Entry.parse("\t2G4-1-172-11 # 7 ") == Entry { spelling: "2G4-1-172-11", ticket: 7 }
+expect Entry.parse("2G4-1-17#-11") == Entry { spelling: "2G4-1-17#-11", ticket: none }
+
+test "two spellings of a voucher make one payment, in either order" {
+  spellings: List<Text> = ["2G4-1-172-11", "2g4 l i72 11", "ZG4-1-127-11", "2G4-1-172-11#1"]
+  expect hand_in([each(spellings), each(spellings)], [row(1, sack)])
+    == [:pay(row(1, sack)), :already_paid(paid(1, sack))]
+}
+
+test "a damaged copy of a paid voucher doesn't claim another weighing that it fits" {
+  question = Question { place: 6, choices: [heavier, sack] }
+  var list: List<Weighing> = [row(2, heavier)]
+  if each(true, false) { list.push(row(1, sack)) }
+  expect hand_in(["2G4-1-17Z-71"], list, [paid(1, sack)]) == [:ask_character(question)]
+}
+
+test "a voucher that's not on the list isn't paid" {
+  expect hand_in(["2G4-1-172-11", "2G4-1-555-11", "2G4-1"], [row(1, heavier)])
+    == [:not_listed(sack), :no_fit, :wrong_length]
+  expect hand_in(["2G4-1-172-11"], [], [paid(1, sack)]) == [:already_paid(paid(1, sack))]
+}
+
+test "weighings that have the same code are paid by ticket, once each" {
+  (first, second) = (row(1, sack), row(2, sack))
+  lines = ["", "#3", "#2", "", "#2", "#1", ""].map(ticket => "2G4-1-172-11{ticket}")
+  expect hand_in(lines, [first, second, row(3, heavier)]) == [
+    :ask_whose([first, second]),
+    :ask_whose([first, second]),
+    :pay(second),
+    :ask_whose([first]),
+    :already_paid(paid(2, sack)),
+    :pay(first),
+    :already_paid(paid(1, sack)),
+  ]
+}
+
+test "renumbering or correcting a paid row doesn't get it paid again" {
+  refused: List<Outcome> = [:already_paid(paid(1, sack))]
+  expect hand_in([each("2G4-1-172-11", "2G4-1-172-11#9")], [row(9, sack)], [paid(1, sack)])
+    == refused
+  expect hand_in(["2G4-1-17Z-21"], [row(1, heavier)], [paid(1, sack)]) == refused
+}
+
+// These three codes are close enough to be mistaken for each other.
+test "a copy with one mistake never takes another's money, and everyone is paid once in the end" (
+  visits: List<(u8, Bool, u16)>,
+) {
+  list = [row(1, sack), row(2, heavier), row(3, lighter)]
+  var payments = List<Payment>()
+  for (who, is_blotted, pick) in visits {
+    own = list[Int(who) % 3]
+    code = encode(own.voucher)
+    copies = if is_blotted { blotted_copies(code) } else { likely_copies(code, slips: 1) }
+    entry = Entry.parse(codes.show(copies[Int(pick) % copies.size]))
+    if settle([entry], list, edit payments) is [:pay(weighing)] { expect weighing == own }
+  }
+
+  _ = settle(list.map(own => Entry.parse(codes.show(encode(own.voucher)))), list, edit payments)
+  expect payments.sorted_by(payment => payment.ticket)
+    == [paid(1, sack), paid(2, heavier), paid(3, lighter)]
+}
