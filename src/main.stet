@@ -1,21 +1,37 @@
 import cli
 import io
-import printf
 import system
+import ./desk { Entry, Outcome }
+import ./ledger
 import ./legacy { Fields, Legacy }
+import ./report
 import ./weighings { Weighing }
 
 // Makes and pays the handwritten vouchers of a plastic buyback kiosk.
 type Command =
-  | codes(weighings: cli.File)  // print the code to write for each weighing
+  // print the code to write for each weighing
+  | codes(weighings: cli.File)
+  // pay these codes, or one from each line of input
+  | pay(weighings: cli.File, payments: cli.File, codes: List<Text>, Pay)
+
+data Pay {
+  dry_run: Bool,  // say what would be paid, and record nothing
+}
 
 Command is cli.Cli
+Pay is cli.Cli
 
-type Failure = bad_input(Text) | lost_output(Text)
+type Failure = bad_file(Text) | lost_output(Text)
+
+fn bad_file(file: cli.File, message: Str) -> Failure { :bad_file("{file.text()}: {message}") }
+
+fn read_text(file: cli.File) -> Text {
+  io.read_text(file.path()) catch e { fail Failure.bad_file(e.unquoted()) }
+}
 
 fn read_list(file: cli.File) -> List<Weighing> {
-  text = io.read_text(file.path()) catch e { fail Failure.bad_input(e.unquoted()) }
-  weighings.parse(text) catch e { fail Failure.bad_input("{file.path()}: {e.message}") }
+  text = read_text(file)
+  weighings.parse(text) catch e { fail bad_file(file, e.message) }
 }
 
 // The old C module still makes the codes.
@@ -24,17 +40,91 @@ fn print_codes(list: [Weighing]) -> u8 {
   for weighing in list {
     code =
       Legacy.make(Fields.of(weighing.voucher)) else panic("a Voucher has the C module's ranges")
-    collector = printf.replace_control_chars(weighing.collector)
-    output.add("{code}: #{weighing.ticket} {collector}, {weighing.voucher}\n")
+    output.add("{report.code_line(code, weighing)}\n")
   }
 
   io.write_stdout(output) catch e { fail Failure.lost_output("the output is incomplete: {e}") }
   0
 }
 
+fn read_entries(arguments: [Text]) -> List<Entry> {
+  if not arguments.is_empty() { return arguments.map(argument => Entry.parse(argument)) }
+
+  input = io.read_stdin() catch e { fail Failure.bad_file(e.unquoted()) }
+  text = input.utf8_lossy()
+  text.trim_prefix("\u{feff}")
+    .lines()
+    .filter(line => not line.is_blank())
+    .map(line => Entry.parse(line))
+}
+
+// Nothing can be proved about C, so the two decoders are compared on every entry.
+fn check_against_old_decoder(entries: [Entry]) {
+  for entry in entries {
+    if Legacy.decode(entry.spelling) != entry.exact_voucher().map(voucher => Fields.of(voucher)) {
+      panic("the old and the new decoder disagree")
+    }
+  }
+}
+
+// Other runs wait from the read to the save, so two of them can't both pay a voucher.
+fn record(entries: [Entry], list: [Weighing], file: cli.File) -> List<Outcome> {
+  claim if succeeds { io.update returned _ }
+
+  var outcomes = List<Outcome>()
+  io.update(file.path(), contents => {
+    // If this made a new file, a mistyped name would let every voucher be paid again.
+    bytes =
+      contents else fail bad_file(file, "no such file. Before the first payment, make an empty one")
+    text = bytes.utf8() else fail bad_file(file, "it isn't UTF-8")
+    var payments = ledger.parse(text) catch e { fail bad_file(file, e.message) }
+    earlier = payments.size
+    outcomes = desk.settle(entries, list, edit payments)
+    ledger.append(text, payments[earlier..]).into_bytes()
+  }) catch io.Error(e) {
+    fail Failure.bad_file(e.unquoted())
+  }
+
+  outcomes
+}
+
+fn preview(entries: [Entry], list: [Weighing], file: cli.File) -> List<Outcome> {
+  text = read_text(file)
+  var payments = ledger.parse(text) catch e { fail bad_file(file, e.message) }
+  desk.settle(entries, list, edit payments)
+}
+
+fn pay(entries: [Entry], list: [Weighing], file: cli.File, is_dry_run: Bool) -> u8 {
+  claim before record(_, _, _) { check_against_old_decoder returned _ }
+  claim before io.write_stdout(_) { is_dry_run or record returned _ }
+  claim if is_dry_run { io.update never called }
+
+  check_against_old_decoder(entries)
+  outcomes = if is_dry_run { preview(entries, list, file) } else { record(entries, list, file) }
+
+  prefix = if is_dry_run { "(dry run) " } else { "" }
+  var output = ""
+  for at, outcome in outcomes { output.add("{prefix}{report.line(entries[at], outcome)}\n") }
+  io.write_stdout(output) catch e {
+    warning = if is_dry_run {
+      ""
+    } else {
+      ". Any payments are recorded at the end of {file.text()}"
+    }
+
+    fail Failure.lost_output("the output is incomplete: {e}{warning}")
+  }
+
+  if outcomes.all(outcome => outcome is :pay(_)) { 0 } else { 1 }
+}
+
 fn run(command: Command) -> u8 {
   match command {
-    :codes(file) => print_codes(read_list(file))
+    :codes(list_file) => print_codes(read_list(list_file))
+    :pay(list_file, payments_file, codes, options) => {
+      entries = read_entries(codes)
+      pay(entries, read_list(list_file), payments_file, options.dry_run)
+    }
   }
 }
 
@@ -46,7 +136,7 @@ fn main() -> u8 {
   command = cli.read<Command>("voucher") catch e { return cli.report(e) }
   run(command) catch failure {
     match failure {
-      :bad_input(message) => report_error(2, message)
+      :bad_file(message) => report_error(2, message)
       :lost_output(message) => report_error(3, message)
     }
   }

@@ -1,5 +1,5 @@
 // These tests run the real main, and the real C module, on a simulated machine.
-import server/scenarios { CommandResult, run_command, write_file }
+import server/scenarios { CommandResult, read_file, run_command, write_file }
 
 const list = """
   date,ticket,collector,plastic,kg,naira_per_kg
@@ -8,7 +8,7 @@ const list = """
   """
 
 fn at_kiosk(scene: fn()) {
-  scenarios.run(main, autostart: false, files: [("list.csv", list)], scene)
+  scenarios.run(main, autostart: false, files: [("list.csv", list), ("paid.csv", "")], scene)
 }
 
 fn refusal(message: Str) -> CommandResult {
@@ -31,5 +31,80 @@ test "a list that's missing or damaged is refused" with scenarios {
     expect run_command("codes other.csv") == refusal("other.csv: no such file or folder")
     write_file("other.csv", "date\n")
     expect run_command("codes other.csv") == refusal("other.csv: there's no column named ticket")
+  })
+}
+
+test "a payment is remembered by later runs" with scenarios {
+  at_kiosk(() => {
+    expect run_command("pay list.csv paid.csv 2G4-1-172-11") == CommandResult {
+      stdout: "2G4-1-172-11: PAY ₦1,875.00 to #1 Amina for 12.50 kg PET on 2027-01-08\n",
+    }
+
+    expect run_command("pay list.csv paid.csv 'zg4 l i72 11'") == CommandResult {
+      exit_code: 1,
+      stdout: "zg4 l i72 11: ALREADY PAID ₦1,875.00 to #1 for 12.50 kg PET on 2027-01-08\n",
+    }
+
+    expect read_file("paid.csv") == "date,ticket,plastic,kg,naira\n2027-01-08,1,PET,12.50,1875.00\n"
+  })
+}
+
+const answers: List<(Text, Text)> = [
+  (
+    "2G4-2-90H-B7",
+    "PAY ₦610.00 to #2 Tunde for 3.05 kg HDPE on 2027-01-08 (repaired to 2G4-2-09H-87)",
+  ),
+  (
+    "2G4-1-112-11",
+    "ASK about character 6, in the weight: is it 7 (2G4-1-172-11) or 1 (2G4-1-110-11)?",
+  ),
+  ("2G4-?-172-11", "ASK about character 4, in the plastic: is it 1 (2G4-1-172-11)?"),
+  ("2G4-1-172-41", "ASK about character 8, in the check digits: is it 1 (2G4-1-172-11)?"),
+  ("2GU-1-555-11", "ASK about character 3, in the day: no code has that there"),
+  ("2G4-5-0FM-52", "ASK whose it is, and add the ticket to the code: #4 Bisi or #5 Musa"),
+  ("2G4-1-555-11", "ASK for the whole code again: no weighing fits it"),
+  ("2G4-1-17-11", "ASK for the whole code again: it should have 9 characters"),
+  ("2G4-1-17Z-21", "NOT LISTED: there's no weighing of 12.79 kg PET on 2027-01-08"),
+]
+
+test "each line of input gets its answer" with scenarios {
+  more_rows = """
+    2027-01-08,3,Ngozi,PET,10.56,150
+    2027-01-08,4,Bisi,PP,5,120
+    2027-01-08,5,Musa,PP,5,120
+    """
+  input = "\u{feff}" + answers.map(((code, _)) => code).join("\r\n\n")
+  stdout = answers.map(((code, answer)) => "{code}: {answer}\n").join("")
+  at_kiosk(() => {
+    write_file("list.csv", "{list}\n{more_rows}")
+    expect run_command("pay list.csv paid.csv", input) == CommandResult { exit_code: 1, stdout }
+  })
+}
+
+test "control characters and bad bytes aren't echoed" with scenarios {
+  at_kiosk(() => {
+    input = concat(["2G4-1-17", [each(0, 0x1b, 0xff)], "-11"])
+    expect run_command("pay list.csv paid.csv", input).stdout
+      == "2G4-1-17\u{fffd}-11: ASK about character 7, in the weight: is it 2 (2G4-1-172-11)?\n"
+  })
+}
+
+test "a dry run says so, and records nothing" with scenarios {
+  at_kiosk(() => {
+    expect run_command("pay list.csv paid.csv --dry-run 2G4-2-09H-87") == CommandResult {
+      stdout: "(dry run) 2G4-2-09H-87: PAY ₦610.00 to #2 Tunde for 3.05 kg HDPE on 2027-01-08\n",
+    }
+
+    expect read_file("paid.csv") == ""
+  })
+}
+
+test "nothing is paid without the file of payments" with scenarios {
+  at_kiosk(() => {
+    expect run_command("pay list.csv piad.csv 2G4-1-172-11")
+      == refusal("piad.csv: no such file. Before the first payment, make an empty one")
+    expect run_command("pay list.csv list.csv 2G4-1-172-11")
+      == refusal("list.csv: there's no column named naira")
+    expect read_file("piad.csv") is none and read_file("list.csv") == list
   })
 }

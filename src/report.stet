@@ -1,0 +1,56 @@
+// Words each outcome for the clerk.
+
+import printf
+import ./codes { Code, Place, encode, show }
+import ./desk { Entry, Outcome }
+import ./readings { Question }
+import ./weighings { Naira, Weighing }
+
+pub fn line(entry: Entry, outcome: Outcome) -> Text {
+  printf.replace_control_chars("{entry.spelling}: {advice(entry, outcome)}")
+}
+
+pub fn code_line(code: Str, weighing: Weighing) -> Text {
+  printf.replace_control_chars("{code}: {holder(weighing)}, {weighing.voucher}")
+}
+
+fn advice(entry: Entry, outcome: Outcome) -> Text {
+  match outcome {
+    :pay(weighing) => {
+      order = "PAY {naira(weighing.value)} to {holder(weighing)} for {weighing.voucher}"
+      if entry.exact_voucher() is not none { return order }
+      "{order} (repaired to {show(encode(weighing.voucher))})"
+    }
+    :already_paid(paid) => "ALREADY PAID {naira(paid.value)} to #{paid.ticket} for {paid.voucher}"
+    :not_listed(voucher) => "NOT LISTED: there's no weighing of {voucher}"
+    :ask_whose(unclaimed) =>
+      "ASK whose it is, and add the ticket to the code: {unclaimed.map(holder).join(" or ")}"
+    :ask_character(question) => ask(question)
+    :no_fit => "ASK for the whole code again: no weighing fits it"
+    :wrong_length => "ASK for the whole code again: it should have {codes.code_size} characters"
+  }
+}
+
+// Each answer comes with its whole code, since the clerk can't confirm a character by typing the
+// same damaged code again.
+fn ask(question: Question) -> Text {
+  place = question.place
+  opening = "ASK about character {place + 1}, in the {part(place)}"
+  if question.choices.is_empty() { return "{opening}: no code has that there" }
+
+  answers = question.choices.map(choice => answer(encode(choice), place))
+  "{opening}: is it {answers.join(" or ")}?"
+}
+
+fn answer(code: Code, place: Place) -> Text { "{Char(code[place])} ({show(code)})" }
+
+table part(place: Place) -> Str {
+  0..=2 => "day"
+  3     => "plastic"
+  4..=6 => "weight"
+  else  => "check digits"
+}
+
+fn holder(weighing: Weighing) -> Text { "#{weighing.ticket} {weighing.collector}" }
+
+fn naira(amount: Naira) -> Text { "₦{amount.text().with_commas()}" }
