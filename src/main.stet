@@ -21,7 +21,8 @@ data Pay {
 Command is cli.Cli
 Pay is cli.Cli
 
-type Failure = bad_file(Text) | lost_output(Text)
+// After an `unfinished` run, payments may be on record that the clerk was never told to make.
+type Failure = bad_file(Text) | lost_output(Text) | unfinished(Text)
 
 fn bad_file(file: cli.File, message: Str) -> Failure { :bad_file("{file.text()}: {message}") }
 
@@ -43,7 +44,7 @@ fn print_codes(list: [Weighing]) -> u8 {
     output.add("{report.code_line(code, weighing)}\n")
   }
 
-  io.write_stdout(output) catch e { fail Failure.lost_output("the output is incomplete: {e}") }
+  io.write_stdout(output) catch e { fail Failure.lost_output(e.unquoted()) }
   0
 }
 
@@ -82,6 +83,8 @@ fn record(entries: [Entry], list: [Weighing], file: cli.File) -> List<Outcome> {
     outcomes = desk.settle(entries, list, edit payments)
     ledger.append(text, payments[earlier..]).into_bytes()
   }) catch io.Error(e) {
+    // A save can fail after the new file has taken the old one's place.
+    if outcomes.any(is_payment) { fail Failure.unfinished(e.unquoted()) }
     fail Failure.bad_file(e.unquoted())
   }
 
@@ -106,17 +109,14 @@ fn pay(entries: [Entry], list: [Weighing], file: cli.File, is_dry_run: Bool) -> 
   var output = ""
   for at, outcome in outcomes { output.add("{prefix}{report.line(entries[at], outcome)}\n") }
   io.write_stdout(output) catch e {
-    warning = if is_dry_run {
-      ""
-    } else {
-      ". Any payments are recorded at the end of {file.text()}"
-    }
-
-    fail Failure.lost_output("the output is incomplete: {e}{warning}")
+    if not is_dry_run and outcomes.any(is_payment) { fail Failure.unfinished(e.unquoted()) }
+    fail Failure.lost_output(e.unquoted())
   }
 
-  if outcomes.all(outcome => outcome is :pay(_)) { 0 } else { 1 }
+  if outcomes.all(is_payment) { 0 } else { 1 }
 }
+
+fn is_payment(outcome: Outcome) -> Bool { outcome is :pay(_) }
 
 fn run(command: Command) -> u8 {
   match command {
@@ -138,6 +138,10 @@ fn main() -> u8 {
     match failure {
       :bad_file(message) => report_error(2, message)
       :lost_output(message) => report_error(3, message)
+      :unfinished(message) => report_error(
+        3,
+        "{message}. This run's payments may be on record, so check the file's last rows",
+      )
     }
   }
 }

@@ -1,4 +1,6 @@
 // These tests run the real main, and the real C module, on a simulated machine.
+import sim
+import tasks
 import server/scenarios { CommandResult, read_file, run_command, write_file }
 
 const list = """
@@ -107,4 +109,43 @@ test "nothing is paid without the file of payments" with scenarios {
       == refusal("list.csv: there's no column named naira")
     expect read_file("piad.csv") is none and read_file("list.csv") == list
   })
+}
+
+test "two clerks at once act as if one went first" with scenarios {
+  second = each("zg4-1-172-11", "2G4-2-09H-87", "--dry-run 2G4-1-172-11")
+  at_kiosk(
+    () => scenarios.check_concurrent(
+      "pay list.csv paid.csv 2G4-1-172-11",
+      "pay list.csv paid.csv {second}",
+    )
+  )
+}
+
+test "whatever fails, all of a run's payments are recorded or none is" with scenarios {
+  at_kiosk(() => scenarios.check_all_or_nothing("pay list.csv paid.csv 2G4-1-172-11 2G4-2-09H-87"))
+}
+
+test "the clerk isn't told to pay if the payment can't be saved" with scenarios {
+  at_kiosk(() => {
+    scenarios.main_host().edit_disk((edit disk) => disk.free_bytes = 0)
+    ran = run_command("pay list.csv paid.csv 2G4-1-172-11")
+    expect ran.exit_code == 3 and ran.stdout == "" and ran.stderr.contains("may be on record")
+    expect read_file("paid.csv") == ""
+  })
+}
+
+test "a payment stays on record if its line is lost" with scenarios {
+  at_kiosk(() => {
+    process = scenarios.start_command("pay list.csv paid.csv 2G4-1-172-11")
+    process.close_output()
+    expect process.wait_for_exit(1m) == 3
+    expect run_command("pay list.csv paid.csv 2G4-1-172-11").stdout.contains("ALREADY PAID")
+  })
+}
+
+test "it stops if the old decoder reads a code differently" {
+  sim.allow_panics(1)
+  Legacy.decode.answer_next(Fields { day: 2564, resin: 1, weight: 1251 })
+  entry = Entry.parse(each("2G4-1-172-11", "damaged"))
+  expect tasks.isolated(() => check_against_old_decoder([entry])) fails tasks.StopReport { .. }
 }
