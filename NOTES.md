@@ -17,3 +17,17 @@
 4. Only a weighing on the list is paid, and for its own value.
 5. When the clerk is told to ask about a character, that character really is in doubt.
 6. The clerk is never told to pay until the payment has been recorded.
+
+## Other rules
+- A likely copy has at most two slips, in different places. A slip is a lookalike character, from the
+  table in src/slips.stet, or two neighbors that were swapped, even across a hyphen.
+- A code with any other single wrong character is only a possible copy. It's asked about and never
+  repaired, and it prevents a repair to a different voucher.
+- A missing or extra character is never repaired. The clerk asks for the whole code again.
+- A ticket after a code only chooses among weighings that have that code. It never settles a repair.
+- A list may cover several days, and a voucher doesn't expire. Each ticket appears once a day.
+- A bad row in either file stops the run before anything is paid. Other columns are ignored and kept.
+- A value is rounded to the nearest kobo, and half a kobo goes to the collector.
+- A paid ticket stays paid if its row is corrected. If a payment's row is no longer on the list, as
+  after renumbering, every weighing with that code counts as paid.
+- `pay` reads all of its input before it answers, and skips blank lines.
