@@ -97,7 +97,7 @@ fn number(high: u8, middle: u8, low: u8) -> Int? {
 }
 
 fn symbol(value: Digit) -> u8 {
-  claim digit(result) == value by { cases value }
+  claim digit(result) == value
 
   alphabet[value]
 }
