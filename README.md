@@ -42,13 +42,12 @@ although you weren't told to pay them.
 - Every voucher's code decodes to that voucher, and no other nine characters do, once case, O, I
   and L have been put in standard form. A valid code is never repaired into another.
 - A damaged code is paid only if it's a likely copy of that weighing's code, and couldn't be a copy
-  of any other that's listed or paid. Every code with just one such reading is repaired. Which
-  copies count as likely or possible is only tested.
+  of any other that's listed or paid. Which copies count as likely or possible is only tested.
 - Only a weighing on the list is paid, and no day's ticket is paid twice. A code is paid a second
   time only for a second weighing on the list, whose ticket the clerk has named. This is about the
   payments as they were read: reading and writing their file is only tested.
-- A valid code, entered with no ticket, is paid if just one weighing has it, and neither it nor that
-  weighing's ticket has been paid.
+- A code that's valid or has just one such reading is paid, with no ticket named, if just one
+  weighing has it, and neither it nor that weighing's ticket has been paid.
 - A character is asked about only if no code has it in that place, or a voucher that the code may be
   has another there.
 - Apart from a dry run, no answer is printed until the file of payments has been updated.

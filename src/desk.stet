@@ -40,8 +40,21 @@ pub fn settle(entries: [Entry], list: [Weighing], edit payments: List<Payment>) 
   claim payments == old payments + result.filter_map(outcome => outcome.payment())
   claim if pays_each_once(old payments) { pays_each_once(payments) }
 
+  // Each entry is decided with all the payments that came before it.
+  claim every at, outcome in result {
+    earlier = (old payments).size + result[..at].count(before => before is :pay(_))
+    outcome == decide(entries[at], list, payments[..earlier])
+  }
+
   var outcomes = List<Outcome>()
-  for entry in entries {
+  for done, entry in entries {
+    invariant outcomes.size == done
+    invariant payments.size == (old payments).size + outcomes.count(before => before is :pay(_))
+    invariant every at, decided in outcomes {
+      earlier = (old payments).size + outcomes[..at].count(before => before is :pay(_))
+      earlier <= payments.size and decided == decide(entries[at], list, payments[..earlier])
+    }
+
     outcome = decide(entry, list, payments)
     if outcome.payment() is some(payment) { payments.push(payment) }
     outcomes.push(outcome)
@@ -83,20 +96,17 @@ fn decide(entry: Entry, list: [Weighing], payments: [Payment]) -> Outcome {
     }
   }
 
-  // What's paid is the code's own voucher. If the code is damaged, it's a likely copy of that
-  // voucher's, and couldn't be a copy of any other that's listed or paid.
+  // What's paid is the code's one reading.
   claim if result is :pay(weighing) {
-    codes.read(entry.spelling) is some(written) and match decode(written) {
-      some(voucher) => voucher == weighing.voucher
-      none => is_likely_copy(written, encode(weighing.voucher))
-        and (every other in list { not is_rival(other.voucher, weighing.voucher, written) })
-        and (every other in payments { not is_rival(other.voucher, weighing.voucher, written) })
-    }
+    codes.read(entry.spelling) is some(written)
+      and stands_for(written, weighing.voucher, list, payments)
   }
 
-  // A valid code is paid if just one weighing has it, and neither it nor that ticket has been paid.
+  // A code with one reading is paid if just one weighing has it, and neither it nor that ticket has
+  // been paid.
   claim every weighing in list {
-    if entry.exact_voucher() == weighing.voucher
+    if codes.read(entry.spelling) is some(written)
+        and stands_for(written, weighing.voucher, list, payments)
         and entry.ticket is none
         and list.count(other => other.voucher == weighing.voucher) == 1
         and is_untouched(weighing, payments) {
@@ -111,6 +121,16 @@ fn decide(entry: Entry, list: [Weighing], payments: [Payment]) -> Outcome {
     :in_doubt(question) => :ask_character(question)
     :no_fit => :no_fit
   }
+}
+
+// A valid code stands for its own voucher. A damaged one has to be a likely copy of the voucher's,
+// and not a possible copy of any other that's listed or paid.
+spec fn stands_for(written: Code, voucher: Voucher, list: [Weighing], payments: [Payment]) -> Bool {
+  if decode(written) is some(decoded) { return decoded == voucher }
+
+  is_likely_copy(written, encode(voucher))
+    and (every other in list { not is_rival(other.voucher, voucher, written) })
+    and (every other in payments { not is_rival(other.voucher, voucher, written) })
 }
 
 spec fn is_rival(other: Voucher, voucher: Voucher, written: Code) -> Bool {

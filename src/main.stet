@@ -100,6 +100,7 @@ fn preview(entries: [Entry], list: [Weighing], file: cli.File) -> List<Outcome> 
 fn pay(entries: [Entry], list: [Weighing], file: cli.File, is_dry_run: Bool) -> u8 {
   claim before record(_, _, _) { check_against_old_decoder returned _ }
   claim before io.write_stdout(_) { is_dry_run or record returned _ }
+  claim never uses Console except [io.write_stdout]
   claim if is_dry_run { io.update never called }
 
   check_against_old_decoder(entries)
