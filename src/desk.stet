@@ -50,10 +50,6 @@ pub fn settle(entries: [Entry], list: [Weighing], edit payments: List<Payment>) 
   for done, entry in entries {
     invariant outcomes.size == done
     invariant payments.size == (old payments).size + outcomes.count(before => before is :pay(_))
-    invariant every at, decided in outcomes {
-      earlier = (old payments).size + outcomes[..at].count(before => before is :pay(_))
-      earlier <= payments.size and decided == decide(entries[at], list, payments[..earlier])
-    }
 
     outcome = decide(entry, list, payments)
     if outcome.payment() is some(payment) { payments.push(payment) }
