@@ -24,7 +24,7 @@ of payments. Make that file once, and keep using it. Type `?` for a character th
     $ touch tmp/paid.csv
     $ tmp/voucher pay example/weighings.csv tmp/paid.csv 2G4-2-90H-B7 2g42o9h87 2G4-1-112-11 2G4-5-0FM-52
     2G4-2-90H-B7: PAY ₦610.00 to #2 Tunde for 3.05 kg HDPE on 2027-01-08 (repaired to 2G4-2-09H-87)
-    2g42o9h87: ALREADY PAID ₦610.00 to #2 for 3.05 kg HDPE on 2027-01-08
+    2g42o9h87: ALREADY PAID ₦610.00 to #2 Tunde for 3.05 kg HDPE on 2027-01-08
     2G4-1-112-11: ASK about character 6, in the weight: is it 7 (2G4-1-172-11) or 1 (2G4-1-110-11)?
     2G4-5-0FM-52: ASK whose it is, and add the ticket to the code: #4 Bisi or #5 Musa
 

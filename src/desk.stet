@@ -1,15 +1,14 @@
 // Decides whether to pay each voucher that's handed in.
 
 import ./codes { Code, decode, encode }
+import ./payments { Payment }
 import ./readings { Question }
 import ./slips { is_likely_copy, is_possible_copy }
 import ./vouchers { Voucher }
-import ./weighings { Naira, Ticket, Weighing }
+import ./weighings { Ticket, Weighing }
 
 // What the clerk typed. The ticket only chooses among weighings that have the same code.
 pub data Entry { spelling: Text, ticket: Ticket? }
-
-pub data Payment { ticket: Ticket, voucher: Voucher, value: Naira }
 
 pub type Outcome =
   | pay(Weighing)
@@ -70,7 +69,7 @@ spec fn pays_each_once(payments: [Payment]) -> Bool {
 
 pub fn Outcome.payment(self) -> Payment? {
   :pay(weighing) = self else return none
-  Payment { ticket: weighing.ticket, voucher: weighing.voucher, value: weighing.value }
+  Payment.of(weighing)
 }
 
 fn decide(entry: Entry, list: [Weighing], payments: [Payment]) -> Outcome {

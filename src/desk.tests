@@ -1,4 +1,5 @@
 import ./pen { blotted_copies, likely_copies }
+import ./weighings { Naira }
 
 const sack = Voucher { day: 2564, plastic: :pet, weight: 1250 }  // 2G4-1-172-11
 const heavier = Voucher { ..sack, weight: 1279 }                 // 2G4-1-17Z-21
@@ -9,7 +10,7 @@ fn row(ticket: Ticket, voucher: Voucher) -> Weighing {
 }
 
 fn paid(ticket: Ticket, voucher: Voucher) -> Payment {
-  Payment { ticket, voucher, value: Naira.units(voucher.weight) }
+  Payment { ticket, collector: "Amina", voucher, value: Naira.units(voucher.weight) }
 }
 
 fn hand_in(lines: [Text], list: [Weighing], take payments: List<Payment> = []) -> List<Outcome> {

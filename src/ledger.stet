@@ -2,27 +2,42 @@
 
 import csv
 import time
-import ./desk { Payment }
+import ./payments { Payment }
 import ./sheets
 import ./vouchers { Kg, Voucher }
 import ./weighings { Naira, Ticket }
 
-data Row { date: time.Date, ticket: Ticket, plastic: Text, kg: Kg, naira: Naira }
+data Row {
+  date: time.Date,
+  ticket: Ticket,
+  plastic: Text,
+  kg: Kg,
+  naira: Naira,
+  collector: Text = "",
+}
+
+// Older files don't have this column.
+const collector_column = "collector"
 
 Row is csv.Csv { is_saved = true }
 
 pub fn parse(text: Str) -> List<Payment> {
   var payments = List<Payment>()
   if text.is_blank() { return payments }
-  sheets.each_row<Row>(text, (row, _line) => {
+  sheets.each_row<Row>(text, may_lack: [collector_column], (row, _line) => {
     voucher = Voucher.of(row.date, row.plastic, row.kg)
-    payments.push(Payment { ticket: row.ticket, voucher, value: row.naira })
+    payments.push(Payment {
+      ticket: row.ticket,
+      collector: row.collector,
+      voucher,
+      value: row.naira,
+    })
   })
 
   payments
 }
 
-// Adds rows to a text that `parse` has accepted. The old rows are kept byte for byte, along with
+// Adds rows to a text that `parse` has accepted. The old cells are kept byte for byte, along with
 // any columns that the owner has added.
 pub fn append(text: Str, payments: [Payment]) -> Text {
   if payments.is_empty() { return text }
@@ -32,9 +47,10 @@ pub fn append(text: Str, payments: [Payment]) -> Text {
   if text.is_blank() {
     writer.write_header<Row>()
   } else {
-    reader = csv.named_reader(text, ',') catch _ { panic("parse has read this header") }
-    writer.use_header(reader.names)
-    kept = if text.ends_with("\n") { text } else { text + line_ending.text() }
+    kept = with_collector_column(text) catch _ { panic("parse has read these rows") }
+    reader = csv.named_reader(kept, ',') catch _ { panic("parse has read this header") }
+    writer.use_header(reader.names.map(trimmed))
+    if not kept.ends_with("\n") { kept.add(line_ending.text()) }
   }
 
   for payment in payments {
@@ -44,6 +60,21 @@ pub fn append(text: Str, payments: [Payment]) -> Text {
   kept + writer.take_text()
 }
 
+fn with_collector_column(text: Str) -> Text {
+  var reader = csv.named_reader(text, ',')
+  if reader.names.any(name => trimmed(name) == collector_column) { return text }
+
+  column = reader.names.size
+  var changes: List<csv.Change> = [:set(reader.row_number, column, collector_column)]
+
+  // with_changes won't lengthen a row for an empty cell, and a space is read as one.
+  while reader.next() { changes.push(:set(reader.row_number, column, " ")) }
+  csv.with_changes(text, csv.Writer.for_programs(','), changes)
+}
+
+// A heading as `parse` reads it.
+fn trimmed(name: Text) -> Text { name.trim_chars(ascii_set(" \t")) }
+
 fn Row.of(payment: Payment) -> Row {
   voucher = payment.voucher
   Row {
@@ -52,5 +83,6 @@ fn Row.of(payment: Payment) -> Row {
     plastic: voucher.plastic.label(),
     kg: voucher.kg(),
     naira: payment.value,
+    collector: payment.collector,
   }
 }

@@ -1,25 +1,48 @@
 const sack = Voucher { day: 2564, plastic: :pet, weight: 1250 }
-const payment = Payment { ticket: 7, voucher: sack, value: 1875 }
-const header = "date,ticket,plastic,kg,naira\n"
+const payment = Payment { ticket: 7, collector: "Amina", voucher: sack, value: 1875 }
+const header = "date,ticket,plastic,kg,naira,collector\n"
 
-expect append("", [payment]) == "{header}2027-01-08,7,PET,12.50,1875.00\n"
+expect append("", [payment]) == "{header}2027-01-08,7,PET,12.50,1875.00,Amina\n"
 
 test "payments read back as they were added" (first: List<Payment>, second: List<Payment>) {
-  expect parse(append(append("", first), second)) == first + second
+  // A name comes from the list, whose cells are trimmed.
+  (earlier, later) = (first.map(with_name_trimmed), second.map(with_name_trimmed))
+  expect parse(append(append("", earlier), later)) == earlier + later
+}
+
+fn with_name_trimmed(paid: Payment) -> Payment {
+  Payment { ..paid, collector: trimmed(paid.collector) }
 }
 
 test "a file that was edited in a spreadsheet keeps its form" {
-  edited = "\u{feff}ticket,note,date,plastic,kg,naira\r\n1,\"late, wet\",2027-01-07,pp,2,180"
-  expect append(edited, [payment]) == "{edited}\r\n7,,2027-01-08,PET,12.50,1875.00\r\n"
+  edited =
+    "\u{feff}ticket,note,collector,date,plastic,kg,naira\r\n1,\"late, wet\",Ada,2027-01-07,pp,2,180"
+  expect append(edited, [payment]) == "{edited}\r\n7,,Amina,2027-01-08,PET,12.50,1875.00\r\n"
+}
+
+test "a file from before names were recorded gains their column, and keeps its form" {
+  (names, row) =
+    ("\u{feff}ticket,note,date,plastic,kg,naira", "1,\"late, wet\",2027-01-07,pp,2,180")
+  older = "{names}\r\n\r\n,,,,,\r\n{row}"
+  expect parse(older).map(paid => paid.collector) == [""]
+  expect append(older, []) == older
+  expect append(older, [payment])
+    == "{names},collector\r\n\r\n,,,,,, \r\n{row}, \r\n7,,2027-01-08,PET,12.50,1875.00,Amina\r\n"
+}
+
+test "names are kept when their heading was typed with a space" {
+  older = "date,ticket,plastic,kg,naira, collector\n2027-01-07,1,PP,2,180,Ada\n"
+  expect parse(append(older, [payment])).map(paid => paid.collector) == ["Ada", "Amina"]
 }
 
 test "a damaged row is refused, and not skipped" {
-  row = each("2027-01-08,7,PET", "2027-01-08,7,PET,0,1", "2027-01-08,x,PET,1,1")
+  row = each("2027-01-08,7,PET", "2027-01-08,7,PET,0,1,Ada", "2027-01-08,x,PET,1,1,Ada")
   expect parse("{header}{row}\n") fails sheets.BadSheet { .. }
 }
 
 test "any damaged file that's accepted can be added to" (position: u8, byte: u8?) {
-  var bytes = append("", [payment]).into_bytes()
+  older = "date,ticket,plastic,kg,naira\n2027-01-08,7,PET,12.50,1875.00\n"
+  var bytes = each(append("", [payment]), older).into_bytes()
   at = Int(position) % bytes.size
   if byte is some(new) { bytes[at] = new } else { bytes.truncate(at) }
   text = bytes.utf8_lossy()

@@ -3,6 +3,7 @@
 import printf
 import ./codes { Code, Place, encode, show }
 import ./desk { Entry, Outcome }
+import ./payments { Payment }
 import ./readings { Question }
 import ./weighings { Naira, Weighing }
 
@@ -21,7 +22,7 @@ fn advice(entry: Entry, outcome: Outcome) -> Text {
       if entry.exact_voucher() is not none { return order }
       "{order} (repaired to {show(encode(weighing.voucher))})"
     }
-    :already_paid(paid) => "ALREADY PAID {naira(paid.value)} to #{paid.ticket} for {paid.voucher}"
+    :already_paid(paid) => "ALREADY PAID {naira(paid.value)} to {payee(paid)} for {paid.voucher}"
     :not_listed(voucher) => "NOT LISTED: there's no weighing of {voucher}"
     :ask_whose(unclaimed) =>
       "ASK whose it is, and add the ticket to the code: {unclaimed.map(holder).join(" or ")}"
@@ -52,5 +53,9 @@ table part(place: Place) -> Str {
 }
 
 fn holder(weighing: Weighing) -> Text { "#{weighing.ticket} {weighing.collector}" }
+
+fn payee(paid: Payment) -> Text {
+  if paid.collector.is_empty() { "#{paid.ticket}" } else { "#{paid.ticket} {paid.collector}" }
+}
 
 fn naira(amount: Naira) -> Text { "₦{amount.text().with_commas()}" }

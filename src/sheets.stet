@@ -6,19 +6,22 @@ import ./vouchers { BadField }
 pub data BadSheet { message: Text }
 
 // Passes each row and its line number to `visit`. Columns are found by name.
-pub fn each_row<Row: csv.Csv + Owned>(text: Str, visit: fn(Row, Int) fails BadField | BadSheet) {
+pub fn each_row<Row: csv.Csv + Owned>(
+  text: Str,
+  may_lack: [Str] = [],
+  visit: fn(Row, Int) fails BadField | BadSheet,
+) {
   var reader = csv.named_reader(text, ',') catch e { fail BadSheet { message: "{e}" } }
-  if csv.column_names<Row>().first_where(name => not reader.names.has(name)) is some(missing) {
+  required = csv.column_names<Row>().filter(name => not may_lack.has(name))
+  if required.first_where(name => not reader.names.has(name)) is some(missing) {
     fail BadSheet { message: "there's no column named {missing}" }
   }
 
+  options = csv.RecordOptions { allow_missing: may_lack, trim_cells: true }
   while (reader.next() catch e { fail BadSheet { message: "{e}" } }) {
     // A spreadsheet saves a row that was cleared as a line of commas.
     if reader.row.all(cell => cell.is_blank()) { continue }
-    row = reader.decode<Row>(csv.RecordOptions { trim_cells: true }) catch e {
-      fail BadSheet { message: "{e}" }
-    }
-
+    row = reader.decode<Row>(options) catch e { fail BadSheet { message: "{e}" } }
     visit(row, reader.line) catch BadField(field) {
       fail BadSheet { message: "line {reader.line}: {field.message}" }
     }
