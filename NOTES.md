@@ -28,6 +28,11 @@
 - A list may cover several days, and a voucher doesn't expire. Each ticket appears once a day.
 - A bad row in either file stops the run before anything is paid. Other columns are ignored and kept.
 - A value is rounded to the nearest kobo, and half a kobo goes to the collector.
-- A paid ticket stays paid if its row is corrected. If a payment's row is no longer on the list, as
-  after renumbering, every weighing with that code counts as paid.
+- A payment follows its collector's name and its code when the list is renumbered. Whoever else gets
+  its ticket, or has the same code, is still paid. Names have to match exactly.
+- A paid ticket stays paid if its row is corrected. If no row has a payment's name and code, or it
+  has no name, then no weighing with its code or its ticket is paid.
+- If a collector has two weighings with one code, and the paid one's row changes, neither is paid.
+- The answer is ALREADY PAID if a payment fits that weighing alone and doesn't name somebody else.
+  Any other weighing that a payment may have been for gets CHECK.
 - `pay` reads all of its input before it answers, and skips blank lines.

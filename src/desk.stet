@@ -13,6 +13,7 @@ pub data Entry { spelling: Text, ticket: Ticket? }
 pub type Outcome =
   | pay(Weighing)
   | already_paid(Payment)
+  | may_be_paid(Payment)
   | not_listed(Voucher)
   | ask_whose(unclaimed: List<Weighing>)
   | ask_character(Question)
@@ -63,6 +64,7 @@ spec fn pays_each_once(payments: [Payment]) -> Bool {
     every earlier in 0..later {
       payments[earlier].voucher.day != payments[later].voucher.day
         or payments[earlier].ticket != payments[later].ticket
+        or payments[earlier].collector != payments[later].collector
     }
   }
 }
@@ -73,20 +75,26 @@ pub fn Outcome.payment(self) -> Payment? {
 }
 
 fn decide(entry: Entry, list: [Weighing], payments: [Payment]) -> Outcome {
-  // Only a listed weighing is paid, and only if its ticket hasn't been.
+  claim if result is :pay(weighing) { list.has(weighing) }
+
+  // A ticket is paid again only if it has passed to another collector, and the weighing that it was
+  // paid for is still on the list.
   claim if result is :pay(weighing) {
-    list.has(weighing) and every paid in payments {
-      paid.voucher.day != weighing.voucher.day or paid.ticket != weighing.ticket
+    every paid in payments {
+      if has_ticket_of(paid, weighing) {
+        paid.collector != weighing.collector and is_still_listed(paid, list)
+      }
     }
   }
 
-  // A code is paid again only for a second listed weighing, whose ticket the clerk has named.
+  // A code is paid again only for a second listed weighing, whose ticket the clerk has named. If
+  // that's the same collector's, the first one's row has to be unchanged.
   claim if result is :pay(weighing) {
     every paid in payments {
       if paid.voucher == weighing.voucher {
-        entry.ticket == weighing.ticket and any first in list {
-          first.voucher == paid.voucher and first.ticket == paid.ticket
-        }
+        entry.ticket == weighing.ticket
+          and is_still_listed(paid, list)
+          and (paid.collector != weighing.collector or is_unchanged(paid, list))
       }
     }
   }
@@ -134,9 +142,30 @@ spec fn is_rival(other: Voucher, voucher: Voucher, written: Code) -> Bool {
 
 spec fn is_untouched(weighing: Weighing, payments: [Payment]) -> Bool {
   every paid in payments {
-    paid.voucher != weighing.voucher
-      and (paid.voucher.day != weighing.voucher.day or paid.ticket != weighing.ticket)
+    paid.voucher != weighing.voucher and not has_ticket_of(paid, weighing)
   }
+}
+
+spec fn has_ticket_of(paid: Payment, weighing: Weighing) -> Bool {
+  paid.voucher.day == weighing.voucher.day and paid.ticket == weighing.ticket
+}
+
+// The payment has a name, and the list has a weighing with that name and its code.
+spec fn is_still_listed(paid: Payment, list: [Weighing]) -> Bool {
+  paid.collector.size > 0 and any row in list {
+    row.collector == paid.collector and row.voucher == paid.voucher
+  }
+}
+
+spec fn is_unchanged(paid: Payment, list: [Weighing]) -> Bool {
+  any row in list { is_record_of(paid, row) }
+}
+
+spec fn is_record_of(paid: Payment, weighing: Weighing) -> Bool {
+  paid.ticket == weighing.ticket
+    and paid.collector == weighing.collector
+    and paid.voucher == weighing.voucher
+    and paid.value == weighing.value
 }
 
 fn redeem(voucher: Voucher, ticket: Ticket?, list: [Weighing], payments: [Payment]) -> Outcome {
@@ -147,24 +176,24 @@ fn redeem(voucher: Voucher, ticket: Ticket?, list: [Weighing], payments: [Paymen
   }
 
   if matching.filter(weighing => ticket is none or ticket == weighing.ticket) is [chosen] {
-    paid = payment_for(chosen, matching, payments) else return :pay(chosen)
-    return :already_paid(paid)
+    return refusal(chosen, list, payments) else :pay(chosen)
   }
 
-  unclaimed = matching.filter(weighing => payment_for(weighing, matching, payments) is none)
-  if unclaimed.is_empty() and payment_for(first, matching, payments) is some(paid) {
-    return :already_paid(paid)
-  }
+  unclaimed = matching.filter(weighing => refusal(weighing, list, payments) is none)
+  if not unclaimed.is_empty() { return :ask_whose(unclaimed) }
 
-  :ask_whose(unclaimed)
+  // The collector may hold any of these, so one that's in doubt decides the answer.
+  doubted =
+    matching.first_where(weighing => refusal(weighing, list, payments) is some(:may_be_paid(_)))
+  refusal(doubted else first, list, payments) else panic("none of them is unclaimed")
 }
 
-// A payment claims its ticket, even if that row's weight is corrected later. If the list has been
-// renumbered, so that its own row can't be found, it claims every weighing that has its code.
-fn payment_for(weighing: Weighing, matching: [Weighing], payments: [Payment]) -> Payment? {
-  payments.first_where(paid => {
-    has_ticket = paid.voucher.day == weighing.voucher.day and paid.ticket == weighing.ticket
-    has_ticket
-      or (paid.voucher == weighing.voucher and not matching.any(row => row.ticket == paid.ticket))
-  })
+// Returns none if the weighing is unclaimed.
+fn refusal(weighing: Weighing, list: [Weighing], payments: [Payment]) -> Outcome? {
+  suspects = payments.filter(paid => paid.may_be_for(weighing, list))
+  if suspects.first_where(paid => paid.is_surely_for(weighing, list)) is some(paid) {
+    return :already_paid(paid)
+  }
+
+  :may_be_paid(try suspects.first())
 }

@@ -60,6 +60,31 @@ test "renumbering or correcting a paid row doesn't get it paid again" {
   expect hand_in(["2G4-1-17Z-21"], [row(1, heavier)], [paid(1, sack)]) == refused
 }
 
+test "a weighing that can't be told from a paid one is left for the owner to check" {
+  (tunde, unnamed) =
+    (Weighing { ..row(1, heavier), collector: "Tunde" }, Weighing { ..row(1, sack), collector: "" })
+  held: List<Outcome> = [:may_be_paid(paid(1, sack))]
+
+  // Her row was removed and its ticket reused, or else its name and weight were both corrected.
+  expect hand_in(["2G4-1-17Z-21"], [tunde], [paid(1, sack)]) == held
+
+  // Her tickets were swapped, or else the paid one's weight was corrected.
+  expect hand_in(["2G4-1-17Z-21"], [row(1, heavier), row(2, sack)], [paid(1, sack)]) == held
+
+  // She has two equal weighings, and both were renumbered.
+  expect hand_in(["2G4-1-172-11#3"], [row(2, sack), row(3, sack)], [paid(1, sack)]) == held
+
+  // A missing name doesn't tell two weighings apart.
+  expect hand_in(["2G4-1-172-11#1", "2G4-1-172-11#2"], [unnamed, row(2, sack)])
+    == [:pay(unnamed), :may_be_paid(Payment.of(unnamed))]
+}
+
+test "a code isn't called paid while one of its weighings is in doubt" {
+  list = [row(1, sack), row(2, sack), row(3, heavier)]
+  expect hand_in(["2G4-1-172-11"], list, [paid(1, sack), paid(2, heavier)])
+    == [:may_be_paid(paid(2, heavier))]
+}
+
 // These three codes are close enough to be mistaken for each other.
 test "a copy with one mistake never takes another's money, and everyone is paid once in the end" (
   visits: List<(u8, Bool, u16)>,

@@ -84,6 +84,50 @@ test "each line of input gets its answer" with scenarios {
   })
 }
 
+fn write_list(rows: [Text]) {
+  lines = rows.map(row => "2027-01-08,{row},120\n").join("")
+  write_file("list.csv", "date,ticket,collector,plastic,kg,naira_per_kg\n{lines}")
+}
+
+fn answer_to(entry: Str) -> Text {
+  run_command("pay list.csv paid.csv '{entry}'").stdout.cut(' ').1 else ""
+}
+
+test "after equal weighings are renumbered, each collector is still paid once" with scenarios {
+  at_kiosk(() => {
+    write_list(["4,Bisi,PP,5", "5,Musa,PP,5"])
+    expect answer_to("2G4-5-0FM-52#5") == "PAY ₦600.00 to #5 Musa for 5.00 kg PP on 2027-01-08\n"
+    write_list(["5,Bisi,PP,5", "6,Musa,PP,5"])
+    expect answer_to("2G4-5-0FM-52#6")
+      == "ALREADY PAID ₦600.00 to #5 Musa for 5.00 kg PP on 2027-01-08\n"
+    expect answer_to("2G4-5-0FM-52") == "ASK whose it is, and add the ticket to the code: #5 Bisi\n"
+    expect answer_to("2G4-5-0FM-52#5") == "PAY ₦600.00 to #5 Bisi for 5.00 kg PP on 2027-01-08\n"
+    expect answer_to("2G4-5-0FM-52#5")
+      == "ALREADY PAID ₦600.00 to #5 Bisi for 5.00 kg PP on 2027-01-08\n"
+  })
+}
+
+test "a collector who is given a paid ticket's number is still paid" with scenarios {
+  at_kiosk(() => {
+    expect answer_to("2G4-1-172-11").starts_with("PAY ")
+    write_list(["2,Amina,PET,12.50", "1,Tunde,HDPE,3.05"])
+    expect answer_to("2G4-2-09H-87") == "PAY ₦366.00 to #1 Tunde for 3.05 kg HDPE on 2027-01-08\n"
+    expect answer_to("2G4-1-172-11")
+      == "ALREADY PAID ₦1,875.00 to #1 Amina for 12.50 kg PET on 2027-01-08\n"
+  })
+}
+
+test "an older payment holds up equal weighings until its name is filled in" with scenarios {
+  at_kiosk(() => {
+    write_list(["4,Bisi,PP,5", "5,Musa,PP,5"])
+    write_file("paid.csv", "date,ticket,plastic,kg,naira\n2027-01-08,5,PP,5,600\n")
+    expect answer_to("2G4-5-0FM-52{each("", "#4", "#5")}")
+      == "CHECK the list: this may be the ₦600.00 paid to #5 for 5.00 kg PP on 2027-01-08\n"
+    write_file("paid.csv", "date,ticket,plastic,kg,naira,collector\n2027-01-08,5,PP,5,600,Musa\n")
+    expect answer_to("2G4-5-0FM-52#4") == "PAY ₦600.00 to #4 Bisi for 5.00 kg PP on 2027-01-08\n"
+  })
+}
+
 test "control characters and bad bytes aren't echoed" with scenarios {
   at_kiosk(() => {
     input = concat(["2G4-1-17", [each(0, 0x1b, 0xff)], "-11"])

@@ -23,6 +23,8 @@ fn advice(entry: Entry, outcome: Outcome) -> Text {
       "{order} (repaired to {show(encode(weighing.voucher))})"
     }
     :already_paid(paid) => "ALREADY PAID {naira(paid.value)} to {payee(paid)} for {paid.voucher}"
+    :may_be_paid(paid) =>
+      "CHECK the list: this may be the {naira(paid.value)} paid to {payee(paid)} for {paid.voucher}"
     :not_listed(voucher) => "NOT LISTED: there's no weighing of {voucher}"
     :ask_whose(unclaimed) =>
       "ASK whose it is, and add the ticket to the code: {unclaimed.map(holder).join(" or ")}"

@@ -1,0 +1,118 @@
+// These tests edit the list between runs. They know which weighing each row really is, which the
+// program has to work out.
+import ./codes
+import ./desk { Entry, Outcome }
+import ./ledger
+
+const sack = Voucher { day: 2564, plastic: :pet, weight: 1250 }
+const bag = Voucher { day: 2564, plastic: :pp, weight: 500 }
+
+// Some of these share a name, a code or a ticket.
+const first_list: List<Weighing> = [
+  Weighing { ticket: 0, collector: "Bisi", voucher: bag, value: 600 },
+  Weighing { ticket: 1, collector: "Musa", voucher: bag, value: 600 },
+  Weighing { ticket: 2, collector: "Musa", voucher: sack, value: 1875 },
+  Weighing { ticket: 3, collector: "Amina", voucher: sack, value: 1875 },
+  Weighing { ticket: 1, collector: "Bisi", voucher: Voucher { ..bag, day: 2565 }, value: 600 },
+]
+
+type Id = Int where 0 <= it < 5
+type Renumbering = shift_up | shift_down | swap(Id, Id)
+type Correction = price | weight | name | remove_or_restore
+
+type Kiosk { rows: List<Weighing>, removed: Set<Id> = Set(), file: Text = "" }
+
+fn Kiosk.renumber(edit self, how: Renumbering) {
+  match how {
+    :shift_up => for edit row in @rows { row.ticket += 1 }
+    :shift_down => if @rows.all(row => row.ticket > 0) {
+      for edit row in @rows { row.ticket -= 1 }
+    }
+    :swap(a, b) => if @rows[a].voucher.day == @rows[b].voucher.day {
+      (@rows[a].ticket, @rows[b].ticket) = (@rows[b].ticket, @rows[a].ticket)
+    }
+  }
+}
+
+fn Kiosk.correct(edit self, id: Id, what: Correction) {
+  match what {
+    :price => @rows[id].value += 1
+    :weight => @rows[id].voucher.weight += 1
+    :name => @rows[id].collector.add("'")
+    :remove_or_restore => if not @removed.add(id) { _ = @removed.swap_remove(id) }
+  }
+}
+
+// One run, in which the clerk enters this weighing's code and ticket as they now are.
+fn Kiosk.hand_in(edit self, id: Id) -> Outcome {
+  var list = List<Weighing>(), recorded = ledger.parse(@file)
+  for at, row in @rows {
+    if not @removed.any(gone => gone == at) { list.push(row) }
+  }
+
+  entry = Entry { spelling: codes.show(codes.encode(@rows[id].voucher)), ticket: @rows[id].ticket }
+  earlier = recorded.size
+  outcomes = desk.settle([entry], list, edit recorded)
+  @file = ledger.append(@file, recorded[earlier..])
+  outcomes[0]
+}
+
+test "however the list is renumbered, each weighing is paid once and told the truth" (
+  visits: List<(Renumbering, Id)>,
+) {
+  var kiosk = Kiosk { rows: first_list }, paid_as = Map<Id, Weighing>()
+  for (renumbering, id) in visits {
+    kiosk.renumber(renumbering)
+    row = kiosk.rows[id]
+    match kiosk.hand_in(id) {
+      :pay(weighing) => {
+        expect weighing == row and not paid_as.has(id)
+        paid_as[id] = weighing
+      }
+      :already_paid(paid) => expect paid_as.get(id).map(own => Payment.of(own)) == paid
+
+      // Only Musa has two weighings on one day, so only his can be mixed up.
+      :may_be_paid(paid) => expect row.collector == "Musa" and paid.collector == "Musa"
+      else => panic("the code and the ticket are on the list")
+    }
+  }
+}
+
+type Step = hand_in(Id) | renumber(Renumbering) | correct(Id, Correction)
+
+test "no edit gets a weighing paid again, while it keeps its code or its ticket" (
+  steps: List<Step>,
+) {
+  var kiosk = Kiosk { rows: first_list }, history = List<(Id, Weighing)>()
+  for step in steps + [0, 1, 2, 3, 4].map(id => Step.hand_in(Id(id))) {
+    match step {
+      :renumber(how) => kiosk.renumber(how)
+      :correct(id, what) => kiosk.correct(id, what)
+      :hand_in(id) => if kiosk.hand_in(id) is :pay(now) {
+        expect now == kiosk.rows[id] and not kiosk.removed.has(id)
+        for (earlier_id, then) in history {
+          expect earlier_id != id or (then.voucher != now.voucher and then.ticket != now.ticket)
+        }
+
+        history.push((id, now))
+      }
+    }
+  }
+}
+
+test "a collector's equal weighings never bring in more than they're worth" (
+  visits: List<(Renumbering, Id)>,
+) {
+  rows = [0, 1, 2, 3, 4].map(ticket => {
+    Weighing { ticket, collector: "Musa", voucher: bag, value: Naira.units(60000 + ticket % 3) }
+  })
+
+  var kiosk = Kiosk { rows }, owed = rows.map(row => row.value)
+  for (renumbering, id) in visits {
+    kiosk.renumber(renumbering)
+    if kiosk.hand_in(id) is :pay(weighing) {
+      at = owed.find(weighing.value) else panic("that much isn't owed")
+      _ = owed.remove(at)
+    }
+  }
+}
