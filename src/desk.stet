@@ -1,11 +1,11 @@
 // Decides whether to pay each voucher that's handed in.
 
 import ./codes { Code, decode, encode }
-import ./payments { Payment }
-import ./readings { Question }
+import ./payments { Payment, belongs_to, has_ticket_of, is_cleared, is_still_listed, is_unchanged }
+import ./readings { Question, Reading }
 import ./slips { is_likely_copy, is_possible_copy }
 import ./vouchers { Voucher }
-import ./weighings { Ticket, Weighing }
+import ./weighings { Ticket, Weighing, has_distinct_tickets }
 
 // What the clerk typed. The ticket only chooses among weighings that have the same code.
 pub data Entry { spelling: Text, ticket: Ticket? }
@@ -117,13 +117,64 @@ fn decide(entry: Entry, list: [Weighing], payments: [Payment]) -> Outcome {
     }
   }
 
+  claim (result is :wrong_length) == (codes.read(entry.spelling) is none)
+
+  // Every other answer that isn't about the handwriting is `redeem`'s, for the code's one reading.
+  claim result is :wrong_length | :no_fit | :ask_character(_)
+    or any voucher: Voucher { is_read_as(entry, voucher, list, payments) }
+
+  claim every voucher: Voucher {
+    if is_read_as(entry, voucher, list, payments) {
+      result == redeem(voucher, entry.ticket, list, payments)
+    }
+  }
+
   written = codes.read(entry.spelling) else return :wrong_length
-  known = list.map(weighing => weighing.voucher) + payments.map(paid => paid.voucher)
-  match readings.interpret(written, known) {
+  match identify(written, list, payments) {
     :exact(voucher) | :repaired(voucher) => redeem(voucher, entry.ticket, list, payments)
     :in_doubt(question) => :ask_character(question)
     :no_fit => :no_fit
   }
+}
+
+fn identify(written: Code, list: [Weighing], payments: [Payment]) -> Reading {
+  claim if result is :exact(voucher) | :repaired(voucher) {
+    is_reading(written, voucher, list, payments)
+  }
+
+  claim every voucher: Voucher {
+    if is_reading(written, voucher, list, payments) {
+      result == :exact(voucher) or result == :repaired(voucher)
+    }
+  }
+
+  // Most codes are valid, and needn't be compared with years of payments.
+  if decode(written) is not none { return readings.interpret(written, []) }
+
+  known = list.map(weighing => weighing.voucher) + payments.map(paid => paid.voucher)
+  prove every row in list { known.has(row.voucher) }
+  prove every paid in payments { known.has(paid.voucher) }
+  prove every voucher in known { is_known(voucher, list, payments) }
+  prove every voucher: Voucher {
+    if is_reading(written, voucher, list, payments) {
+      known.has(voucher) and readings.is_only_reading(voucher, written, known)
+    }
+  }
+
+  readings.interpret(written, known)
+}
+
+spec fn is_read_as(entry: Entry, voucher: Voucher, list: [Weighing], payments: [Payment]) -> Bool {
+  codes.read(entry.spelling) is some(written) and is_reading(written, voucher, list, payments)
+}
+
+spec fn is_reading(written: Code, voucher: Voucher, list: [Weighing], payments: [Payment]) -> Bool {
+  stands_for(written, voucher, list, payments)
+    and (decode(written) is not none or is_known(voucher, list, payments))
+}
+
+spec fn is_known(voucher: Voucher, list: [Weighing], payments: [Payment]) -> Bool {
+  list.any(row => row.voucher == voucher) or payments.any(paid => paid.voucher == voucher)
 }
 
 // A valid code stands for its own voucher. A damaged one has to be a likely copy of the voucher's,
@@ -146,50 +197,111 @@ spec fn is_untouched(weighing: Weighing, payments: [Payment]) -> Bool {
   }
 }
 
-spec fn has_ticket_of(paid: Payment, weighing: Weighing) -> Bool {
-  paid.voucher.day == weighing.voucher.day and paid.ticket == weighing.ticket
-}
-
-// The payment has a name, and the list has a weighing with that name and its code.
-spec fn is_still_listed(paid: Payment, list: [Weighing]) -> Bool {
-  paid.collector.size > 0 and any row in list {
-    row.collector == paid.collector and row.voucher == paid.voucher
-  }
-}
-
-spec fn is_unchanged(paid: Payment, list: [Weighing]) -> Bool {
-  any row in list { is_record_of(paid, row) }
-}
-
-spec fn is_record_of(paid: Payment, weighing: Weighing) -> Bool {
-  paid.ticket == weighing.ticket
-    and paid.collector == weighing.collector
-    and paid.voucher == weighing.voucher
-    and paid.value == weighing.value
+spec fn is_unclaimed(weighing: Weighing, list: [Weighing], payments: [Payment]) -> Bool {
+  every paid in payments { is_cleared(weighing, paid, list) }
 }
 
 fn redeem(voucher: Voucher, ticket: Ticket?, list: [Weighing], payments: [Payment]) -> Outcome {
-  matching = list.filter(weighing => weighing.voucher == voucher)
-  first = matching.first() else {
+  claim result is not :wrong_length | :no_fit | :ask_character(_)
+  claim (result is :not_listed(_)) == not is_known(voucher, list, payments)
+  claim if result is :not_listed(missing) { missing == voucher }
+
+  // An unclaimed weighing is paid if it's the only one with its code, or its ticket is named.
+  claim every weighing in list {
+    if has_distinct_tickets(list) and weighing.voucher == voucher {
+      is_chosen = if ticket is none {
+        list.count(row => row.voucher == voucher) == 1
+      } else {
+        ticket == weighing.ticket
+      }
+
+      (result == :pay(weighing)) == (is_chosen and is_unclaimed(weighing, list, payments))
+    }
+  }
+
+  // ALREADY PAID is said only if every weighing that the entry could mean has a payment of its own.
+  claim every weighing in list {
+    if result is :already_paid(_)
+        and weighing.voucher == voucher
+        and (ticket is none or ticket == weighing.ticket) {
+      any paid in payments { belongs_to(paid, weighing, list) }
+    }
+  }
+
+  // The payment that it shows is on record, and is for this code or a weighing that has it.
+  claim if result is :already_paid(paid) {
+    payments.has(paid)
+      and (paid.voucher == voucher or any weighing in list {
+        weighing.voucher == voucher and belongs_to(paid, weighing, list)
+      })
+  }
+
+  // CHECK is said only of a payment that has no name, or whose row has changed.
+  claim if result is :may_be_paid(paid) {
+    payments.has(paid)
+      and (any weighing in list {
+        weighing.voucher == voucher and not is_cleared(weighing, paid, list)
+      })
+      and not (has_distinct_tickets(list) and paid.collector.size > 0 and is_unchanged(paid, list))
+  }
+
+  // The clerk asks whose it is only if the entry doesn't say, and is offered each unclaimed
+  // weighing.
+  claim if result is :ask_whose(offered) {
+    offered.size > 0
+      and list.count(row => row.voucher == voucher and (ticket is none or ticket == row.ticket))
+        != 1
+      and (every row in offered { list.has(row) })
+      and every row in list {
+        offered.has(row) == (row.voucher == voucher and is_unclaimed(row, list, payments))
+      }
+  }
+
+  if not list.any(row => row.voucher == voucher) {
     paid = payments.first_where(paid => paid.voucher == voucher) else return :not_listed(voucher)
     return :already_paid(paid)
   }
 
-  if matching.filter(weighing => ticket is none or ticket == weighing.ticket) is [chosen] {
-    return refusal(chosen, list, payments) else :pay(chosen)
+  meant = list.filter(row => row.voucher == voucher and (ticket is none or ticket == row.ticket))
+  if meant is [chosen] { return refusal(chosen, list, payments) else :pay(chosen) }
+
+  unclaimed = list.filter(row => row.voucher == voucher and refusal(row, list, payments) is none)
+  if unclaimed.is_empty() { refuse_all(voucher, list, payments) } else { :ask_whose(unclaimed) }
+}
+
+// The collector may hold any weighing that has this code, so one that's in doubt decides the
+// answer.
+fn refuse_all(voucher: Voucher, list: [Weighing], payments: [Payment]) -> Outcome {
+  claim any row in list {
+    row.voucher == voucher and refusal(row, list, payments) == result
   }
 
-  unclaimed = matching.filter(weighing => refusal(weighing, list, payments) is none)
-  if not unclaimed.is_empty() { return :ask_whose(unclaimed) }
+  claim every row in list {
+    if row.voucher == voucher and refusal(row, list, payments) is some(:may_be_paid(_)) {
+      result is :may_be_paid(_)
+    }
+  }
 
-  // The collector may hold any of these, so one that's in doubt decides the answer.
-  doubted =
-    matching.first_where(weighing => refusal(weighing, list, payments) is some(:may_be_paid(_)))
-  refusal(doubted else first, list, payments) else panic("none of them is unclaimed")
+  refusals =
+    list.filter(row => row.voucher == voucher).filter_map(row => refusal(row, list, payments))
+  refusals.first_where(answer => answer is :may_be_paid(_)) else refusals[0]
 }
 
 // Returns none if the weighing is unclaimed.
 fn refusal(weighing: Weighing, list: [Weighing], payments: [Payment]) -> Outcome? {
+  proved require list.has(weighing)
+  claim (result is none) == is_unclaimed(weighing, list, payments)
+  claim result is none | some(:already_paid(_)) | some(:may_be_paid(_))
+  claim if result is some(:already_paid(paid)) {
+    payments.has(paid) and belongs_to(paid, weighing, list)
+  }
+
+  claim if result is some(:may_be_paid(paid)) {
+    payments.has(paid)
+      and not is_cleared(weighing, paid, list)
+      and not (has_distinct_tickets(list) and paid.collector.size > 0 and is_unchanged(paid, list))
+  }
+
   suspects = payments.filter(paid => paid.may_be_for(weighing, list))
   if suspects.first_where(paid => paid.is_surely_for(weighing, list)) is some(paid) {
     return :already_paid(paid)

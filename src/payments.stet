@@ -1,7 +1,7 @@
 // What has been paid.
 
 import ./vouchers { Voucher }
-import ./weighings { Naira, Ticket, Weighing }
+import ./weighings { Naira, Ticket, Weighing, has_distinct_tickets }
 
 // A weighing as it was listed when it was paid. `collector` is empty if the list gave no name, or
 // if the payment was made before names were recorded.
@@ -20,11 +20,13 @@ pub fn Payment.of(weighing: Weighing) -> Payment {
 // to find its row. A weighing that has one of them is in doubt until the collector's name clears
 // it.
 pub fn Payment.may_be_for(self, weighing: Weighing, list: [Weighing]) -> Bool {
+  claim result == not is_cleared(weighing, self, list)
+
   has_ticket = weighing.voucher.day == @voucher.day and weighing.ticket == @ticket
   if not has_ticket and weighing.voucher != @voucher { return false }
 
-  is_still_listed = list.any(row => row.voucher == @voucher and row.collector == @collector)
-  if @collector.is_empty() or not is_still_listed { return true }
+  is_found = list.any(row => row.voucher == @voucher and row.collector == @collector)
+  if @collector.is_empty() or not is_found { return true }
   if weighing.collector != @collector { return false }
 
   // This collector's own ticket may have had its weight corrected. Their other weighings with this
@@ -33,6 +35,61 @@ pub fn Payment.may_be_for(self, weighing: Weighing, list: [Weighing]) -> Bool {
 }
 
 pub fn Payment.is_surely_for(self, weighing: Weighing, list: [Weighing]) -> Bool {
+  claim if result and list.has(weighing) { belongs_to(self, weighing, list) }
+
+  // A payment is never in doubt while its row is as it was.
+  claim if has_distinct_tickets(list)
+      and @collector.size > 0
+      and is_unchanged(self, list)
+      and list.has(weighing) {
+    result == not is_cleared(weighing, self, list)
+  }
+
   (@collector.is_empty() or @collector == weighing.collector)
     and list.all(row => @may_be_for(row, list) == (row == weighing))
+}
+
+// The payment was for some other weighing.
+pub spec fn is_cleared(weighing: Weighing, paid: Payment, list: [Weighing]) -> Bool {
+  is_someone_elses = is_still_listed(paid, list) and paid.collector != weighing.collector
+  if has_ticket_of(paid, weighing) { return is_someone_elses }
+  paid.voucher != weighing.voucher
+    or is_someone_elses
+    or (paid.collector.size > 0 and is_unchanged(paid, list))
+}
+
+// The payment has this weighing's code or ticket, and wasn't made to somebody else. Any other row
+// that has the payment's code is told apart by its name, or by this row being unchanged.
+pub spec fn belongs_to(paid: Payment, weighing: Weighing, list: [Weighing]) -> Bool {
+  (paid.voucher == weighing.voucher or has_ticket_of(paid, weighing))
+    and (paid.collector.size == 0 or paid.collector == weighing.collector)
+    and every other in list {
+      if other != weighing and other.voucher == paid.voucher {
+        paid.voucher == weighing.voucher
+          and paid.collector.size > 0
+          and (other.collector != paid.collector or is_record_of(paid, weighing))
+      }
+    }
+}
+
+pub spec fn has_ticket_of(paid: Payment, weighing: Weighing) -> Bool {
+  paid.voucher.day == weighing.voucher.day and paid.ticket == weighing.ticket
+}
+
+// The payment has a name, and the list has a weighing with that name and its code.
+pub spec fn is_still_listed(paid: Payment, list: [Weighing]) -> Bool {
+  paid.collector.size > 0 and any row in list {
+    row.collector == paid.collector and row.voucher == paid.voucher
+  }
+}
+
+pub spec fn is_unchanged(paid: Payment, list: [Weighing]) -> Bool {
+  any row in list { is_record_of(paid, row) }
+}
+
+pub spec fn is_record_of(paid: Payment, weighing: Weighing) -> Bool {
+  paid.ticket == weighing.ticket
+    and paid.collector == weighing.collector
+    and paid.voucher == weighing.voucher
+    and paid.value == weighing.value
 }

@@ -42,7 +42,7 @@ pub fn interpret(written: Code, known: [Voucher]) -> Reading {
   :in_doubt(Question { place, choices })
 }
 
-spec fn is_only_reading(voucher: Voucher, written: Code, known: [Voucher]) -> Bool {
+pub spec fn is_only_reading(voucher: Voucher, written: Code, known: [Voucher]) -> Bool {
   is_likely_copy(written, encode(voucher)) and every other in known {
     if is_possible_copy(written, encode(other)) { other == voucher }
   }

@@ -25,9 +25,18 @@ data Row {
 
 Row is csv.Csv
 
+pub spec fn has_distinct_tickets(list: [Weighing]) -> Bool {
+  list.all_distinct(weighing => (weighing.voucher.day, weighing.ticket))
+}
+
 pub fn parse(text: Str) -> List<Weighing> {
+  claim if succeeds { has_distinct_tickets(result) }
+
   var list = List<Weighing>(), tickets = Set<(Day, Ticket)>()
   sheets.each_row<Row>(text, (row, line) => {
+    invariant has_distinct_tickets(list)
+    invariant every listed in list { tickets.has((listed.voucher.day, listed.ticket)) }
+
     voucher = Voucher.of(row.date, row.plastic, row.kg)
     if not tickets.add((voucher.day, row.ticket)) {
       fail BadSheet { message: "line {line}: ticket {row.ticket} is listed twice on {row.date}" }
