@@ -1,7 +1,9 @@
 // Decides whether to pay each voucher that's handed in.
 
 import ./codes { Code, decode, encode }
-import ./payments { Payment, belongs_to, has_ticket_of, is_cleared, is_still_listed, is_unchanged }
+import ./payments {
+  Payment, belongs_to, has_ticket_of, is_cleared, is_record_of, is_still_listed, is_unchanged,
+}
 import ./readings { Question, Reading }
 import ./slips { is_likely_copy, is_possible_copy }
 import ./vouchers { Voucher }
@@ -70,6 +72,12 @@ spec fn pays_each_once(payments: [Payment]) -> Bool {
 }
 
 pub fn Outcome.payment(self) -> Payment? {
+  claim if self is :pay(weighing) {
+    result is some(paid) and is_record_of(paid, weighing)
+  } else {
+    result is none
+  }
+
   :pay(weighing) = self else return none
   Payment.of(weighing)
 }
@@ -96,6 +104,16 @@ fn decide(entry: Entry, list: [Weighing], payments: [Payment]) -> Outcome {
           and is_still_listed(paid, list)
           and (paid.collector != weighing.collector or is_unchanged(paid, list))
       }
+    }
+  }
+
+  // However the list has been edited, nobody is paid for a code more often than they're listed with
+  // it. A payment that has no name counts against everybody.
+  claim if result is :pay(weighing) and pays_each_once(payments) {
+    times_paid(weighing, payments) < times_listed(weighing, list)
+  } by {
+    if result is :pay(weighing) and pays_each_once(payments) {
+      one_is_left(weighing, list, payments)
     }
   }
 
@@ -199,6 +217,47 @@ spec fn is_untouched(weighing: Weighing, payments: [Payment]) -> Bool {
 
 spec fn is_unclaimed(weighing: Weighing, list: [Weighing], payments: [Payment]) -> Bool {
   every paid in payments { is_cleared(weighing, paid, list) }
+}
+
+spec fn times_paid(weighing: Weighing, payments: [Payment]) -> Int {
+  payments.count(
+    paid => paid.voucher == weighing.voucher
+      and (paid.collector == weighing.collector or paid.collector.size == 0)
+  )
+}
+
+spec fn times_listed(weighing: Weighing, list: [Weighing]) -> Int {
+  list.count(row => row.voucher == weighing.voucher and row.collector == weighing.collector)
+}
+
+// Each of the collector's payments has a different ticket, and that's on another of their rows.
+proof fn one_is_left(weighing: Weighing, list: [Weighing], payments: [Payment]) {
+  require list.has(weighing), is_unclaimed(weighing, list, payments), pays_each_once(payments)
+  claim times_paid(weighing, payments) < times_listed(weighing, list)
+
+  spec own = payments.filter(
+    paid => paid.voucher == weighing.voucher
+      and (paid.collector == weighing.collector or paid.collector.size == 0)
+  )
+  spec rows =
+    list.filter(row => row.voucher == weighing.voucher and row.collector == weighing.collector)
+  spec tickets = rows.map(row => row.ticket)
+  prove every paid in own {
+    paid.collector == weighing.collector
+      and paid.ticket != weighing.ticket
+      and is_unchanged(paid, list)
+  }
+
+  prove every paid in own {
+    any row in rows { row.ticket == paid.ticket }
+  }
+
+  prove every paid in own { tickets.has(paid.ticket) }
+  prove rows.has(weighing)
+  prove tickets.has(weighing.ticket)
+  prove pays_each_once(own)
+  prove own.all_distinct(paid => paid.ticket)
+  pigeonhole(own, paid => paid.ticket, tickets)
 }
 
 fn redeem(voucher: Voucher, ticket: Ticket?, list: [Weighing], payments: [Payment]) -> Outcome {
