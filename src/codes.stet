@@ -17,8 +17,17 @@ const alphabet = "0123456789ABCDEFGHJKMNPQRSTVWXYZ"
 
 // Returns none unless there are nine characters, apart from hyphens and spaces.
 pub fn read(text: Str) -> Code? {
+  claim if result is some(code) {
+    code[..] == spelled(text.char_list())
+  } else {
+    spelled(text.char_list()).size != code_size
+  }
+
   var code: Code = ['?'; code_size], count = 0
   for character in text.chars {
+    invariant 0 <= count <= code_size
+    invariant code[..count] + spelled(_rest.char_list()) == spelled(text.char_list())
+
     if character is '-' | ' ' { continue }
     if count == code_size { return none }
     code[count] = standard_form(character)
@@ -28,8 +37,24 @@ pub fn read(text: Str) -> Code? {
   if count == code_size { code } else { none }
 }
 
+spec fn spelled(characters: [Char]) -> [u8] {
+  characters
+    .filter(character => character != '-' and character != ' ')
+    .map(character => read_as(Int(character)))
+}
+
+// The rule in legacy/voucher.h: case is ignored, O is 0, and I and L are 1.
+spec fn read_as(point: Int) -> u8 {
+  capital = if Int('a') <= point <= Int('z') { point - 32 } else { point }
+  if capital == Int('O') { return '0' }
+  if capital == Int('I') or capital == Int('L') { return '1' }
+  if Int('0') <= capital <= Int('9') or Int('A') <= capital <= Int('Z') { u8(capital) } else { '?' }
+}
+
 // Anything but a letter or a digit becomes '?', so that it keeps its place and is safe to print.
 fn standard_form(character: Char) -> u8 {
+  claim result == read_as(Int(character))
+
   match character {
     'O' | 'o' => '0'
     'I' | 'i' | 'L' | 'l' => '1'

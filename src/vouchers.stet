@@ -31,6 +31,12 @@ pub table BadField | message: Str {
 }
 
 pub fn Voucher.of(date: time.Date, plastic: Str, kg: Kg) -> Voucher {
+  claim if succeeds {
+    first_date.day_number() + result.day == date.day_number()
+      and result.plastic.name == plastic.lower_ascii()
+      and result.weight == kg.units
+  }
+
   Voucher {
     day: Day.of(time.days_between(first_date, date)) else fail BadField.date,
     plastic: Plastic.from_name(plastic.lower_ascii()) else fail BadField.plastic,

@@ -50,6 +50,15 @@ pub fn parse(text: Str) -> List<Weighing> {
   list
 }
 
-fn value_of(voucher: Voucher, naira_per_kg: Naira) -> Naira? {
+fn value_of(voucher: Voucher, naira_per_kg: Price) -> Naira? {
+  claim if result is some(value) {
+    value.units == kobo(voucher.weight, naira_per_kg.units)
+  } else {
+    kobo(voucher.weight, naira_per_kg.units) > Int.max_value()
+  }
+
   naira_per_kg.mul(voucher.kg(), :half_up)
 }
+
+// The nearest kobo, for a weight in steps of 10 g. Half a kobo goes to the collector.
+spec fn kobo(weight: Int, kobo_per_kg: Int) -> Int { (weight * kobo_per_kg + 50) / 100 }
