@@ -1,5 +1,7 @@
 // The decoder that replaces the one in C. legacy/voucher.h describes the format.
 
+part check_digits
+
 import ./vouchers { Plastic, Voucher, Weight }
 
 pub const code_size = 9
@@ -97,6 +99,33 @@ pub fn decode(code: Code) -> Voucher? {
 }
 
 pub proof fn every_code_decodes(voucher: Voucher) { claim decode(encode(voucher)) == voucher }
+
+// Any one wrong character, or any two neighbors that were swapped, make a code invalid.
+pub proof fn one_mistake_is_caught(written: Code, voucher: Voucher) {
+  require has_one_mistake(written, encode(voucher))
+  claim decode(written) is none
+
+  if decode(written) is some(other) { valid_codes_are_apart(other, voucher) }
+}
+
+pub spec fn has_one_mistake(written: Code, code: Code) -> Bool {
+  written != code and any at in 0..code_size {
+    is_wrong_at(written, code, at) or is_swapped_at(written, code, at)
+  }
+}
+
+pub spec fn is_wrong_at(written: Code, code: Code, at: Int) -> Bool {
+  every other in 0..code_size { other == at or written[other] == code[other] }
+}
+
+pub spec fn is_swapped_at(written: Code, code: Code, at: Int) -> Bool {
+  0 <= at < code_size - 1
+    and written[at] == code[at + 1]
+    and written[at + 1] == code[at]
+    and every other in 0..code_size {
+      other == at or other == at + 1 or written[other] == code[other]
+    }
+}
 
 // Whether a valid code may have this character in this place.
 pub fn can_appear(character: u8, place: Place) -> Bool {

@@ -123,6 +123,20 @@ fn decide(entry: Entry, list: [Weighing], payments: [Payment]) -> Outcome {
       and stands_for(written, weighing.voucher, list, payments)
   }
 
+  // One mistake in the code of a listed or paid voucher never gets a different voucher paid.
+  claim every own: Voucher {
+    if result is :pay(weighing)
+        and is_known(own, list, payments)
+        and codes.read(entry.spelling) is some(written)
+        and codes.has_one_mistake(written, encode(own)) {
+      weighing.voucher == own
+    }
+  } by {
+    if result is :pay(weighing) and codes.read(entry.spelling) is some(written) {
+      one_mistake_is_harmless(written, weighing.voucher, list, payments)
+    }
+  }
+
   // A code with one reading is paid if just one weighing has it, and neither it nor that ticket has
   // been paid.
   claim every weighing in list {
@@ -207,6 +221,22 @@ spec fn stands_for(written: Code, voucher: Voucher, list: [Weighing], payments: 
 
 spec fn is_rival(other: Voucher, voucher: Voucher, written: Code) -> Bool {
   other != voucher and is_possible_copy(written, encode(other))
+}
+
+proof fn one_mistake_is_harmless(
+  written: Code,
+  voucher: Voucher,
+  list: [Weighing],
+  payments: [Payment],
+) {
+  require stands_for(written, voucher, list, payments)
+  claim every own: Voucher {
+    if is_known(own, list, payments) and codes.has_one_mistake(written, encode(own)) {
+      own == voucher
+    }
+  } by {
+    if codes.has_one_mistake(written, encode(own)) { codes.one_mistake_is_caught(written, own) }
+  }
 }
 
 spec fn is_untouched(weighing: Weighing, payments: [Payment]) -> Bool {

@@ -1,6 +1,6 @@
 // The slips that a pen makes when a code is copied.
 
-import ./codes { Code, code_size }
+import ./codes { Code, code_size, has_one_mistake, is_swapped_at, is_wrong_at }
 
 const max_slips = 2
 
@@ -13,8 +13,18 @@ const lookalikes = [
 // Whether `written` is `code` with at most two slips, in different places. A slip is a lookalike
 // character, or two neighbors that were swapped.
 pub fn is_likely_copy(written: Code, code: Code) -> Bool {
+  claim every place in 0..code_size {
+    if is_swapped_at(written, code, place) { result }
+  }
+
   var at = 0, slips = 0
   while at < code_size {
+    invariant every place in 0..code_size {
+      if is_swapped_at(written, code, place) {
+        (slips == 0 and (at <= place or written == code)) or at >= place + 2
+      }
+    }
+
     if written[at] == code[at] {
       at += 1
       continue
@@ -37,12 +47,22 @@ pub fn is_likely_copy(written: Code, code: Code) -> Bool {
 // This also allows any one character to be wrong. That's too weak for a repair, but it's worth a
 // question, and it casts doubt on a repair to some other code.
 pub fn is_possible_copy(written: Code, code: Code) -> Bool {
+  claim if has_one_mistake(written, code) { result }
+
   wrong_characters(written, code) <= 1 or is_likely_copy(written, code)
 }
 
 fn wrong_characters(written: Code, code: Code) -> Int {
+  claim every place in 0..code_size {
+    if is_wrong_at(written, code, place) { result <= 1 }
+  }
+
   var count = 0
   for at in 0..code_size {
+    invariant every place in 0..code_size {
+      if is_wrong_at(written, code, place) { count <= Int(at > place) }
+    }
+
     if written[at] != code[at] { count += 1 }
   }
 
