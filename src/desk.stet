@@ -151,6 +151,15 @@ fn decide(entry: Entry, list: [Weighing], payments: [Payment]) -> Outcome {
 
   claim (result is :wrong_length) == (codes.read(entry.spelling) is none)
 
+  claim if result is :ask_character(question) {
+    codes.read(entry.spelling) is some(written) and is_fair(question, written, list, payments)
+  }
+
+  claim if result is :no_fit {
+    codes.read(entry.spelling) is some(written)
+      and every voucher: Voucher { not may_be(written, voucher, list, payments) }
+  }
+
   // Every other answer that isn't about the handwriting is `redeem`'s, for the code's one reading.
   claim result is :wrong_length | :no_fit | :ask_character(_)
     or any voucher: Voucher { is_read_as(entry, voucher, list, payments) }
@@ -180,6 +189,11 @@ fn identify(written: Code, list: [Weighing], payments: [Payment]) -> Reading {
     }
   }
 
+  claim if result is :in_doubt(question) { is_fair(question, written, list, payments) }
+  claim if result is :no_fit {
+    every voucher: Voucher { not may_be(written, voucher, list, payments) }
+  }
+
   // Most codes are valid, and needn't be compared with years of payments.
   if decode(written) is not none { return readings.interpret(written, []) }
 
@@ -187,6 +201,7 @@ fn identify(written: Code, list: [Weighing], payments: [Payment]) -> Reading {
   prove every row in list { known.has(row.voucher) }
   prove every paid in payments { known.has(paid.voucher) }
   prove every voucher in known { is_known(voucher, list, payments) }
+  prove every voucher: Voucher { known.has(voucher) == is_known(voucher, list, payments) }
   prove every voucher: Voucher {
     if is_reading(written, voucher, list, payments) {
       known.has(voucher) and readings.is_only_reading(voucher, written, known)
@@ -203,6 +218,16 @@ spec fn is_read_as(entry: Entry, voucher: Voucher, list: [Weighing], payments: [
 spec fn is_reading(written: Code, voucher: Voucher, list: [Weighing], payments: [Payment]) -> Bool {
   stands_for(written, voucher, list, payments)
     and (decode(written) is not none or is_known(voucher, list, payments))
+}
+
+spec fn is_fair(question: Question, written: Code, list: [Weighing], payments: [Payment]) -> Bool {
+  readings.narrows_down(question, written) and every voucher: Voucher {
+    question.choices.has(voucher) == may_be(written, voucher, list, payments)
+  }
+}
+
+spec fn may_be(written: Code, voucher: Voucher, list: [Weighing], payments: [Payment]) -> Bool {
+  is_known(voucher, list, payments) and is_possible_copy(written, encode(voucher))
 }
 
 spec fn is_known(voucher: Voucher, list: [Weighing], payments: [Payment]) -> Bool {

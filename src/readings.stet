@@ -33,10 +33,31 @@ pub fn interpret(written: Code, known: [Voucher]) -> Reading {
 
   claim if result is :in_doubt(question) { is_worth_asking(question, written, known) }
 
+  // A question offers just the vouchers that the code may be, and its answer rules some out.
+  claim if result is :in_doubt(question) {
+    narrows_down(question, written) and every voucher: Voucher {
+      question.choices.has(voucher)
+        == (known.has(voucher) and is_possible_copy(written, encode(voucher)))
+    }
+  }
+
+  claim if result is :no_fit {
+    every voucher in known { not is_possible_copy(written, encode(voucher)) }
+  }
+
   if decode(written) is some(voucher) { return :exact(voucher) }
 
   choices = possible_vouchers(written, known)
   if choices is [only] and is_likely_copy(written, encode(only)) { return :repaired(only) }
+
+  prove every voucher in choices { encode(voucher) != written } by {
+    codes.every_code_decodes(voucher)
+  }
+
+  prove if choices.size > 1 { encode(choices[0]) != encode(choices[1]) } by {
+    codes.every_code_decodes(choices[0])
+    codes.every_code_decodes(choices[1])
+  }
 
   place = place_to_ask(written, choices) else return :no_fit
   :in_doubt(Question { place, choices })
@@ -53,6 +74,20 @@ spec fn is_worth_asking(question: Question, written: Code, known: [Voucher]) -> 
   place = question.place
   not codes.can_appear(written[place], place) or any voucher in known {
     is_possible_copy(written, encode(voucher)) and encode(voucher)[place] != written[place]
+  }
+}
+
+// The character is in doubt, and if there are several choices, they don't all have the same one.
+pub spec fn narrows_down(question: Question, written: Code) -> Bool {
+  place = question.place
+  (not codes.can_appear(written[place], place)
+      or any choice in question.choices { encode(choice)[place] != written[place] })
+    and (question.choices.size <= 1 or differ_at(question.choices, place))
+}
+
+spec fn differ_at(choices: [Voucher], place: Place) -> Bool {
+  any a in choices {
+    any b in choices { encode(a)[place] != encode(b)[place] }
   }
 }
 
@@ -73,10 +108,36 @@ fn possible_vouchers(written: Code, known: [Voucher]) -> List<Voucher> {
 // Of the characters that are in doubt, this picks the one that tells the most choices apart.
 fn place_to_ask(written: Code, choices: [Voucher]) -> Place? {
   claim if result is some(place) { is_in_doubt(written, place, choices) }
+  claim every at in 0..code_size {
+    if is_in_doubt(written, at, choices) { result is not none }
+  }
+
+  claim every at in 0..code_size {
+    if differ_at(choices, at) { result is some(place) and differ_at(choices, place) }
+  }
+
+  prove every at in 0..code_size { codes.places[at] == at }
+  prove every at in 0..code_size { codes.places.has(at) }
+  prove every at in 0..code_size {
+    if differ_at(choices, at) { is_in_doubt(written, at, choices) }
+  }
 
   codes.places
     .filter(place => is_in_doubt(written, place, choices))
-    .max_by(place => Set.of(choices.map(voucher => encode(voucher)[place])).size)
+    .max_by(place => answer_count(choices, place))
+}
+
+fn answer_count(choices: [Voucher], place: Place) -> Int {
+  claim (result > 1) == differ_at(choices, place)
+
+  answers = Set.of(choices.map(voucher => encode(voucher)[place]))
+  prove every choice in choices { answers.has(encode(choice)[place]) }
+  prove every answer in answers.keys() {
+    any choice in choices { encode(choice)[place] == answer }
+  }
+
+  prove if answers.size > 1 { answers.keys()[0] != answers.keys()[1] }
+  answers.size
 }
 
 fn is_in_doubt(written: Code, place: Place, choices: [Voucher]) -> Bool {
