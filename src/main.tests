@@ -156,6 +156,21 @@ test "nothing is paid without the file of payments" with scenarios {
   })
 }
 
+test "a damaged file of payments stops the run, and is left as it is" with scenarios {
+  (row, problem) = each(
+    (concat(["2027-01-07,1,PP,0,180,Ada"]), "line 2: the weight has to be from 0.01 to 327.67 kg"),
+    (concat(["2027-01-07,1,PP,2,180,Ad", [0xe9]]), "it isn't UTF-8"),
+  )
+  damaged = concat(["date,ticket,plastic,kg,naira,collector\n", row])
+  at_kiosk(() => {
+    write_file("paid.csv", damaged)
+    expect run_command("pay list.csv paid.csv 2G4-1-172-11") == refusal("paid.csv: {problem}")
+    preview = run_command("pay list.csv paid.csv --dry-run 2G4-1-172-11")
+    expect preview.exit_code == 2 and preview.stdout == ""
+    expect scenarios.read_file_bytes("paid.csv") == damaged
+  })
+}
+
 test "two clerks at once act as if one went first" with scenarios {
   second = each("zg4-1-172-11", "2G4-2-09H-87", "--dry-run 2G4-1-172-11")
   at_kiosk(
@@ -168,6 +183,21 @@ test "two clerks at once act as if one went first" with scenarios {
 
 test "whatever fails, all of a run's payments are recorded or none is" with scenarios {
   at_kiosk(() => scenarios.check_all_or_nothing("pay list.csv paid.csv 2G4-1-172-11 2G4-2-09H-87"))
+}
+
+test "an older file gains its column and the payment together, or neither" with scenarios {
+  older = "date,ticket,plastic,kg,naira\n2027-01-08,2,HDPE,3.05,610\n"
+  scenarios.run(main, autostart: false, files: [("list.csv", list), ("paid.csv", older)], () => {
+    scenarios.check_all_or_nothing("pay list.csv paid.csv 2G4-1-172-11")
+  })
+}
+
+test "a payment survives a power cut, even if the run refused another code" with scenarios {
+  at_kiosk(() => {
+    expect run_command("pay list.csv paid.csv 2G4-1-172-11 2G4-1").exit_code == 1
+    scenarios.power_loss()
+    expect answer_to("2G4-1-172-11").starts_with("ALREADY PAID ")
+  })
 }
 
 test "the clerk isn't told to pay if the payment can't be saved" with scenarios {

@@ -36,4 +36,5 @@ expect_lines 300 ': PAY ' answers
 expect_lines 900 ': ALREADY PAID ' answers
 expect_lines 1 ': PAY ₦45,037.50 to #300 Ada for 300.25 kg PET on 2027-01-08' answers
 expect_lines 300 '^2027-01-08,' paid.csv
+expect_lines 300 ',Ada$' paid.csv
 expect_lines 504000 ',PP,' paid.csv
