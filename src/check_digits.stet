@@ -26,22 +26,7 @@ spec fn as_number(digits: Digits) -> Int {
   ((day * 32 + digits[3]) * 32768 + weight) * 100 + digits[7] * 10 + digits[8]
 }
 
-proof fn valid_codes_leave_one(voucher: Voucher) {
-  claim as_number(digits_of(voucher)) % 97 == 1
-
-  packed = (voucher.day * 32 + voucher.plastic.resin) * 32768 + voucher.weight
-  digits = digits_of(voucher)
-  prove digits[0] * 1024 + digits[1] * 32 + digits[2] == voucher.day
-  prove digits[4] * 1024 + digits[5] * 32 + digits[6] == voucher.weight
-  prove digits[7] * 10 + digits[8] == check_number(voucher)
-  prove as_number(digits) == packed * 100 + check_number(voucher)
-  check_makes_one(packed * 100)
-}
-
-proof fn check_makes_one(n: Int) {
-  require n >= 0
-  claim (n + 98 - n % 97) % 97 == 1
-}
+proof fn valid_codes_leave_one(voucher: Voucher) { claim as_number(digits_of(voucher)) % 97 == 1 }
 
 proof fn codes_spell_digits(voucher: Voucher) {
   claim every at in 0..code_size { digit(encode(voucher)[at]) == digits_of(voucher)[at] }
@@ -64,13 +49,8 @@ spec fn place_value(at: Int) -> Int {
 
 proof fn no_change_is_a_multiple(change: Int, at: Int) {
   require -32 < change < 32, change != 0, 0 <= at < code_size
-  claim (change * place_value(at)) % 97 != 0 by { cases at }
-  claim if at < 8 { (change * (place_value(at) - place_value(at + 1))) % 97 != 0 } by { cases at }
-}
-
-proof fn same_remainder(a: Int, b: Int) {
-  require a >= 0, b >= 0, a % 97 == 1, b % 97 == 1
-  claim (a - b) % 97 == 0
+  claim (change * place_value(at)) % 97 != 0
+  claim if at < 8 { (change * (place_value(at) - place_value(at + 1))) % 97 != 0 }
 }
 
 proof fn wrong_digit_shows(a: Digits, b: Digits, at: Int) {
@@ -78,9 +58,8 @@ proof fn wrong_digit_shows(a: Digits, b: Digits, at: Int) {
   require every other in 0..code_size { other == at or a[other] == b[other] }
   claim a[at] == b[at]
 
-  prove as_number(a) - as_number(b) == (a[at] - b[at]) * place_value(at) by { cases at }
+  prove as_number(a) - as_number(b) == (a[at] - b[at]) * place_value(at)
 
-  same_remainder(as_number(a), as_number(b))
   if a[at] != b[at] { no_change_is_a_multiple(a[at] - b[at], at) }
 }
 
@@ -90,12 +69,8 @@ proof fn swap_shows(a: Digits, b: Digits, at: Int) {
   require every other in 0..code_size { other == at or other == at + 1 or a[other] == b[other] }
   claim a[at] == b[at]
 
-  prove as_number(a) - as_number(b)
-      == (a[at] - b[at]) * (place_value(at) - place_value(at + 1)) by {
-    cases at
-  }
+  prove as_number(a) - as_number(b) == (a[at] - b[at]) * (place_value(at) - place_value(at + 1))
 
-  same_remainder(as_number(a), as_number(b))
   if a[at] != b[at] { no_change_is_a_multiple(a[at] - b[at], at) }
 }
 

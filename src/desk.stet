@@ -198,8 +198,6 @@ fn identify(written: Code, list: [Weighing], payments: [Payment]) -> Reading {
   if decode(written) is not none { return readings.interpret(written, []) }
 
   known = list.map(weighing => weighing.voucher) + payments.map(paid => paid.voucher)
-  prove every row in list { known.has(row.voucher) }
-  prove every paid in payments { known.has(paid.voucher) }
   prove every voucher in known { is_known(voucher, list, payments) }
   prove every voucher: Voucher { known.has(voucher) == is_known(voucher, list, payments) }
   prove every voucher: Voucher {
@@ -303,15 +301,6 @@ proof fn one_is_left(weighing: Weighing, list: [Weighing], payments: [Payment]) 
       and is_unchanged(paid, list)
   }
 
-  prove every paid in own {
-    any row in rows { row.ticket == paid.ticket }
-  }
-
-  prove every paid in own { tickets.has(paid.ticket) }
-  prove rows.has(weighing)
-  prove tickets.has(weighing.ticket)
-  prove pays_each_once(own)
-  prove own.all_distinct(paid => paid.ticket)
   pigeonhole(own, paid => paid.ticket, tickets)
 }
 

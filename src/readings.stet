@@ -50,12 +50,9 @@ pub fn interpret(written: Code, known: [Voucher]) -> Reading {
   choices = possible_vouchers(written, known)
   if choices is [only] and is_likely_copy(written, encode(only)) { return :repaired(only) }
 
-  prove every voucher in choices { encode(voucher) != written } by {
-    codes.every_code_decodes(voucher)
-  }
+  prove every voucher in choices { encode(voucher) != written }
 
   prove if choices.size > 1 { encode(choices[0]) != encode(choices[1]) } by {
-    codes.every_code_decodes(choices[0])
     codes.every_code_decodes(choices[1])
   }
 
@@ -116,8 +113,6 @@ fn place_to_ask(written: Code, choices: [Voucher]) -> Place? {
     if differ_at(choices, at) { result is some(place) and differ_at(choices, place) }
   }
 
-  prove every at in 0..code_size { codes.places[at] == at }
-  prove every at in 0..code_size { codes.places.has(at) }
   prove every at in 0..code_size {
     if differ_at(choices, at) { is_in_doubt(written, at, choices) }
   }

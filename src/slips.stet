@@ -59,10 +59,6 @@ fn wrong_characters(written: Code, code: Code) -> Int {
 
   var count = 0
   for at in 0..code_size {
-    invariant every place in 0..code_size {
-      if is_wrong_at(written, code, place) { count <= Int(at > place) }
-    }
-
     if written[at] != code[at] { count += 1 }
   }
 
