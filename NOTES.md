@@ -6,6 +6,11 @@
   command asks whose voucher it is, and pays only the ticket that the clerk then names.
 - **What if a damaged code fits one unclaimed weighing, and also one that's paid?** The spec's rule
   on repairs would allow it, but it may be a second spelling of the paid voucher. For now it asks.
+- **How is a paid weighing recognized after the list is edited?** Nothing in a row is permanent. For
+  now it's by the collector's name with the code or the ticket, and a doubtful weighing isn't paid.
+  That can't follow a paid row whose code and ticket both change (a new date changes both), which is
+  paid as a new weighing. Nor can it tell apart two collectors who have the same name and code, once
+  they're renumbered. A serial number in the code and the list would settle both.
 - **Where does a voucher's value come from?** The spec gives no prices. For now each row of the
   weighing list has the price per kilogram that was agreed at the scale.
 
@@ -13,10 +18,12 @@
 1. A code that the old decoder accepts gives exactly the same day, plastic and weight, and is never
    repaired into another voucher.
 2. A damaged code is repaired only when it has a single reading, and that weighing is unclaimed.
-3. No voucher is paid twice, however it's spelled, in one run or in several.
+3. No voucher is paid twice, however it's spelled, in one run or in several, even if the list is
+   renumbered between them.
 4. Only a weighing on the list is paid, and for its own value.
 5. When the clerk is told to ask about a character, that character really is in doubt.
 6. The clerk is never told to pay until the payment has been recorded.
+7. ALREADY PAID is never said of a listed weighing because of a payment to somebody else.
 
 ## Other rules
 - A likely copy has at most two slips, in different places. A slip is a lookalike character, from the
@@ -30,9 +37,11 @@
 - A value is rounded to the nearest kobo, and half a kobo goes to the collector.
 - A payment follows its collector's name and its code when the list is renumbered. Whoever else gets
   its ticket, or has the same code, is still paid. Names have to match exactly.
-- A paid ticket stays paid if its row is corrected. If no row has a payment's name and code, or it
-  has no name, then no weighing with its code or its ticket is paid.
-- If a collector has two weighings with one code, and the paid one's row changes, neither is paid.
+- A paid ticket stays paid if its row is corrected, so one collector is never paid twice on a day's
+  ticket. If no row has a payment's name and code, or it has no name, then no weighing with its code
+  or its ticket is paid.
+- If a collector has two weighings with one code, the second is paid only while the list has a row
+  with the first payment's ticket, name, code and value.
 - The answer is ALREADY PAID if a payment fits that weighing alone and doesn't name somebody else.
   Any other weighing that a payment may have been for gets CHECK.
 - `pay` reads all of its input before it answers, and skips blank lines.
