@@ -44,12 +44,12 @@ unclear which weighing a payment was for, none that it could have been is paid, 
 
     2G4-5-0FM-52: CHECK the list: this may be the ₦600.00 paid to #5 Musa for 5.00 kg PP on 2027-01-08
 
-Find the weighing that was really paid. Put its row back if it was removed, or else make the payment's
-row agree with it, and enter the code again. Do that too if you change both the ticket and the code of
-a paid row, since it then looks like a new weighing, and would be paid.
+Find the weighing that was really paid. Put its row back if it was removed, or else make the
+payment's row agree with it, and enter the code again. Do that too if you change both the ticket and
+the code of a paid row, since it then looks like a new weighing, and would be paid.
 
-An older file of payments gains a `collector` column at its next payment. Its old rows have no names,
-so where two weighings share a paid code, both get CHECK until you fill in who was paid.
+An older file of payments gains a `collector` column at its next payment. Its old rows have no
+names, so where two weighings share a paid code, both get CHECK until you fill in who was paid.
 
 ## What's proved
 Codes:
@@ -59,44 +59,44 @@ Codes:
 - The check digits catch any one wrong character, and any two swapped neighbors. One such mistake in
   the code of a listed or paid voucher never gets a different code paid.
 - A damaged code is paid only if it's a likely copy of that weighing's code, and couldn't be a copy
-  of any other that's listed or paid. Which copies count as likely or possible is only tested, except
-  that one swap is always likely, and one wrong character always possible.
+  of any other that's listed or paid. Which copies count as likely or possible is only tested,
+  except that one swap is always likely, and one wrong character always possible.
 - A character is asked about only if no code has it in that place, or a voucher that the code may be
   has another there. The choices are just the listed or paid vouchers that it may be, and if there
   are several, they don't all have the same character there.
 
 Payments, for any list, and so however it's been edited:
 - Only a weighing on the list is paid, and its payment has its ticket, name, code and value.
-- No name is paid for a code more often than the list has that name with that code. This takes a file
-  in which no name has a day's ticket twice, and a run always keeps it that way.
-- A paid code is paid again only if the clerk names a ticket, and the list still has another weighing
-  with the paid name and code. A paid ticket is paid again only to another name, and only if the list
-  still has the paid name and code.
-- A weighing is paid if the code has that one reading, no payment may have been for it, and either its
-  ticket is named, or none is and it's the only one with that code.
+- No name is paid for a code more often than the list has that name with that code. This takes a
+  file in which no name has a day's ticket twice, and a run always keeps it that way.
+- A paid code is paid again only if the clerk names a ticket, and the list still has another
+  weighing with the paid name and code. A paid ticket is paid again only to another name, and only
+  if the list still has the paid name and code.
+- A weighing is paid if the code has that one reading, no payment may have been for it (by the rules
+  in NOTES.md), and either its ticket is named, or none is and it's the only one with that code.
 - A value is the weight times the price, to the nearest kobo. A list has each day's ticket once.
 
 Answers:
-- ALREADY PAID is said only if each weighing that the entry could mean has a payment with its code or
-  ticket, which names nobody else. The payment that's shown is on record.
+- ALREADY PAID is said only if each weighing that the entry could mean has a payment with its code
+  or ticket, which names nobody else. The payment that's shown is on record.
 - CHECK is said only of a payment that has no name, or whose row is no longer as it was paid.
 - NOT LISTED is said just when a code is valid, and neither file has it.
 - "ASK whose it is" is said only if the entry doesn't single out one weighing. It offers just the
   unclaimed weighings with that code, and there's at least one.
 - Apart from a dry run, no answer is printed until the file of payments has been updated.
 
-These proofs start from the rows and the entries as they were read, and end at which answer is chosen
-and which payments are added. They know a collector only by name.
+These proofs start from the rows and the entries as they were read, and end at which answer is
+chosen and which payments are added. They know a collector only by name.
 
 ## What's tested, or checked as it runs
 - That the new decoder accepts the same codes as the C one, with the same fields, is tested. It's
   also checked on every code that's entered, and a difference stops the run before anything is paid.
 - Repairs are tested against a model that tries every slip on the C decoder.
-- Random edits to the list between runs are tested against a model that knows which weighing each row
-  really is.
-- Also only tested: splitting what was typed into codes and tickets, reading the cells of both files,
-  writing the payments, the wording of the answers, runs at the same time, and crashes, power cuts
-  and a full disk.
+- Random edits to the list between runs are tested against a model that knows which weighing each
+  row really is.
+- Also only tested: splitting what was typed into codes and tickets, reading the cells of both
+  files, writing the payments, the wording of the answers, runs at the same time, and crashes, power
+  cuts and a full disk.
 
 Two mistakes can happen to make another valid code, which is then taken as written, as the old
 decoder would take it. So a PAY line names the collector.
