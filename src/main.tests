@@ -117,6 +117,18 @@ test "a collector who is given a paid ticket's number is still paid" with scenar
   })
 }
 
+test "a paid weighing isn't paid again after it's both corrected and renumbered" with scenarios {
+  at_kiosk(() => {
+    write_list(["1,Amina,PET,12.50"])
+    expect answer_to("2G4-1-172-11").starts_with("PAY ")
+    write_list(["1,Amina,PET,12.79"])
+    expect answer_to("2G4-1-17Z-21").starts_with("ALREADY PAID ")
+    write_list(["1,Tunde,HDPE,3.05", "2,Amina,PET,12.79"])
+    expect answer_to("2G4-1-17Z-21")
+      == "CHECK the list: this may be the ₦1,500.00 paid to #1 Amina for 12.50 kg PET on 2027-01-08\n"
+  })
+}
+
 test "an older payment holds up equal weighings until its name is filled in" with scenarios {
   at_kiosk(() => {
     write_list(["4,Bisi,PP,5", "5,Musa,PP,5"])
