@@ -2,7 +2,8 @@
 
 import ./codes { Code, decode, encode }
 import ./payments {
-  Payment, belongs_to, has_ticket_of, is_cleared, is_record_of, is_still_listed, is_unchanged,
+  Payment, belongs_to, has_name_of, has_ticket_of, is_cleared, is_record_of, is_still_listed,
+  is_unchanged,
 }
 import ./readings { Question, Reading }
 import ./slips { is_likely_copy, is_possible_copy }
@@ -104,6 +105,13 @@ fn decide(entry: Entry, list: [Weighing], payments: [Payment]) -> Outcome {
           and is_still_listed(paid, list)
           and (paid.collector != weighing.collector or is_unchanged(paid, list))
       }
+    }
+  }
+
+  // Nobody is paid for a weighing while the list has lost one that they were paid for that day.
+  claim if result is :pay(weighing) {
+    every paid in payments {
+      if has_name_of(paid, weighing) { is_still_listed(paid, list) }
     }
   }
 

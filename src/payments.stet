@@ -76,6 +76,13 @@ pub spec fn has_ticket_of(paid: Payment, weighing: Weighing) -> Bool {
   paid.voucher.day == weighing.voucher.day and paid.ticket == weighing.ticket
 }
 
+// Like a ticket, a name only links a payment to the weighings of its own day.
+pub spec fn has_name_of(paid: Payment, weighing: Weighing) -> Bool {
+  paid.voucher.day == weighing.voucher.day
+    and paid.collector.size > 0
+    and paid.collector == weighing.collector
+}
+
 // The payment has a name, and the list has a weighing with that name and its code.
 pub spec fn is_still_listed(paid: Payment, list: [Weighing]) -> Bool {
   paid.collector.size > 0 and any row in list {

@@ -80,7 +80,7 @@ test "however the list is renumbered, each weighing is paid once and told the tr
 
 type Step = hand_in(Id) | renumber(Renumbering) | correct(Id, Correction)
 
-test "no edit gets a weighing paid again, while it keeps its code or its ticket" (
+test "no edit gets a weighing paid again, while it keeps its code, its ticket or its name" (
   steps: List<Step>,
 ) {
   var kiosk = Kiosk { rows: first_list }, history = List<(Id, Weighing)>()
@@ -91,7 +91,9 @@ test "no edit gets a weighing paid again, while it keeps its code or its ticket"
       :hand_in(id) => if kiosk.hand_in(id) is :pay(now) {
         expect now == kiosk.rows[id] and not kiosk.removed.has(id)
         for (earlier_id, then) in history {
-          expect earlier_id != id or (then.voucher != now.voucher and then.ticket != now.ticket)
+          if earlier_id != id { continue }
+          expect then.voucher != now.voucher and then.ticket != now.ticket
+          expect then.collector != now.collector
         }
 
         history.push((id, now))
