@@ -8,9 +8,10 @@
   on repairs would allow it, but it may be a second spelling of the paid voucher. For now it asks.
 - **How is a paid weighing recognized after the list is edited?** Nothing in a row is permanent. For
   now it's by the collector's name with the code or the ticket, and a doubtful weighing isn't paid.
-  That can't follow a paid row whose code and ticket both change (a new date changes both), which is
-  paid as a new weighing. Nor can it tell apart two collectors who have the same name and code, once
-  they're renumbered. A serial number in the code and the list would settle both.
+  That can't follow a paid row whose date changes, or whose name, code and ticket all do, which is
+  paid as a new weighing. Nor can it tell apart two rows that have the same name and code, once
+  they're renumbered or one is renamed, so the paid one may be paid in place of the other. A serial
+  number in the code and the list would settle both.
 - **Where does a voucher's value come from?** The spec gives no prices. For now each row of the
   weighing list has the price per kilogram that was agreed at the scale.
 
@@ -39,9 +40,9 @@
   its ticket, or has the same code, is still paid. Names have to match exactly.
 - A paid ticket stays paid if its row is corrected, so one collector is never paid twice on a day's
   ticket. If no row has a payment's name and code, or it has no name, then no weighing with its code
-  or its ticket is paid.
+  or its ticket is paid, and nor is any that has its name on that day.
 - If a collector has two weighings with one code, the second is paid only while the list has a row
   with the first payment's ticket, name, code and value.
-- The answer is ALREADY PAID if a payment fits that weighing alone and doesn't name somebody else.
-  Any other weighing that a payment may have been for gets CHECK.
+- The answer is ALREADY PAID if a payment fits that weighing alone, has its code or ticket, and
+  doesn't name somebody else. Any other weighing that a payment may have been for gets CHECK.
 - `pay` reads all of its input before it answers, and skips blank lines.

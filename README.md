@@ -45,8 +45,9 @@ unclear which weighing a payment was for, none that it could have been is paid, 
     2G4-5-0FM-52: CHECK the list: this may be the ₦600.00 paid to #5 Musa for 5.00 kg PP on 2027-01-08
 
 Find the weighing that was really paid. Put its row back if it was removed, or else make the
-payment's row agree with it, and enter the code again. Do that too if you change both the ticket and
-the code of a paid row, since it then looks like a new weighing, and would be paid.
+payment's row agree with it, and enter the code again. Until then, that collector's other weighings
+of the day may get CHECK too. It's safest to correct a payment whenever you correct its row, because
+a paid row that gets a new date looks like a new weighing, and would be paid.
 
 An older file of payments gains a `collector` column at its next payment. Its old rows have no
 names, so where two weighings share a paid code, both get CHECK until you fill in who was paid.
@@ -72,6 +73,7 @@ Payments, for any list, and so however it's been edited:
 - A paid code is paid again only if the clerk names a ticket, and the list still has another
   weighing with the paid name and code. A paid ticket is paid again only to another name, and only
   if the list still has the paid name and code.
+- A name isn't paid while it has a payment for that day whose name and code are no longer listed.
 - A weighing is paid if the code has that one reading, no payment may have been for it (by the rules
   in NOTES.md), and either its ticket is named, or none is and it's the only one with that code.
 - A value is the weight times the price, to the nearest kobo. A list has each day's ticket once.

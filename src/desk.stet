@@ -145,14 +145,14 @@ fn decide(entry: Entry, list: [Weighing], payments: [Payment]) -> Outcome {
     }
   }
 
-  // A code with one reading is paid if just one weighing has it, and neither it nor that ticket has
-  // been paid.
+  // A code with one reading is paid if just one weighing has it, neither it nor that ticket has
+  // been paid, and the list still has whatever else its collector was paid for that day.
   claim every weighing in list {
     if codes.read(entry.spelling) is some(written)
         and stands_for(written, weighing.voucher, list, payments)
         and entry.ticket is none
         and list.count(other => other.voucher == weighing.voucher) == 1
-        and is_untouched(weighing, payments) {
+        and is_untouched(weighing, list, payments) {
       result == :pay(weighing)
     }
   }
@@ -270,9 +270,11 @@ proof fn one_mistake_is_harmless(
   }
 }
 
-spec fn is_untouched(weighing: Weighing, payments: [Payment]) -> Bool {
+spec fn is_untouched(weighing: Weighing, list: [Weighing], payments: [Payment]) -> Bool {
   every paid in payments {
-    paid.voucher != weighing.voucher and not has_ticket_of(paid, weighing)
+    paid.voucher != weighing.voucher
+      and not has_ticket_of(paid, weighing)
+      and (is_still_listed(paid, list) or not has_name_of(paid, weighing))
   }
 }
 

@@ -79,6 +79,22 @@ test "a weighing that can't be told from a paid one is left for the owner to che
     == [:pay(unnamed), :may_be_paid(Payment.of(unnamed))]
 }
 
+test "a paid row that's gone holds up only its own collector's weighings of that day" {
+  (own, tunde, tomorrow) = (
+    row(2, heavier),
+    Weighing { ..row(3, lighter), collector: "Tunde" },
+    row(1, Voucher { ..sack, day: 2565 }),
+  )
+  list = [own, tunde, tomorrow]
+  lines = list.map(weighing => codes.show(encode(weighing.voucher)))
+  expect hand_in(lines, list, [paid(1, sack)])
+    == [:may_be_paid(paid(1, sack)), :pay(tunde), :pay(tomorrow)]
+
+  // Putting the row back, or correcting the payment, settles it.
+  expect hand_in(["2G4-1-17Z-21"], [row(1, sack), own], [paid(1, sack)]) == [:pay(own)]
+  expect hand_in(["2G4-1-17Z-21"], [own], [paid(2, heavier)]) == [:already_paid(paid(2, heavier))]
+}
+
 test "a code isn't called paid while one of its weighings is in doubt" {
   list = [row(1, sack), row(2, sack), row(3, heavier)]
   expect hand_in(["2G4-1-172-11"], list, [paid(1, sack), paid(2, heavier)])

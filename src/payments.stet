@@ -18,20 +18,22 @@ pub fn Payment.of(weighing: Weighing) -> Payment {
 
 // The list may have been edited since this was paid, so neither its ticket nor its code is enough
 // to find its row. A weighing that has one of them is in doubt until the collector's name clears
-// it.
+// it. If the row can't be found, it may have lost both, so the name is enough for doubt too.
 pub fn Payment.may_be_for(self, weighing: Weighing, list: [Weighing]) -> Bool {
   claim result == not is_cleared(weighing, self, list)
 
-  has_ticket = weighing.voucher.day == @voucher.day and weighing.ticket == @ticket
-  if not has_ticket and weighing.voucher != @voucher { return false }
+  if weighing.voucher.day != @voucher.day { return false }
+  (has_ticket, has_code) = (weighing.ticket == @ticket, weighing.voucher == @voucher)
+  has_name = not @collector.is_empty() and weighing.collector == @collector
+  if not (has_ticket or has_code or has_name) { return false }
 
   is_found = list.any(row => row.voucher == @voucher and row.collector == @collector)
   if @collector.is_empty() or not is_found { return true }
-  if weighing.collector != @collector { return false }
+  if not has_name { return false }
 
   // This collector's own ticket may have had its weight corrected. Their other weighings with this
   // code are cleared only if the row that was paid is unchanged.
-  has_ticket or not list.any(row => Payment.of(row) == self)
+  has_ticket or (has_code and not list.any(row => Payment.of(row) == self))
 }
 
 pub fn Payment.is_surely_for(self, weighing: Weighing, list: [Weighing]) -> Bool {
@@ -45,12 +47,16 @@ pub fn Payment.is_surely_for(self, weighing: Weighing, list: [Weighing]) -> Bool
     result == not is_cleared(weighing, self, list)
   }
 
-  (@collector.is_empty() or @collector == weighing.collector)
+  // A name alone isn't enough, since the paid row may have been removed and this one added.
+  (weighing.ticket == @ticket or weighing.voucher == @voucher)
+    and (@collector.is_empty() or @collector == weighing.collector)
     and list.all(row => @may_be_for(row, list) == (row == weighing))
 }
 
 // The payment was for some other weighing.
 pub spec fn is_cleared(weighing: Weighing, paid: Payment, list: [Weighing]) -> Bool {
+  if has_name_of(paid, weighing) and not is_still_listed(paid, list) { return false }
+
   is_someone_elses = is_still_listed(paid, list) and paid.collector != weighing.collector
   if has_ticket_of(paid, weighing) { return is_someone_elses }
   paid.voucher != weighing.voucher
