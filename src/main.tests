@@ -129,6 +129,18 @@ test "a paid weighing isn't paid again after it's both corrected and renumbered"
   })
 }
 
+test "on the next day's list, a named ticket isn't answered with another's payment" with scenarios {
+  at_kiosk(() => {
+    write_list(["4,Bisi,PP,5", "5,Musa,PP,5", "6,Obi,PP,5"])
+    expect run_command("pay list.csv paid.csv '2G4-5-0FM-52#5' '2G4-5-0FM-52#6'").exit_code == 0
+    write_file("list.csv", "date,ticket,collector,plastic,kg,naira_per_kg\n2027-01-09,1,Ada,PP,1,9")
+    expect answer_to("2G4-5-0FM-52#4")
+      == "CHECK the list: this may be the ₦600.00 paid to #5 Musa for 5.00 kg PP on 2027-01-08\n"
+    expect answer_to("2G4-5-0FM-52#6")
+      == "ALREADY PAID ₦600.00 to #6 Obi for 5.00 kg PP on 2027-01-08\n"
+  })
+}
+
 test "an older payment holds up equal weighings until its name is filled in" with scenarios {
   at_kiosk(() => {
     write_list(["4,Bisi,PP,5", "5,Musa,PP,5"])
