@@ -349,6 +349,16 @@ fn redeem(voucher: Voucher, ticket: Ticket?, list: [Weighing], payments: [Paymen
       })
   }
 
+  // Where the list can't say whose a code is, the holder of a ticket is told ALREADY PAID just when
+  // that ticket has been paid for it, and is shown that payment.
+  claim if ticket is some(named) and not list.any(row => row.voucher == voucher) {
+    if result is :already_paid(shown) {
+      shown.ticket == named
+    } else {
+      not payments.any(paid => paid.voucher == voucher and paid.ticket == named)
+    }
+  }
+
   // CHECK is said only of a payment that has no name, or whose row has changed.
   claim if result is :may_be_paid(paid) {
     payments.has(paid)
