@@ -45,4 +45,6 @@
   with the first payment's ticket, name, code and value.
 - The answer is ALREADY PAID if a payment fits that weighing alone, has its code or ticket, and
   doesn't name somebody else. Any other weighing that a payment may have been for gets CHECK.
+- A paid code that isn't on the list gets ALREADY PAID. If a ticket is named, it's that ticket's
+  payment that's shown, and if there's none the answer is CHECK.
 - `pay` reads all of its input before it answers, and skips blank lines.

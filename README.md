@@ -49,6 +49,9 @@ payment's row agree with it, and enter the code again. Until then, that collecto
 of the day may get CHECK too. It's safest to correct a payment whenever you correct its row, because
 a paid row that gets a new date looks like a new weighing, and would be paid.
 
+A voucher from an earlier day is paid from that day's list. On another list it gets NOT LISTED, or if
+its code has been paid, ALREADY PAID. If that shows another collector, add the ticket to the code.
+
 An older file of payments gains a `collector` column at its next payment. Its old rows have no
 names, so where two weighings share a paid code, both get CHECK until you fill in who was paid.
 
@@ -79,8 +82,9 @@ Payments, for any list, and so however it's been edited:
 - A value is the weight times the price, to the nearest kobo. A list has each day's ticket once.
 
 Answers:
-- ALREADY PAID is said only if each weighing that the entry could mean has a payment with its code
-  or ticket, which names nobody else. The payment that's shown is on record.
+- ALREADY PAID is said only if each listed weighing that the entry could mean has a payment with its
+  code or ticket, which names nobody else. The payment that's shown is on record. If the code isn't
+  listed, it's a payment for that code, and for the ticket if one is named.
 - CHECK is said only of a payment that has no name, or whose row is no longer as it was paid.
 - NOT LISTED is said just when a code is valid, and neither file has it.
 - "ASK whose it is" is said only if the entry doesn't single out one weighing. It offers just the

@@ -362,9 +362,11 @@ fn redeem(voucher: Voucher, ticket: Ticket?, list: [Weighing], payments: [Paymen
   // CHECK is said only of a payment that has no name, or whose row has changed.
   claim if result is :may_be_paid(paid) {
     payments.has(paid)
-      and (any weighing in list {
-        weighing.voucher == voucher and not is_cleared(weighing, paid, list)
-      })
+      and if list.any(row => row.voucher == voucher) {
+        list.any(row => row.voucher == voucher and not is_cleared(row, paid, list))
+      } else {
+        paid.voucher == voucher and ticket is not none
+      }
       and not (has_distinct_tickets(list) and paid.collector.size > 0 and is_unchanged(paid, list))
   }
 
@@ -380,9 +382,12 @@ fn redeem(voucher: Voucher, ticket: Ticket?, list: [Weighing], payments: [Paymen
       }
   }
 
+  // This may be an earlier day's code, which several collectors had.
   if not list.any(row => row.voucher == voucher) {
-    paid = payments.first_where(paid => paid.voucher == voucher) else return :not_listed(voucher)
-    return :already_paid(paid)
+    earlier = payments.filter(paid => paid.voucher == voucher)
+    first = earlier.first() else return :not_listed(voucher)
+    own = earlier.first_where(paid => ticket is none or ticket == paid.ticket)
+    return :already_paid(own else return :may_be_paid(first))
   }
 
   meant = list.filter(row => row.voucher == voucher and (ticket is none or ticket == row.ticket))
