@@ -93,6 +93,15 @@ fn answer_to(entry: Str) -> Text {
   run_command("pay list.csv paid.csv '{entry}'").stdout.cut(' ').1 else ""
 }
 
+test "when one character can't tell three codes apart, it asks about another too" with scenarios {
+  at_kiosk(() => {
+    write_list(["1,Amina,PET,16.81", "2,Tunde,PET,13.93", "3,Ngozi,PET,16.84"])
+    expect answer_to("2G4-1-1MH-67")
+      == "ASK about character 6, in the weight, and character 7, in the weight: are they "
+        + "M and H (2G4-1-1MH-76) or B and H (2G4-1-1BH-67) or M and M (2G4-1-1MM-67)?\n"
+  })
+}
+
 test "after equal weighings are renumbered, each collector is still paid once" with scenarios {
   at_kiosk(() => {
     write_list(["4,Bisi,PP,5", "5,Musa,PP,5"])
