@@ -33,7 +33,7 @@ pub fn interpret(written: Code, known: [Voucher]) -> Reading {
 
   claim if result is :in_doubt(question) { is_worth_asking(question, written, known) }
 
-  // A question offers just the vouchers that the code may be, and its answer rules some out.
+  // A question offers just the vouchers that the code may be, and its answer leaves just one.
   claim if result is :in_doubt(question) {
     narrows_down(question, written) and every voucher: Voucher {
       question.choices.has(voucher)
@@ -74,12 +74,14 @@ spec fn is_worth_asking(question: Question, written: Code, known: [Voucher]) -> 
   }
 }
 
-// The character is in doubt, and if there are several choices, they don't all have the same one.
+// The character is in doubt, and no two choices have the same one.
 pub spec fn narrows_down(question: Question, written: Code) -> Bool {
   place = question.place
   (not codes.can_appear(written[place], place)
       or any choice in question.choices { encode(choice)[place] != written[place] })
-    and (question.choices.size <= 1 or differ_at(question.choices, place))
+    and every a in question.choices {
+      every b in question.choices { a == b or encode(a)[place] != encode(b)[place] }
+    }
 }
 
 spec fn differ_at(choices: [Voucher], place: Place) -> Bool {

@@ -67,8 +67,9 @@ test "it matches trying every slip on the old decoder" (
     :in_doubt(asked) = found else panic("it should have asked")
     expect Set.of(asked.choices) == fits
 
-    // The answer rules out a choice, or corrects what was written.
+    // The answer leaves one choice, or corrects what was written.
     answers = Set.of(fits.map(choice => encode(choice)[asked.place]))
-    expect if fits.size > 1 { answers.size > 1 } else { not answers.has(written[asked.place]) }
+    expect answers.size == fits.size
+    expect fits.size > 1 or not answers.has(written[asked.place])
   }
 }
