@@ -28,7 +28,8 @@ of payments. Make that file once, and keep using it. Type `?` for a character th
     2G4-1-112-11: ASK about character 6, in the weight: is it 7 (2G4-1-172-11) or 1 (2G4-1-110-11)?
     2G4-5-0FM-52: ASK whose it is, and add the ticket to the code: #4 Bisi or #5 Musa
 
-Characters are counted without the hyphens. When the collector has answered, enter the code again.
+Characters are counted without the hyphens. If one can't tell all the choices apart, the question
+names more. When the collector has answered, enter the code that's shown beside their answer.
 
     $ tmp/voucher pay example/weighings.csv tmp/paid.csv 2G4-1-172-11 '2G4-5-0FM-52#5'
     2G4-1-172-11: PAY ₦1,875.00 to #1 Amina for 12.50 kg PET on 2027-01-08
@@ -66,8 +67,8 @@ Codes:
   of any other that's listed or paid. Which copies count as likely or possible is only tested,
   except that one swap is always likely, and one wrong character always possible.
 - A character is asked about only if no code has it in that place, or a voucher that the code may be
-  has another there. The choices are just the listed or paid vouchers that it may be, and if there
-  are several, they don't all have the same character there.
+  has another there. The choices are just the listed or paid vouchers that it may be, and no two of
+  them have the same characters in the places that are asked about.
 
 Payments, for any list, and so however it's been edited:
 - Only a weighing on the list is paid, and its payment has its ticket, name, code and value.

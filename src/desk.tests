@@ -27,7 +27,7 @@ test "two spellings of a voucher make one payment, in either order" {
 }
 
 test "a damaged copy of a paid voucher doesn't claim another weighing that it fits" {
-  question = Question { place: 6, choices: [heavier, sack] }
+  question = Question { places: [6], choices: [heavier, sack] }
   var list: List<Weighing> = [row(2, heavier)]
   if each(true, false) { list.push(row(1, sack)) }
   expect hand_in(["2G4-1-17Z-71"], list, [paid(1, sack)]) == [:ask_character(question)]

@@ -6,8 +6,9 @@ import ./vouchers { Voucher }
 
 pub type Reading = exact(Voucher) | repaired(Voucher) | in_doubt(Question) | no_fit
 
-// The character to ask about, and the vouchers that the code may be, if there are any.
-pub data Question { place: Place, choices: List<Voucher> }
+// The characters to ask about, and the vouchers that the code may be, if there are any. One
+// character is enough unless there are three choices or more.
+pub data Question { places: List<Place>, choices: List<Voucher> }
 
 // `known` has to include the vouchers that are already paid. Otherwise a damaged copy of one could
 // be repaired into somebody else's.
@@ -57,7 +58,9 @@ pub fn interpret(written: Code, known: [Voucher]) -> Reading {
   }
 
   place = place_to_ask(written, choices) else return :no_fit
-  :in_doubt(Question { place, choices })
+  places = with_tie_breakers(place, choices)
+  prove every at in places { is_in_doubt(written, at, choices) }
+  :in_doubt(Question { places, choices })
 }
 
 pub spec fn is_only_reading(voucher: Voucher, written: Code, known: [Voucher]) -> Bool {
@@ -68,20 +71,30 @@ pub spec fn is_only_reading(voucher: Voucher, written: Code, known: [Voucher]) -
 
 // No code has this character there, or a voucher that this may be has another.
 spec fn is_worth_asking(question: Question, written: Code, known: [Voucher]) -> Bool {
-  place = question.place
-  not codes.can_appear(written[place], place) or any voucher in known {
-    is_possible_copy(written, encode(voucher)) and encode(voucher)[place] != written[place]
+  every place in question.places {
+    not codes.can_appear(written[place], place) or any voucher in known {
+      is_possible_copy(written, encode(voucher)) and encode(voucher)[place] != written[place]
+    }
   }
 }
 
-// The character is in doubt, and no two choices have the same one.
+// Each character is in doubt and rules out a choice, and no two choices have the same answer.
 pub spec fn narrows_down(question: Question, written: Code) -> Bool {
-  place = question.place
-  (not codes.can_appear(written[place], place)
-      or any choice in question.choices { encode(choice)[place] != written[place] })
-    and every a in question.choices {
-      every b in question.choices { a == b or encode(a)[place] != encode(b)[place] }
+  question.places.size > 0
+    and tells_apart(question.places, question.choices)
+    and every place in question.places {
+      (not codes.can_appear(written[place], place)
+          or any choice in question.choices { encode(choice)[place] != written[place] })
+        and (question.choices.size <= 1 or differ_at(question.choices, place))
     }
+}
+
+spec fn tells_apart(places: [Place], choices: [Voucher]) -> Bool {
+  every a in choices {
+    every b in choices {
+      a == b or any place in places { encode(a)[place] != encode(b)[place] }
+    }
+  }
 }
 
 spec fn differ_at(choices: [Voucher], place: Place) -> Bool {
@@ -122,6 +135,43 @@ fn place_to_ask(written: Code, choices: [Voucher]) -> Place? {
   codes.places
     .filter(place => is_in_doubt(written, place, choices))
     .max_by(place => answer_count(choices, place))
+}
+
+// Adds each place that separates two choices which would otherwise have the same answer.
+fn with_tie_breakers(first: Place, choices: [Voucher]) -> List<Place> {
+  claim result.has(first) and tells_apart(result, choices)
+  claim every place in result { place == first or differ_at(choices, place) }
+
+  var asked: List<Place> = [first]
+  for place in 0..code_size {
+    invariant asked.has(first)
+    invariant every at in asked { at == first or differ_at(choices, at) }
+    invariant every a in choices {
+      every b in choices {
+        if is_tie(a, b, asked) {
+          every at in 0..place { encode(a)[at] == encode(b)[at] }
+        }
+      }
+    }
+
+    breaks_a_tie = choices.any(
+      a => choices.any(b => is_tie(a, b, asked) and encode(a)[place] != encode(b)[place])
+    )
+    if breaks_a_tie { asked.push(place) }
+  }
+
+  prove every a in choices { decode(encode(a)) == a } by { codes.every_code_decodes(a) }
+  prove every a in choices {
+    every b in choices {
+      if is_tie(a, b, asked) { encode(a) == encode(b) }
+    }
+  }
+
+  asked
+}
+
+fn is_tie(a: Voucher, b: Voucher, asked: [Place]) -> Bool {
+  asked.all(place => encode(a)[place] == encode(b)[place])
 }
 
 fn answer_count(choices: [Voucher], place: Place) -> Int {

@@ -8,7 +8,7 @@ const lighter = Voucher { ..sack, weight: 1056 }                 // 2G4-1-110-11
 fn reading(text: Str, known: [Voucher]) -> Reading { interpret(code_of(text), known) }
 
 fn question(place: Place, take choices: List<Voucher>) -> Reading {
-  :in_doubt(Question { place, choices })
+  :in_doubt(Question { places: [place], choices })
 }
 
 test "a valid code is never repaired, even if it isn't known" {
@@ -68,8 +68,9 @@ test "it matches trying every slip on the old decoder" (
     expect Set.of(asked.choices) == fits
 
     // The answer leaves one choice, or corrects what was written.
-    answers = Set.of(fits.map(choice => encode(choice)[asked.place]))
+    answers = Set.of(fits.map(choice => asked.places.map(place => encode(choice)[place])))
     expect answers.size == fits.size
-    expect fits.size > 1 or not answers.has(written[asked.place])
+    expect fits.size > 1 or not answers.has(asked.places.map(place => written[place]))
+    expect 1 <= asked.places.size <= max(1, fits.size - 1)
   }
 }

@@ -37,15 +37,19 @@ fn advice(entry: Entry, outcome: Outcome) -> Text {
 // Each answer comes with its whole code, since the clerk can't confirm a character by typing the
 // same damaged code again.
 fn ask(question: Question) -> Text {
-  place = question.place
-  opening = "ASK about character {place + 1}, in the {part(place)}"
+  places = question.places
+  characters = places.map(place => "character {place + 1}, in the {part(place)}")
+  opening = "ASK about {characters.join(", and ")}"
   if question.choices.is_empty() { return "{opening}: no code has that there" }
 
-  answers = question.choices.map(choice => answer(encode(choice), place))
-  "{opening}: is it {answers.join(" or ")}?"
+  answers = question.choices.map(choice => answer(encode(choice), places))
+  "{opening}: {if places.size == 1 { "is it" } else { "are they" }} {answers.join(" or ")}?"
 }
 
-fn answer(code: Code, place: Place) -> Text { "{Char(code[place])} ({show(code)})" }
+fn answer(code: Code, places: [Place]) -> Text {
+  characters = places.map(place => "{Char(code[place])}")
+  "{characters.join(" and ")} ({show(code)})"
+}
 
 table part(place: Place) -> Str {
   0..=2 => "day"
