@@ -161,6 +161,20 @@ test "an older payment holds up equal weighings until its name is filled in" wit
   })
 }
 
+// Bisi's code is 2G4-1-0Q1-95. These two mistakes make it a likely copy of one from last year.
+test "ALREADY PAID says so when it rests on a guess at a damaged code" with scenarios {
+  at_kiosk(() => {
+    write_list(["1,Bisi,PET,7.37"])
+    write_file(
+      "paid.csv",
+      "date,ticket,plastic,kg,naira,collector\n2026-09-02,9,PET,7.59,900,Ada\n",
+    )
+    expect answer_to("2G4-1-0Q0-Q5")
+      == "ALREADY PAID ₦900.00 to #9 Ada for 7.59 kg PET on 2026-09-02 "
+        + "(the code is damaged, so this is only its likely reading)\n"
+  })
+}
+
 test "control characters and bad bytes aren't echoed" with scenarios {
   at_kiosk(() => {
     input = concat(["2G4-1-17", [each(0, 0x1b, 0xff)], "-11"])
