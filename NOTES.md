@@ -6,6 +6,9 @@
   command asks whose voucher it is, and pays only the ticket that the clerk then names.
 - **What if a damaged code fits one unclaimed weighing, and also one that's paid?** The spec's rule
   on repairs would allow it, but it may be a second spelling of the paid voucher. For now it asks.
+- **What if a damaged code fits only a paid weighing?** The spec repairs only to an unclaimed one.
+  For now the answer is ALREADY PAID, with a warning that it's only the likely reading. The other way
+  is to ask about a character first.
 - **How is a paid weighing recognized after the list is edited?** Nothing in a row is permanent. For
   now it's by the collector's name with the code or the ticket, and a doubtful weighing isn't paid.
   That can't follow a paid row whose date changes, or whose name, code and ticket all do, which is
@@ -18,7 +21,8 @@
 ## Rules that must always hold
 1. A code that the old decoder accepts gives exactly the same day, plastic and weight, and is never
    repaired into another voucher.
-2. A damaged code is repaired only when it has a single reading, and that weighing is unclaimed.
+2. A damaged code is paid only when it has a single reading, and that weighing is unclaimed. Any
+   answer that rests on such a reading says so.
 3. No voucher is paid twice, however it's spelled, in one run or in several, even if the list is
    renumbered between them.
 4. Only a weighing on the list is paid, and for its own value.

@@ -44,7 +44,8 @@ test "a payment is remembered by later runs" with scenarios {
 
     expect run_command("pay list.csv paid.csv 'zg4 l i72 11'") == CommandResult {
       exit_code: 1,
-      stdout: "zg4 l i72 11: ALREADY PAID ₦1,875.00 to #1 Amina for 12.50 kg PET on 2027-01-08\n",
+      stdout: "zg4 l i72 11: ALREADY PAID ₦1,875.00 to #1 Amina for 12.50 kg PET on 2027-01-08 "
+        + "(the code is damaged, so this is only its likely reading)\n",
     }
 
     expect read_file("paid.csv")

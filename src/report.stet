@@ -16,12 +16,19 @@ pub fn code_line(code: Str, weighing: Weighing) -> Text {
 }
 
 fn advice(entry: Entry, outcome: Outcome) -> Text {
+  if entry.exact_voucher() is not none { return verdict(outcome) }
+
+  verdict(outcome) + match outcome {
+    :pay(weighing) => " (repaired to {show(encode(weighing.voucher))})"
+    :already_paid(_) | :may_be_paid(_) | :ask_whose(_) =>
+      " (the code is damaged, so this is only its likely reading)"
+    :not_listed(_) | :ask_character(_) | :no_fit | :wrong_length => ""
+  }
+}
+
+fn verdict(outcome: Outcome) -> Text {
   match outcome {
-    :pay(weighing) => {
-      order = "PAY {naira(weighing.value)} to {holder(weighing)} for {weighing.voucher}"
-      if entry.exact_voucher() is not none { return order }
-      "{order} (repaired to {show(encode(weighing.voucher))})"
-    }
+    :pay(weighing) => "PAY {naira(weighing.value)} to {holder(weighing)} for {weighing.voucher}"
     :already_paid(paid) => "ALREADY PAID {naira(paid.value)} to {payee(paid)} for {paid.voucher}"
     :may_be_paid(paid) =>
       "CHECK the list: this may be the {naira(paid.value)} paid to {payee(paid)} for {paid.voucher}"
