@@ -219,6 +219,15 @@ test "a damaged file of payments stops the run, and is left as it is" with scena
   })
 }
 
+test "a heading that's there twice is refused before it spoils the file" with scenarios {
+  header = "date,ticket,plastic,kg,naira,collector, collector\n"
+  at_kiosk(() => {
+    write_file("paid.csv", header)
+    expect run_command("pay list.csv paid.csv 2G4-1-172-11").exit_code == 2
+    expect read_file("paid.csv") == header
+  })
+}
+
 test "two clerks at once act as if one went first" with scenarios {
   second = each("zg4-1-172-11", "2G4-2-09H-87", "--dry-run 2G4-1-172-11")
   at_kiosk(

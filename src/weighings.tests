@@ -18,6 +18,11 @@ test "columns may be in any order, among others" {
   expect "{list[0].voucher}" == "2.00 kg PP on 2027-01-08"
 }
 
+test "headings may have spaces around them, as cells may" {
+  list = parse("date, ticket, collector, plastic, kg, naira_per_kg\n2027-01-08, 1, Ada, PP, 2, 90")
+  expect "{list[0].voucher}" == "2.00 kg PP on 2027-01-08"
+}
+
 test "a value is rounded to the nearest kobo, and half a kobo goes to the collector" {
   expect parse_rows("2027-01-08,1,Ada,PP,0.01,100.49")[0].value == 1.00
   expect parse_rows("2027-01-08,1,Ada,PP,0.01,100.50")[0].value == 1.01
