@@ -49,3 +49,30 @@ test "any damaged file that's accepted can be added to" (position: u8, byte: u8?
   earlier = parse(text) catch _ { return }
   expect parse(append(text, [payment])) == earlier + [payment]
 }
+
+type Padding = bare | before | after
+
+fn padded(name: Str, padding: Padding) -> Text {
+  match padding {
+    :bare => name
+    :before => " {name}"
+    :after => "{name}\t"
+  }
+}
+
+test "however its headings are typed, a file is refused or else keeps what's added" (
+  paddings: [Padding; 5],
+  extras: List<(u8, Padding)>,
+) {
+  names: List<Text> = ["date", "ticket", "plastic", "kg", "naira", "collector", "note", ""]
+  more = extras.first_items(3).map(((pick, padding)) => padded(names[Int(pick) % 8], padding))
+  headings = [0, 1, 2, 3, 4].map(at => padded(names[at], paddings[at])) + more
+  text = "{headings.join(",")}\n"
+  _ = parse(text) catch _ {
+    // The only fault that such a header can have is a repeated name.
+    expect Set.of(headings.map(heading => heading.trim())).size < headings.size
+    return
+  }
+
+  expect parse(append(text, [payment])) == [payment]
+}
