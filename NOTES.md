@@ -39,6 +39,7 @@
 - A ticket after a code only chooses among weighings that have that code. It never settles a repair.
 - A list may cover several days, and a voucher doesn't expire. Each ticket appears once a day.
 - A bad row in either file stops the run before anything is paid. Other columns are ignored and kept.
+- Spaces around a cell or a heading are ignored.
 - A value is rounded to the nearest kobo, and half a kobo goes to the collector.
 - A payment follows its collector's name and its code when the list is renumbered. Whoever else gets
   its ticket, or has the same code, is still paid. Names have to match exactly.

@@ -48,8 +48,8 @@ pub fn append(text: Str, payments: [Payment]) -> Text {
     writer.write_header<Row>()
   } else {
     kept = with_collector_column(text) catch _ { panic("parse has read these rows") }
-    reader = csv.named_reader(kept, ',') catch _ { panic("parse has read this header") }
-    writer.use_header(reader.names.map(trimmed))
+    reader = sheets.reader_for<Row>(kept) catch _ { panic("parse has read this header") }
+    writer.use_header(reader.names)
     if not kept.ends_with("\n") { kept.add(line_ending.text()) }
   }
 
@@ -61,8 +61,8 @@ pub fn append(text: Str, payments: [Payment]) -> Text {
 }
 
 fn with_collector_column(text: Str) -> Text {
-  var reader = csv.named_reader(text, ',')
-  if reader.names.any(name => trimmed(name) == collector_column) { return text }
+  var reader = sheets.reader_for<Row>(text)
+  if reader.names.has(collector_column) { return text }
 
   column = reader.names.size
   var changes: List<csv.Change> = [:set(reader.row_number, column, collector_column)]
@@ -71,9 +71,6 @@ fn with_collector_column(text: Str) -> Text {
   while reader.next() { changes.push(:set(reader.row_number, column, " ")) }
   csv.with_changes(text, csv.Writer.for_programs(','), changes)
 }
-
-// A heading as `parse` reads it.
-fn trimmed(name: Text) -> Text { name.trim_chars(ascii_set(" \t")) }
 
 fn Row.of(payment: Payment) -> Row {
   voucher = payment.voucher

@@ -11,7 +11,7 @@ test "payments read back as they were added" (first: List<Payment>, second: List
 }
 
 fn with_name_trimmed(paid: Payment) -> Payment {
-  Payment { ..paid, collector: trimmed(paid.collector) }
+  Payment { ..paid, collector: sheets.trimmed(paid.collector) }
 }
 
 test "a file that was edited in a spreadsheet keeps its form" {

@@ -11,7 +11,7 @@ pub fn each_row<Row: csv.Csv + Owned>(
   may_lack: [Str] = [],
   visit: fn(Row, Int) fails BadField | BadSheet,
 ) {
-  var reader = csv.named_reader(text, ',') catch e { fail BadSheet { message: "{e}" } }
+  var reader = reader_for<Row>(text) catch e { fail BadSheet { message: "{e}" } }
   required = csv.column_names<Row>().filter(name => not may_lack.has(name))
   if required.first_where(name => not reader.names.has(name)) is some(missing) {
     fail BadSheet { message: "there's no column named {missing}" }
@@ -27,3 +27,14 @@ pub fn each_row<Row: csv.Csv + Owned>(
     }
   }
 }
+
+// Spaces around one of Row's headings are dropped. Other columns keep the names that they have.
+pub fn reader_for<Row: csv.Csv>(text: Str) -> csv.Reader {
+  columns = csv.column_names<Row>()
+  var reader = csv.named_reader(text, ',')
+  reader.rename_columns(name => if columns.has(trimmed(name)) { trimmed(name) } else { name })
+  reader
+}
+
+// A cell or a heading as it's read.
+pub fn trimmed(cell: Str) -> Text { cell.trim_chars(ascii_set(" \t")) }
