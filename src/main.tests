@@ -162,6 +162,16 @@ test "an older payment holds up equal weighings until its name is filled in" wit
   })
 }
 
+test "a weighing that has no name is known by its ticket alone" with scenarios {
+  at_kiosk(() => {
+    write_list(["1,,PP,5", "2,,PP,5"])
+    expect run_command("codes list.csv").stdout.starts_with("2G4-5-0FM-52: #1, 5.00 kg PP")
+    expect answer_to("2G4-5-0FM-52")
+      == "ASK whose it is, and add the ticket to the code: #1 or #2\n"
+    expect answer_to("2G4-5-0FM-52#1") == "PAY ₦600.00 to #1 for 5.00 kg PP on 2027-01-08\n"
+  })
+}
+
 // Bisi's code is 2G4-1-0Q1-95. These two mistakes make it a likely copy of one from last year.
 test "ALREADY PAID says so when it rests on a guess at a damaged code" with scenarios {
   at_kiosk(() => {
