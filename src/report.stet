@@ -65,7 +65,7 @@ table part(place: Place) -> Str {
   else  => "check digits"
 }
 
-fn holder(weighing: Weighing) -> Text { "#{weighing.ticket} {weighing.collector}" }
+fn holder(weighing: Weighing) -> Text { payee(Payment.of(weighing)) }
 
 fn payee(paid: Payment) -> Text {
   if paid.collector.is_empty() { "#{paid.ticket}" } else { "#{paid.ticket} {paid.collector}" }
