@@ -18,8 +18,8 @@ beside the program.
     2G4-5-0FM-52: #5 Musa, 5.00 kg PP on 2027-01-08
 
 `pay` takes codes as arguments, or else one from each line of input, and adds what it pays to a file
-of payments. Make that file once, and keep using it. Type `?` for a character that you can't read.
-`--dry-run` records nothing.
+of payments. Make that file once, and keep using it, since a copy or a hard link won't get later
+payments. Type `?` for a character that you can't read. `--dry-run` records nothing.
 
     $ touch tmp/paid.csv
     $ tmp/voucher pay example/weighings.csv tmp/paid.csv 2G4-2-90H-B7 2g42o9h87 2G4-1-112-11 2G4-5-0FM-52
@@ -36,8 +36,8 @@ names more. When the collector has answered, enter the code that's shown beside 
     2G4-5-0FM-52: PAY ₦600.00 to #5 Musa for 5.00 kg PP on 2027-01-08
 
 It exits with 0 if every code is to be paid, 1 if some aren't, 2 for a bad command or file, and 3 if
-it couldn't save or print. After a 3, check the last rows of the payments: they may be on record
-although you weren't told to pay them.
+it couldn't save or print. After a 3, or a run that was cut off, check the last rows of the payments:
+they may be on record although you weren't told to pay them.
 
 ## Editing the list
 Each payment records its collector, so the list can be renumbered between runs. If an edit leaves it
@@ -48,13 +48,15 @@ unclear which weighing a payment was for, none that it could have been is paid, 
 Find the weighing that was really paid. Put its row back if it was removed, or else make the
 payment's row agree with it, and enter the code again. Until then, that collector's other weighings
 of the day may get CHECK too. It's safest to correct a payment whenever you correct its row, because
-a paid row that gets a new date looks like a new weighing, and would be paid.
+a paid row that gets a new date looks like a new weighing, and would be paid. NOTES.md lists the
+other edits that can't be followed.
 
-A voucher from an earlier day is paid from that day's list. On another list it gets NOT LISTED, or if
-its code has been paid, ALREADY PAID. If that shows another collector, add the ticket to the code.
+A voucher from an earlier day is paid from that day's list. On another list it gets NOT LISTED, or
+if its code has been paid, ALREADY PAID. If that shows another collector, add the ticket to the code.
 
 An older file of payments gains a `collector` column at its next payment. Its old rows have no
-names, so where two weighings share a paid code, both get CHECK until you fill in who was paid.
+names, so where two weighings share a paid code, both get CHECK until you fill in who was paid. The
+same goes for weighings that were listed with no name, which need their names in the list too.
 
 ## What's proved
 Codes:
@@ -106,4 +108,5 @@ chosen and which payments are added. They know a collector only by name.
   cuts and a full disk.
 
 Two mistakes can happen to make another valid code, which is then taken as written, as the old
-decoder would take it. So a PAY line names the collector.
+decoder would take it. They can also make a likely copy of another code, which is then repaired to
+that one. Either way somebody else's weighing may be paid, so check the name on each PAY line.

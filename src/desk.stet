@@ -108,7 +108,7 @@ fn decide(entry: Entry, list: [Weighing], payments: [Payment]) -> Outcome {
     }
   }
 
-  // Nobody is paid for a weighing while the list has lost one that they were paid for that day.
+  // Nobody is paid while the list no longer has them with a code that they were paid for that day.
   claim if result is :pay(weighing) {
     every paid in payments {
       if has_name_of(paid, weighing) { is_still_listed(paid, list) }

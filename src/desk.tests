@@ -33,6 +33,17 @@ test "a damaged copy of a paid voucher doesn't claim another weighing that it fi
   expect hand_in(["2G4-1-17Z-71"], list, [paid(1, sack)]) == [:ask_character(question)]
 }
 
+// NOTES.md asks the owner about this.
+test "a valid code is paid as written, even if two slips could have made it from a paid one" {
+  (first, second) = (
+    Voucher { day: 2564, plastic: :hdpe, weight: 1360 },
+    Voucher { day: 2564, plastic: :hdpe, weight: 1168 },
+  )
+  expect is_likely_copy(encode(second), encode(first))
+  expect hand_in(["2G4-2-1AG-26", "2G4-2-14G-20"], [row(1, first), row(2, second)])
+    == [:pay(row(1, first)), :pay(row(2, second))]
+}
+
 test "a voucher that's not on the list isn't paid" {
   expect hand_in(["2G4-1-172-11", "2G4-1-555-11", "2G4-1"], [row(1, heavier)])
     == [:not_listed(sack), :no_fit, :wrong_length]
