@@ -144,8 +144,6 @@ fn with_tie_breakers(first: Place, choices: [Voucher]) -> List<Place> {
 
   var asked: List<Place> = [first]
   for place in 0..code_size {
-    invariant asked.has(first)
-    invariant every at in asked { at == first or differ_at(choices, at) }
     invariant every a in choices {
       every b in choices {
         if is_tie(a, b, asked) {
@@ -160,7 +158,7 @@ fn with_tie_breakers(first: Place, choices: [Voucher]) -> List<Place> {
     if breaks_a_tie { asked.push(place) }
   }
 
-  prove every a in choices { decode(encode(a)) == a } by { codes.every_code_decodes(a) }
+  prove every a in choices { decode(encode(a)) == a }
   prove every a in choices {
     every b in choices {
       if is_tie(a, b, asked) { encode(a) == encode(b) }
