@@ -42,6 +42,7 @@ pub fn settle(entries: [Entry], list: [Weighing], edit payments: List<Payment>) 
   claim result.size == entries.size
   claim payments == old payments + result.filter_map(outcome => outcome.payment())
   claim if pays_each_once(old payments) { pays_each_once(payments) }
+  claim if is_in_step(list, old payments) { is_in_step(list, payments) }
 
   // Each entry is decided with all the payments that came before it.
   claim every at, outcome in result {
@@ -70,6 +71,13 @@ spec fn pays_each_once(payments: [Payment]) -> Bool {
         or payments[earlier].collector != payments[later].collector
     }
   }
+}
+
+// Each payment is the one record of a row. That's so for as long as the list is only added to.
+spec fn is_in_step(list: [Weighing], payments: [Payment]) -> Bool {
+  has_distinct_tickets(list)
+    and pays_each_once(payments)
+    and every paid in payments { is_unchanged(paid, list) }
 }
 
 pub fn Outcome.payment(self) -> Payment? {
@@ -329,6 +337,18 @@ fn redeem(voucher: Voucher, ticket: Ticket?, list: [Weighing], payments: [Paymen
       }
 
       (result == :pay(weighing)) == (is_chosen and is_unclaimed(weighing, list, payments))
+    }
+  }
+
+  // While every paid row is as it was, nothing holds a weighing up. Naming its ticket pays it the
+  // first time, and shows its own payment after that.
+  claim every weighing in list {
+    if is_in_step(list, payments) and weighing.voucher == voucher and ticket == weighing.ticket {
+      if payments.any(paid => is_record_of(paid, weighing)) {
+        result is :already_paid(shown) and is_record_of(shown, weighing)
+      } else {
+        result == :pay(weighing)
+      }
     }
   }
 

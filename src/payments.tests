@@ -118,3 +118,38 @@ test "a collector's equal weighings never bring in more than they're worth" (
     }
   }
 }
+
+table Holder | collector: Str {
+  nobody     | ""
+  bisi       | "Bisi"
+  musa       | "Musa"
+}
+
+// There are so few choices that rows often share a name, a code or a value.
+data Load { holder: Holder, is_sack: Bool, is_next_day: Bool, is_dearer: Bool }
+
+fn Kiosk.add(edit self, load: Load) {
+  var voucher = if load.is_sack { sack } else { bag }
+  if load.is_next_day { voucher.day += 1 }
+  ticket = @rows.count(row => row.voucher.day == voucher.day)
+  value: Naira = if load.is_dearer { 650 } else { 600 }
+  @rows.push(Weighing { ticket, collector: load.holder.collector, voucher, value })
+}
+
+test "on a list that's only added to, each weighing is paid just once, with or without a name" (
+  arrivals: [(Load, List<Id>); 5],
+) {
+  var kiosk = Kiosk { rows: [] }, paid = Set<Id>()
+  for (load, visits) in arrivals {
+    kiosk.add(load)
+    for id in visits.filter(id => id < kiosk.rows.size) {
+      row = kiosk.rows[id]
+      expect kiosk.hand_in(id)
+        == if paid.add(id) { :pay(row) } else { :already_paid(Payment.of(row)) }
+    }
+  }
+
+  for id in 0..5 {
+    expect (kiosk.hand_in(Id(id)) is :pay(_)) == paid.add(Id(id))
+  }
+}
