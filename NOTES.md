@@ -7,8 +7,7 @@
   paid. The other way is to ask whose it is whenever a code has such a twin, even if it's clean.
 - **What if two weighings have the same day, plastic and weight?** A code holds nothing else, so
   their vouchers are identical, and paying each on sight would let one be paid twice. For now the
-  command asks whose voucher it is, and pays only the ticket that the clerk then names. If
-  their rows have no names, the second is held until names are filled in. Should a name be required?
+  command asks whose voucher it is, and pays only the ticket that the clerk then names.
 - **What if a damaged code fits one unclaimed weighing, and also one that's paid?** The spec's rule
   on repairs would allow it, but it may be a second spelling of the paid voucher. For now it asks.
 - **What if a damaged code fits only a paid weighing?** The spec repairs only to an unclaimed one.
@@ -25,7 +24,9 @@
   weighing list has the price per kilogram that was agreed at the scale.
 
 ## Rules that must always hold
-The open questions on two slips and on an edited list give the known exceptions to 3 and 7.
+The open questions on two slips and on an edited list give the known exceptions to 3 and 7. The
+owner accepts one more: equal weighings that are renumbered so that another nameless one takes the
+paid ticket.
 
 1. A code that the old decoder accepts gives exactly the same day, plastic and weight, and is never
    repaired into another voucher.
@@ -38,6 +39,8 @@ The open questions on two slips and on an edited list give the known exceptions 
    stands for two codes.
 6. The clerk is never told to pay until the payment has been recorded.
 7. ALREADY PAID is never said of a listed weighing because of a payment to somebody else.
+8. On a list that's only ever added to, every weighing can be paid exactly once, in any order, with
+   or without names.
 
 ## Other rules
 - A likely copy has at most two slips, in different places. A slip is a lookalike character, from the
@@ -52,8 +55,11 @@ The open questions on two slips and on an edited list give the known exceptions 
 - A value is rounded to the nearest kobo, and half a kobo goes to the collector.
 - A payment follows its collector's name and its code when the list is renumbered. Whoever else gets
   its ticket, or has the same code, is still paid. Names have to match exactly.
-- One name is never paid twice on a day's ticket, even if its row is corrected. If no row has a
-  payment's name and code, or it has no name, then no weighing with its code or its ticket is paid,
+- A name isn't required. A payment with no name belongs to a row that has no name either, and has
+  its date, ticket, plastic, weight and value. That row gets ALREADY PAID with that payment, which
+  holds up no other weighing. If there's no such row, no weighing with its code or ticket is paid.
+- One name is never paid twice on a day's ticket, even if its row is corrected. If a payment has a
+  name, and no row has that name and its code, then no weighing with its code or its ticket is paid,
   and nor is any that has its name on that day.
 - If a collector has two weighings with one code, the second is paid only while the list has a row
   with the first payment's ticket, name, code and value.

@@ -54,9 +54,14 @@ other edits that can't be followed.
 A voucher from an earlier day is paid from that day's list. On another list it gets NOT LISTED, or
 if its code has been paid, ALREADY PAID. If that shows another collector, add the ticket to the code.
 
+A weighing needn't have a name. Its payment belongs to the row that has no name and the same date,
+ticket, plastic, weight and value, and holds up no other weighing. So don't renumber equal weighings
+that have no names once one is paid. If another takes the paid ticket, nothing in the files can show
+it: that one gets ALREADY PAID, and the one that was paid can be paid again.
+
 An older file of payments gains a `collector` column at its next payment. Its old rows have no
-names, so where two weighings share a paid code, both get CHECK until you fill in who was paid. The
-same goes for weighings that were listed with no name, which need their names in the list too.
+names, so where two weighings that have names share a paid code, both get CHECK until you fill in
+who was paid. The same goes for any payment with no name whose row has changed.
 
 ## What's proved
 Codes:
@@ -77,18 +82,22 @@ Payments, for any list, and so however it's been edited:
 - No name is paid for a code more often than the list has that name with that code. This takes a
   file in which no name has a day's ticket twice, and a run always keeps it that way.
 - A paid code is paid again only if the clerk names a ticket, and the list still has another
-  weighing with the paid name and code. A paid ticket is paid again only to another name, and only
-  if the list still has the paid name and code.
+  weighing with the paid name and code. If the payment has no name, its row has to be unchanged. A
+  paid ticket is paid again only to another name, and only if the list still has the paid name and
+  code.
 - A name isn't paid while it has a payment for that day whose name and code are no longer listed.
 - A weighing is paid if the code has that one reading, no payment may have been for it (by the rules
   in NOTES.md), and either its ticket is named, or none is and it's the only one with that code.
+- While each payment is the one record of an unchanged row, as it is if the list is only added to,
+  a code with its ticket gets PAY the first time, and ALREADY PAID with its own payment after that.
+  That holds in any order, with or without names.
 - A value is the weight times the price, to the nearest kobo. A list has each day's ticket once.
 
 Answers:
 - ALREADY PAID is said only if each listed weighing that the entry could mean has a payment with its
   code or ticket, which names nobody else. The payment that's shown is on record. If the code isn't
   listed, it's a payment for that code, and for the ticket if one is named.
-- CHECK is said only of a payment that has no name, or whose row is no longer as it was paid.
+- CHECK is said only of a payment whose row is no longer as it was paid.
 - NOT LISTED is said just when a code is valid, and neither file has it.
 - "ASK whose it is" is said only if the entry doesn't single out one weighing. It offers just the
   unclaimed weighings with that code, and there's at least one.

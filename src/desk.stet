@@ -105,13 +105,13 @@ fn decide(entry: Entry, list: [Weighing], payments: [Payment]) -> Outcome {
   }
 
   // A code is paid again only for a second listed weighing, whose ticket the clerk has named. If
-  // that's the same collector's, the first one's row has to be unchanged.
+  // that's the same collector's, or the first had no name, the first one's row has to be unchanged.
   claim if result is :pay(weighing) {
     every paid in payments {
       if paid.voucher == weighing.voucher {
         entry.ticket == weighing.ticket
-          and is_still_listed(paid, list)
-          and (paid.collector != weighing.collector or is_unchanged(paid, list))
+          and (is_unchanged(paid, list)
+            or (is_still_listed(paid, list) and paid.collector != weighing.collector))
       }
     }
   }
@@ -124,9 +124,9 @@ fn decide(entry: Entry, list: [Weighing], payments: [Payment]) -> Outcome {
   }
 
   // However the list has been edited, nobody is paid for a code more often than they're listed with
-  // it. A payment that has no name counts against everybody.
+  // it. A payment that has no name counts against everybody, unless its row is unchanged.
   claim if result is :pay(weighing) and pays_each_once(payments) {
-    times_paid(weighing, payments) < times_listed(weighing, list)
+    times_paid(weighing, list, payments) < times_listed(weighing, list)
   } by {
     if result is :pay(weighing) and pays_each_once(payments) {
       one_is_left(weighing, list, payments)
@@ -290,11 +290,14 @@ spec fn is_unclaimed(weighing: Weighing, list: [Weighing], payments: [Payment]) 
   every paid in payments { is_cleared(weighing, paid, list) }
 }
 
-spec fn times_paid(weighing: Weighing, payments: [Payment]) -> Int {
-  payments.count(
-    paid => paid.voucher == weighing.voucher
-      and (paid.collector == weighing.collector or paid.collector.size == 0)
-  )
+spec fn times_paid(weighing: Weighing, list: [Weighing], payments: [Payment]) -> Int {
+  payments.count(paid => counts_against(paid, weighing, list))
+}
+
+spec fn counts_against(paid: Payment, weighing: Weighing, list: [Weighing]) -> Bool {
+  paid.voucher == weighing.voucher
+    and (paid.collector == weighing.collector
+      or (paid.collector.size == 0 and not is_unchanged(paid, list)))
 }
 
 spec fn times_listed(weighing: Weighing, list: [Weighing]) -> Int {
@@ -304,12 +307,9 @@ spec fn times_listed(weighing: Weighing, list: [Weighing]) -> Int {
 // Each of the collector's payments has a different ticket, and that's on another of their rows.
 proof fn one_is_left(weighing: Weighing, list: [Weighing], payments: [Payment]) {
   require list.has(weighing), is_unclaimed(weighing, list, payments), pays_each_once(payments)
-  claim times_paid(weighing, payments) < times_listed(weighing, list)
+  claim times_paid(weighing, list, payments) < times_listed(weighing, list)
 
-  spec own = payments.filter(
-    paid => paid.voucher == weighing.voucher
-      and (paid.collector == weighing.collector or paid.collector.size == 0)
-  )
+  spec own = payments.filter(paid => counts_against(paid, weighing, list))
   spec rows =
     list.filter(row => row.voucher == weighing.voucher and row.collector == weighing.collector)
   spec tickets = rows.map(row => row.ticket)
@@ -379,7 +379,7 @@ fn redeem(voucher: Voucher, ticket: Ticket?, list: [Weighing], payments: [Paymen
     }
   }
 
-  // CHECK is said only of a payment that has no name, or whose row has changed.
+  // CHECK is said only of a payment whose row isn't as it was paid.
   claim if result is :may_be_paid(paid) {
     payments.has(paid)
       and if list.any(row => row.voucher == voucher) {
@@ -387,7 +387,7 @@ fn redeem(voucher: Voucher, ticket: Ticket?, list: [Weighing], payments: [Paymen
       } else {
         paid.voucher == voucher and ticket is not none
       }
-      and not (has_distinct_tickets(list) and paid.collector.size > 0 and is_unchanged(paid, list))
+      and not (has_distinct_tickets(list) and is_unchanged(paid, list))
   }
 
   // The clerk asks whose it is only if the entry doesn't say, and is offered each unclaimed
@@ -444,13 +444,23 @@ fn refusal(weighing: Weighing, list: [Weighing], payments: [Payment]) -> Outcome
     payments.has(paid) and belongs_to(paid, weighing, list)
   }
 
+  // A row with no name is shown its own payment, whatever else is on record.
+  claim if weighing.collector.size == 0 and payments.any(paid => is_record_of(paid, weighing)) {
+    result is some(:already_paid(shown)) and is_record_of(shown, weighing)
+  }
+
   claim if result is some(:may_be_paid(paid)) {
     payments.has(paid)
       and not is_cleared(weighing, paid, list)
-      and not (has_distinct_tickets(list) and paid.collector.size > 0 and is_unchanged(paid, list))
+      and not (has_distinct_tickets(list) and is_unchanged(paid, list))
   }
 
   suspects = payments.filter(paid => paid.may_be_for(weighing, list))
+
+  // Any other payment with no name may have gone to somebody else, so the row's own comes first.
+  own = Payment.of(weighing)
+  if own.collector.is_empty() and suspects.has(own) { return :already_paid(own) }
+
   if suspects.first_where(paid => paid.is_surely_for(weighing, list)) is some(paid) {
     return :already_paid(paid)
   }

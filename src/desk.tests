@@ -85,9 +85,16 @@ test "a weighing that can't be told from a paid one is left for the owner to che
   // She has two equal weighings, and both were renumbered.
   expect hand_in(["2G4-1-172-11#3"], [row(2, sack), row(3, sack)], [paid(1, sack)]) == held
 
-  // A missing name doesn't tell two weighings apart.
+  // The paid row had no name, and was renumbered.
+  renumbered = [Weighing { ..unnamed, ticket: 3 }, row(2, sack)]
+  expect hand_in(["2G4-1-172-11#2"], renumbered, [Payment.of(unnamed)])
+    == [:may_be_paid(Payment.of(unnamed))]
+}
+
+test "a payment with no name belongs to the row that's just like it" {
+  unnamed = Weighing { ..row(1, sack), collector: "" }
   expect hand_in(["2G4-1-172-11#1", "2G4-1-172-11#2"], [unnamed, row(2, sack)])
-    == [:pay(unnamed), :may_be_paid(Payment.of(unnamed))]
+    == [:pay(unnamed), :pay(row(2, sack))]
 }
 
 test "a paid row that's gone holds up only its own collector's weighings of that day" {

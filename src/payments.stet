@@ -19,6 +19,7 @@ pub fn Payment.of(weighing: Weighing) -> Payment {
 // The list may have been edited since this was paid, so neither its ticket nor its code is enough
 // to find its row. A weighing that has one of them is in doubt until the collector's name clears
 // it. If the row can't be found, it may have lost both, so the name is enough for doubt too.
+// A payment that has no name is found only if its row is unchanged.
 pub fn Payment.may_be_for(self, weighing: Weighing, list: [Weighing]) -> Bool {
   claim result == not is_cleared(weighing, self, list)
 
@@ -27,9 +28,11 @@ pub fn Payment.may_be_for(self, weighing: Weighing, list: [Weighing]) -> Bool {
   has_name = not @collector.is_empty() and weighing.collector == @collector
   if not (has_ticket or has_code or has_name) { return false }
 
-  is_found = list.any(row => row.voucher == @voucher and row.collector == @collector)
-  if @collector.is_empty() or not is_found { return true }
-  if not has_name { return false }
+  if not @collector.is_empty() {
+    is_found = list.any(row => row.voucher == @voucher and row.collector == @collector)
+    if not is_found { return true }
+    if not has_name { return false }
+  }
 
   // This collector's own ticket may have had its weight corrected. Their other weighings with this
   // code are cleared only if the row that was paid is unchanged.
@@ -40,10 +43,7 @@ pub fn Payment.is_surely_for(self, weighing: Weighing, list: [Weighing]) -> Bool
   claim if result and list.has(weighing) { belongs_to(self, weighing, list) }
 
   // A payment is never in doubt while its row is as it was.
-  claim if has_distinct_tickets(list)
-      and @collector.size > 0
-      and is_unchanged(self, list)
-      and list.has(weighing) {
+  claim if has_distinct_tickets(list) and is_unchanged(self, list) and list.has(weighing) {
     result == not is_cleared(weighing, self, list)
   }
 
@@ -59,9 +59,7 @@ pub spec fn is_cleared(weighing: Weighing, paid: Payment, list: [Weighing]) -> B
 
   is_someone_elses = is_still_listed(paid, list) and paid.collector != weighing.collector
   if has_ticket_of(paid, weighing) { return is_someone_elses }
-  paid.voucher != weighing.voucher
-    or is_someone_elses
-    or (paid.collector.size > 0 and is_unchanged(paid, list))
+  paid.voucher != weighing.voucher or is_someone_elses or is_unchanged(paid, list)
 }
 
 // The payment has this weighing's code or ticket, and wasn't made to somebody else. Any other row
@@ -71,9 +69,10 @@ pub spec fn belongs_to(paid: Payment, weighing: Weighing, list: [Weighing]) -> B
     and (paid.collector.size == 0 or paid.collector == weighing.collector)
     and every other in list {
       if other != weighing and other.voucher == paid.voucher {
-        paid.voucher == weighing.voucher
-          and paid.collector.size > 0
-          and (other.collector != paid.collector or is_record_of(paid, weighing))
+        is_record_of(paid, weighing)
+          or (paid.voucher == weighing.voucher
+            and paid.collector.size > 0
+            and other.collector != paid.collector)
       }
     }
 }
