@@ -139,6 +139,16 @@ test "a paid weighing isn't paid again after it's both corrected and renumbered"
   })
 }
 
+test "renaming one of a collector's two paid rows doesn't get a third payment" with scenarios {
+  at_kiosk(() => {
+    write_list(["4,Musa,PP,5", "5,Musa,PP,5"])
+    expect run_command("pay list.csv paid.csv '2G4-5-0FM-52#4' '2G4-5-0FM-52#5'").exit_code == 0
+    write_list(["4,Musa,PP,5", "5,{each("Bisi", "")},PP,5"])
+    expect answer_to("2G4-5-0FM-52{each("#5", "")}")
+      == "CHECK the list: this may be the ₦600.00 paid to #5 Musa for 5.00 kg PP on 2027-01-08\n"
+  })
+}
+
 test "on the next day's list, a named ticket isn't answered with another's payment" with scenarios {
   at_kiosk(() => {
     write_list(["4,Bisi,PP,5", "5,Musa,PP,5", "6,Obi,PP,5"])
