@@ -123,6 +123,12 @@ fn decide(entry: Entry, list: [Weighing], payments: [Payment]) -> Outcome {
     }
   }
 
+  // However the list has been edited, no code is paid more often than the list has it.
+  claim if result is :pay(weighing) {
+    payments.count(paid => paid.voucher == weighing.voucher)
+      < list.count(row => row.voucher == weighing.voucher)
+  }
+
   // However the list has been edited, nobody is paid for a code more often than they're listed with
   // it. A payment that has no name counts against everybody, unless its row is unchanged.
   claim if result is :pay(weighing) and pays_each_once(payments) {

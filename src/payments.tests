@@ -43,16 +43,21 @@ fn Kiosk.correct(edit self, id: Id, what: Correction) {
   }
 }
 
-// One run, in which the clerk enters this weighing's code and ticket as they now are.
-fn Kiosk.hand_in(edit self, id: Id) -> Outcome {
-  var list = List<Weighing>(), recorded = ledger.parse(@file)
+fn Kiosk.list(self) -> List<Weighing> {
+  var list = List<Weighing>()
   for at, row in @rows {
     if not @removed.any(gone => gone == at) { list.push(row) }
   }
 
+  list
+}
+
+// One run, in which the clerk enters this weighing's code and ticket as they now are.
+fn Kiosk.hand_in(edit self, id: Id) -> Outcome {
+  var recorded = ledger.parse(@file)
   entry = Entry { spelling: codes.show(codes.encode(@rows[id].voucher)), ticket: @rows[id].ticket }
   earlier = recorded.size
-  outcomes = desk.settle([entry], list, edit recorded)
+  outcomes = desk.settle([entry], @list(), edit recorded)
   @file = ledger.append(@file, recorded[earlier..])
   outcomes[0]
 }
@@ -151,5 +156,28 @@ test "on a list that's only added to, each weighing is paid just once, with or w
 
   for id in 0..5 {
     expect (kiosk.hand_in(Id(id)) is :pay(_)) == paid.add(Id(id))
+  }
+}
+
+test "however the list is edited, no code is paid more often than the list has it" (
+  holders: [Holder; 5],
+  rounds: [List<Step>; 3],
+) {
+  var kiosk = Kiosk { rows: [] }, paid = List<Voucher>()
+  for holder in holders {
+    kiosk.add(Load { holder, is_sack: false, is_next_day: false, is_dearer: false })
+  }
+
+  everyone = [0, 1, 2, 3, 4].map(id => Step.hand_in(Id(id)))
+  for step in rounds.flat_map(steps => steps + everyone) {
+    match step {
+      :renumber(how) => kiosk.renumber(how)
+      :correct(id, what) => kiosk.correct(id, what)
+      :hand_in(id) => if kiosk.hand_in(id) is :pay(now) {
+        paid.push(now.voucher)
+        expect paid.count(voucher => voucher == now.voucher)
+          <= kiosk.list().count(row => row.voucher == now.voucher)
+      }
+    }
   }
 }
