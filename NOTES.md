@@ -41,6 +41,7 @@ paid ticket.
 7. ALREADY PAID is never said of a listed weighing because of a payment to somebody else.
 8. On a list that's only ever added to, every weighing can be paid exactly once, in any order, with
    or without names.
+9. However the list is edited, no code is paid more often than the list has it.
 
 ## Other rules
 - A likely copy has at most two slips, in different places. A slip is a lookalike character, from the
@@ -55,6 +56,8 @@ paid ticket.
 - A value is rounded to the nearest kobo, and half a kobo goes to the collector.
 - A payment follows its collector's name and its code when the list is renumbered. Whoever else gets
   its ticket, or has the same code, is still paid. Names have to match exactly.
+- Once a code has been paid as often as the list has it, any of its weighings that would otherwise
+  be paid gets CHECK. That shows the code's first payment whose row has changed, or else its first.
 - A name isn't required. A payment with no name belongs to a row that has no name either, and has
   its date, ticket, plastic, weight and value. That row gets ALREADY PAID with that payment, which
   holds up no other weighing. If there's no such row, no weighing with its code or ticket is paid.

@@ -79,6 +79,7 @@ Codes:
 
 Payments, for any list, and so however it's been edited:
 - Only a weighing on the list is paid, and its payment has its ticket, name, code and value.
+- No code is paid more often than the list has it at the time.
 - No name is paid for a code more often than the list has that name with that code. This takes a
   file in which no name has a day's ticket twice, and a run always keeps it that way.
 - A paid code is paid again only if the clerk names a ticket, and the list still has another
@@ -87,7 +88,8 @@ Payments, for any list, and so however it's been edited:
   code.
 - A name isn't paid while it has a payment for that day whose name and code are no longer listed.
 - A weighing is paid if the code has that one reading, no payment may have been for it (by the rules
-  in NOTES.md), and either its ticket is named, or none is and it's the only one with that code.
+  in NOTES.md), the code has been paid less often than it's listed, and either its ticket is named,
+  or none is and it's the only one with that code.
 - While each payment is the one record of an unchanged row, as it is if the list is only added to,
   a code with its ticket gets PAY the first time, and ALREADY PAID with its own payment after that.
   That holds in any order, with or without names.
@@ -97,7 +99,8 @@ Answers:
 - ALREADY PAID is said only if each listed weighing that the entry could mean has a payment with its
   code or ticket, which names nobody else. The payment that's shown is on record. If the code isn't
   listed, it's a payment for that code, and for the ticket if one is named.
-- CHECK is said only of a payment whose row is no longer as it was paid.
+- CHECK is said only of a payment whose row is no longer as it was paid. If the file has some name's
+  ticket twice on one day, it may also be said of a code that's been paid as often as it's listed.
 - NOT LISTED is said just when a code is valid, and neither file has it.
 - "ASK whose it is" is said only if the entry doesn't single out one weighing. It offers just the
   unclaimed weighings with that code, and there's at least one.

@@ -124,10 +124,7 @@ fn decide(entry: Entry, list: [Weighing], payments: [Payment]) -> Outcome {
   }
 
   // However the list has been edited, no code is paid more often than the list has it.
-  claim if result is :pay(weighing) {
-    payments.count(paid => paid.voucher == weighing.voucher)
-      < list.count(row => row.voucher == weighing.voucher)
-  }
+  claim if result is :pay(weighing) { not is_used_up(weighing.voucher, list, payments) }
 
   // However the list has been edited, nobody is paid for a code more often than they're listed with
   // it. A payment that has no name counts against everybody, unless its row is unchanged.
@@ -293,7 +290,12 @@ spec fn is_untouched(weighing: Weighing, list: [Weighing], payments: [Payment]) 
 }
 
 spec fn is_unclaimed(weighing: Weighing, list: [Weighing], payments: [Payment]) -> Bool {
-  every paid in payments { is_cleared(weighing, paid, list) }
+  not is_used_up(weighing.voucher, list, payments)
+    and every paid in payments { is_cleared(weighing, paid, list) }
+}
+
+spec fn is_used_up(voucher: Voucher, list: [Weighing], payments: [Payment]) -> Bool {
+  payments.count(paid => paid.voucher == voucher) >= list.count(row => row.voucher == voucher)
 }
 
 spec fn times_paid(weighing: Weighing, list: [Weighing], payments: [Payment]) -> Int {
@@ -326,6 +328,37 @@ proof fn one_is_left(weighing: Weighing, list: [Weighing], payments: [Payment]) 
   }
 
   pigeonhole(own, paid => paid.ticket, tickets)
+}
+
+// Each of the code's payments is the record of a different row, and none is this weighing's.
+proof fn code_is_not_used_up(weighing: Weighing, list: [Weighing], payments: [Payment]) {
+  require list.has(weighing), pays_each_once(payments)
+  require every paid in payments {
+    is_cleared(weighing, paid, list)
+      and (paid.voucher != weighing.voucher or is_unchanged(paid, list))
+  }
+
+  claim not is_used_up(weighing.voucher, list, payments)
+
+  spec same_code = payments.filter(paid => paid.voucher == weighing.voucher)
+  spec rows = list.filter(row => row.voucher == weighing.voucher)
+  spec holders = rows.map(row => (row.ticket, row.collector))
+  prove every paid in same_code {
+    is_unchanged(paid, list)
+      and (paid.ticket != weighing.ticket or paid.collector != weighing.collector)
+  }
+
+  prove every paid in same_code { holders.has((paid.ticket, paid.collector)) }
+  prove holders.has((weighing.ticket, weighing.collector))
+
+  pigeonhole(same_code, paid => (paid.ticket, paid.collector), holders)
+}
+
+// A payment is in doubt only if its row isn't as it was paid, or else if its code is used up by a
+// file that has some name's ticket twice.
+spec fn is_doubtful(paid: Payment, list: [Weighing], payments: [Payment]) -> Bool {
+  not (has_distinct_tickets(list) and is_unchanged(paid, list))
+    or (is_used_up(paid.voucher, list, payments) and not pays_each_once(payments))
 }
 
 fn redeem(voucher: Voucher, ticket: Ticket?, list: [Weighing], payments: [Payment]) -> Outcome {
@@ -385,15 +418,16 @@ fn redeem(voucher: Voucher, ticket: Ticket?, list: [Weighing], payments: [Paymen
     }
   }
 
-  // CHECK is said only of a payment whose row isn't as it was paid.
+  // CHECK is said only of a doubtful payment that holds this code up.
   claim if result is :may_be_paid(paid) {
     payments.has(paid)
       and if list.any(row => row.voucher == voucher) {
         list.any(row => row.voucher == voucher and not is_cleared(row, paid, list))
+          or (paid.voucher == voucher and is_used_up(voucher, list, payments))
       } else {
         paid.voucher == voucher and ticket is not none
       }
-      and not (has_distinct_tickets(list) and is_unchanged(paid, list))
+      and is_doubtful(paid, list, payments)
   }
 
   // The clerk asks whose it is only if the entry doesn't say, and is offered each unclaimed
@@ -450,6 +484,10 @@ fn refusal(weighing: Weighing, list: [Weighing], payments: [Payment]) -> Outcome
     payments.has(paid) and belongs_to(paid, weighing, list)
   }
 
+  claim if result is some(:already_paid(paid)) and is_in_step(list, payments) {
+    is_record_of(paid, weighing)
+  }
+
   // A row with no name is shown its own payment, whatever else is on record.
   claim if weighing.collector.size == 0 and payments.any(paid => is_record_of(paid, weighing)) {
     result is some(:already_paid(shown)) and is_record_of(shown, weighing)
@@ -457,11 +495,14 @@ fn refusal(weighing: Weighing, list: [Weighing], payments: [Payment]) -> Outcome
 
   claim if result is some(:may_be_paid(paid)) {
     payments.has(paid)
-      and not is_cleared(weighing, paid, list)
-      and not (has_distinct_tickets(list) and is_unchanged(paid, list))
+      and (not is_cleared(weighing, paid, list)
+        or (paid.voucher == weighing.voucher and is_used_up(weighing.voucher, list, payments)))
+      and is_doubtful(paid, list, payments)
   }
 
-  suspects = payments.filter(paid => paid.may_be_for(weighing, list))
+  // There may be years of payments, so they're gone through only once.
+  that_day = payments.filter(paid => paid.voucher.day == weighing.voucher.day)
+  suspects = that_day.filter(paid => paid.may_be_for(weighing, list))
 
   // Any other payment with no name may have gone to somebody else, so the row's own comes first.
   own = Payment.of(weighing)
@@ -471,5 +512,20 @@ fn refusal(weighing: Weighing, list: [Weighing], payments: [Payment]) -> Outcome
     return :already_paid(paid)
   }
 
-  :may_be_paid(try suspects.first())
+  if suspects.first() is some(paid) { return :may_be_paid(paid) }
+
+  // One row is enough to find all of its collector's payments for a code, though they may have had
+  // another that's been renamed or removed. So the payments are counted too.
+  same_code = that_day.filter(paid => paid.voucher == weighing.voucher)
+  prove same_code.size == payments.count(paid => paid.voucher == weighing.voucher)
+  if same_code.size < list.count(row => row.voucher == weighing.voucher) { return none }
+  if same_code.first_where(paid => not paid.has_row_in(list)) is some(paid) {
+    return :may_be_paid(paid)
+  }
+
+  prove not pays_each_once(payments) by {
+    if pays_each_once(payments) { code_is_not_used_up(weighing, list, payments) }
+  }
+
+  :may_be_paid(same_code[0])
 }

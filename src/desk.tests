@@ -113,6 +113,22 @@ test "a paid row that's gone holds up only its own collector's weighings of that
   expect hand_in(["2G4-1-17Z-21"], [own], [paid(2, heavier)]) == [:already_paid(paid(2, heavier))]
 }
 
+test "a code's weighings are held once it's been paid as often as it's listed" {
+  (tunde, ngozi) = (
+    Weighing { ..row(3, sack), collector: "Tunde" },
+    Weighing { ..row(4, sack), collector: "Ngozi" },
+  )
+  lines: List<Text> = ["2G4-1-172-11#3", "2G4-1-172-11#4"]
+
+  // One of Amina's two paid rows is gone.
+  expect hand_in(lines, [row(1, sack), tunde, ngozi], [paid(1, sack), paid(2, sack)])
+    == [:pay(tunde), :may_be_paid(paid(2, sack))]
+
+  // Her one payment has been written in the file twice.
+  expect hand_in(lines, [row(1, sack), tunde, ngozi], [paid(1, sack), paid(1, sack)])
+    == [:pay(tunde), :may_be_paid(paid(1, sack))]
+}
+
 test "a code isn't called paid while one of its weighings is in doubt" {
   list = [row(1, sack), row(2, sack), row(3, heavier)]
   expect hand_in(["2G4-1-172-11"], list, [paid(1, sack), paid(2, heavier)])

@@ -36,7 +36,13 @@ pub fn Payment.may_be_for(self, weighing: Weighing, list: [Weighing]) -> Bool {
 
   // This collector's own ticket may have had its weight corrected. Their other weighings with this
   // code are cleared only if the row that was paid is unchanged.
-  has_ticket or (has_code and not list.any(row => Payment.of(row) == self))
+  has_ticket or (has_code and not @has_row_in(list))
+}
+
+pub fn Payment.has_row_in(self, list: [Weighing]) -> Bool {
+  claim result == is_unchanged(self, list)
+
+  list.any(row => row.ticket == @ticket and Payment.of(row) == self)
 }
 
 pub fn Payment.is_surely_for(self, weighing: Weighing, list: [Weighing]) -> Bool {
