@@ -20,6 +20,12 @@ fn hand_in(lines: [Text], list: [Weighing], take payments: List<Payment> = []) -
 expect Entry.parse("\t2G4-1-172-11 # 7 ") == Entry { spelling: "2G4-1-172-11", ticket: 7 }
 expect Entry.parse("2G4-1-17#-11") == Entry { spelling: "2G4-1-17#-11", ticket: none }
 
+test "a typed ticket is a decimal number" (ticket: Ticket) {
+  digits = "{each("", "0")}{ticket}"
+  expect Entry.parse("2G4-1-172-11#{digits}") == Entry { spelling: "2G4-1-172-11", ticket }
+  expect Entry.parse("2G4-1-172-11#{digits}A").ticket is none
+}
+
 test "two spellings of a voucher make one payment, in either order" {
   spellings: List<Text> = ["2G4-1-172-11", "2g4 l i72 11", "ZG4-1-127-11", "2G4-1-172-11#1"]
   expect hand_in([each(spellings), each(spellings)], [row(1, sack)])

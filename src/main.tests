@@ -103,6 +103,15 @@ test "when one character can't tell three codes apart, it asks about another too
   })
 }
 
+test "#10 means the tenth ticket" with scenarios {
+  at_kiosk(() => {
+    write_list(["10,Bisi,PP,5.00", "16,Musa,PP,5.00"])
+    expect run_command("pay list.csv paid.csv '2G4-5-0FM-52#10'") == CommandResult {
+      stdout: "2G4-5-0FM-52: PAY ₦600.00 to #10 Bisi for 5.00 kg PP on 2027-01-08\n",
+    }
+  })
+}
+
 test "after equal weighings are renumbered, each collector is still paid once" with scenarios {
   at_kiosk(() => {
     write_list(["4,Bisi,PP,5", "5,Musa,PP,5"])
