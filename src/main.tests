@@ -301,6 +301,47 @@ test "a dry run says so, and records nothing" with scenarios {
   })
 }
 
+test "a dry run knows what's been paid" with scenarios {
+  stdout = """
+    (dry run) 2G4-1-172-11: ALREADY PAID ₦1,875.00 to #1 Amina for 12.50 kg PET on 2027-01-08
+    (dry run) 2G4-2-09H-87: PAY ₦610.00 to #2 Tunde for 3.05 kg HDPE on 2027-01-08
+
+    """
+  at_kiosk(() => {
+    write_payments(["1,PET,12.50,1875.00,Amina"])
+    expect run_command("pay --dry-run list.csv paid.csv 2G4-1-172-11 2G4-2-09H-87")
+      == CommandResult { exit_code: 1, stdout }
+  })
+}
+
+table Typed | line: Str {
+  clean     | "2G4-1-172-11"
+  repaired  | "ZG4-1-127-11"
+  in_doubt  | "2G4-?-172-11"
+  unlisted  | "2G4-1-17Z-21"
+  equal     | "2G4-5-0FM-52"
+  fourth    | "2G4-5-0FM-52#4"
+  fifth     | "2G4-5-0FM-52#5"
+  held      | "2G4-2-09H-87"
+}
+
+test "a dry run gives the answers that a real run then does" (runs: [List<Typed>; 3])
+    with scenarios {
+  at_kiosk(() => {
+    write_list(["1,Amina,PET,12.50", "2,Tunde,HDPE,3.05", "4,,PP,5", "5,Musa,PP,5"])
+    write_payments(["9,PET,10.56,1584.00,Tunde"])
+    for entries in runs {
+      (input, before) = (entries.map(entry => "{entry.line}\n").join(""), read_file("paid.csv"))
+      dry = run_command("pay --dry-run list.csv paid.csv", input)
+      expect read_file("paid.csv") == before
+
+      real = run_command("pay list.csv paid.csv", input)
+      stdout = real.stdout.lines().map(line => "(dry run) {line}\n").join("")
+      expect dry == CommandResult { ..real, stdout } and real.stdout.lines().size == entries.size
+    }
+  })
+}
+
 test "nothing is paid without the file of payments" with scenarios {
   at_kiosk(() => {
     expect run_command("pay list.csv piad.csv 2G4-1-172-11")
