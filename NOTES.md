@@ -1,32 +1,14 @@
 # Notes
 
 ## Open questions
-- **What if two slips turn one listed code into another?** 2G4-2-1AG-26 can be copied as
-  2G4-2-14G-20, which is valid too. The spec says that a valid code keeps its fields, and also that
-  two spellings never make two payments. For now it's taken as written, so the other weighing is
-  paid. The other way is to ask whose it is whenever a code has such a twin, even if it's clean.
-- **What if two weighings have the same day, plastic and weight?** A code holds nothing else, so
-  their vouchers are identical, and paying each on sight would let one be paid twice. For now the
-  command asks whose voucher it is, and pays only the ticket that the clerk then names.
-- **What if a damaged code fits one unclaimed weighing, and also one that's paid?** The spec's rule
-  on repairs would allow it, but it may be a second spelling of the paid voucher. For now it asks.
-- **What if a damaged code fits only a paid weighing?** The spec repairs only to an unclaimed one.
-  For now the answer is ALREADY PAID, with a warning that it's only the likely reading. The other
-  way is to ask about a character first.
-- **How is a paid weighing recognized after the list is edited?** Nothing in a row is permanent. For
-  now it's by the collector's name with the code or the ticket, and a doubtful weighing isn't paid.
-  That can't follow a paid row whose date changes, or whose name, code and ticket all do, which is
-  paid as a new weighing. Nor can it tell apart two rows that have the same name and code, once
-  they're renumbered or one is renamed. The paid one may then be paid in place of the other, or be
-  paid again if its weight was corrected too. A serial number in the code and the list would settle
-  all of these.
-- **Where does a voucher's value come from?** The spec gives no prices. For now each row of the
-  weighing list has the price per kilogram that was agreed at the scale.
+- **Is CHECK right for a code that's been paid as often as it's listed?** Say that Musa is paid for
+  two equal weighings, and then one of the rows names Bisi. The name may have been corrected, or
+  Bisi's may be a new weighing that replaced it. Rule 9 forbids a third payment, so for now she gets
+  CHECK until the payment is corrected or Musa's row is put back.
 
 ## Rules that must always hold
-The open questions on two slips and on an edited list give the known exceptions to 3 and 7. The
-owner accepts one more: equal weighings that are renumbered so that another nameless one takes the
-paid ticket.
+The owner's decisions on two slips, on serial numbers and on missing names, below, give the accepted
+exceptions to 3 and 7.
 
 1. A code that the old decoder accepts gives exactly the same day, plastic and weight, and is never
    repaired into another voucher.
@@ -44,6 +26,26 @@ paid ticket.
 9. However the list is edited, no code is paid more often than the list has it.
 
 ## Other rules
+The owner has decided these:
+- A valid code is taken as written, even if two slips could have made it from another listed code.
+  So 2G4-2-1AG-26, copied as 2G4-2-14G-20, pays the weighing that has the second code.
+- A damaged code that fits only a paid weighing gets ALREADY PAID, with a warning that it's only the
+  likely reading. One that fits both a paid and an unclaimed weighing gets a question.
+- Equal weighings, which have the same day, plastic and weight, are told apart by the ticket that
+  the clerk names.
+- The price per kilogram stays on each row of the list.
+- A name isn't required. A payment with no name belongs to a row that has no name either, and has
+  its date, ticket, plastic, weight and value. That row gets ALREADY PAID with that payment, which
+  holds up no other weighing. If there's no such row, no weighing with its code or ticket is paid.
+  If equal weighings are renumbered so that another nameless one takes the paid ticket, nothing in
+  the files can show it.
+- Until there's a serial number, a paid weighing is recognized by its collector's name with its code
+  or ticket, and a doubtful weighing isn't paid. That can't follow a paid row whose date changes, or
+  whose name, code and ticket all do, which is paid as a new weighing. Nor can it tell apart two
+  rows that have the same name and code, once they're renumbered or one is renamed. The paid one may
+  then be paid in place of the other, or be paid again if its weight was corrected too.
+
+And these are the program's own:
 - A likely copy has at most two slips, in different places. A slip is a lookalike character, from the
   table in src/slips.stet, or two neighbors that were swapped, even across a hyphen.
 - A code with any other single wrong character is only a possible copy. It's asked about and never
@@ -58,9 +60,6 @@ paid ticket.
   its ticket, or has the same code, is still paid. Names have to match exactly.
 - Once a code has been paid as often as the list has it, any of its weighings that would otherwise
   be paid gets CHECK. That shows the code's first payment whose row has changed, or else its first.
-- A name isn't required. A payment with no name belongs to a row that has no name either, and has
-  its date, ticket, plastic, weight and value. That row gets ALREADY PAID with that payment, which
-  holds up no other weighing. If there's no such row, no weighing with its code or ticket is paid.
 - One name is never paid twice on a day's ticket, even if its row is corrected. If a payment has a
   name, and no row has that name and its code, then no weighing with its code or its ticket is paid,
   and nor is any that has its name on that day.

@@ -115,6 +115,7 @@ chosen and which payments are added. They know a collector only by name.
 - Repairs are tested against a model that tries every slip on the C decoder.
 - Random edits to the list between runs are tested against a model that knows which weighing each
   row really is.
+- That a dry run gives the answers of a real one is tested on drawn entries.
 - Also only tested: splitting what was typed into codes and tickets, reading the cells of both
   files, writing the payments, the wording of the answers, runs at the same time, and crashes, power
   cuts and a full disk.
