@@ -348,9 +348,6 @@ proof fn code_is_not_used_up(weighing: Weighing, list: [Weighing], payments: [Pa
       and (paid.ticket != weighing.ticket or paid.collector != weighing.collector)
   }
 
-  prove every paid in same_code { holders.has((paid.ticket, paid.collector)) }
-  prove holders.has((weighing.ticket, weighing.collector))
-
   pigeonhole(same_code, paid => (paid.ticket, paid.collector), holders)
 }
 
