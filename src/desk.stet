@@ -448,6 +448,14 @@ fn redeem(voucher: Voucher, ticket: Ticket?, list: [Weighing], payments: [Paymen
   }
 
   meant = list.filter(row => row.voucher == voucher and (ticket is none or ticket == row.ticket))
+
+  // A day's ticket is on one row, so naming it leaves just that row.
+  prove every row in list {
+    if has_distinct_tickets(list) and row.voucher == voucher and ticket == row.ticket {
+      meant.size == 1 and meant[0] == row
+    }
+  }
+
   if meant is [chosen] { return refusal(chosen, list, payments) else :pay(chosen) }
 
   unclaimed = list.filter(row => row.voucher == voucher and refusal(row, list, payments) is none)
