@@ -1,10 +1,10 @@
 # Notes
 
 ## Open questions
-- **Is CHECK right for a code that's been paid as often as it's listed?** Say that Musa is paid for
-  two equal weighings, and then one of the rows names Bisi. The name may have been corrected, or
-  Bisi's may be a new weighing that replaced it. Rule 9 forbids a third payment, so for now she gets
-  CHECK until the payment is corrected or Musa's row is put back.
+- **Can payments with no serial use up a long code's row?** Say that Musa is paid for two equal
+  weighings that have no serials, and then one of the rows names Bisi and is given a serial. Her
+  long code counts as a code of its own, which would pay her. But payments with no serial hold a row
+  up as they always have, and hers may be a row that was paid. So for now she gets CHECK.
 
 ## Rules that must always hold
 The owner's decisions on two slips, on serial numbers and on missing names, below, give the accepted
@@ -23,7 +23,14 @@ exceptions to 3 and 7.
 7. ALREADY PAID is never said of a listed weighing because of a payment to somebody else.
 8. On a list that's only ever added to, every weighing can be paid exactly once, in any order, with
    or without names.
-9. However the list is edited, no code is paid more often than the list has it.
+9. However the list is edited, no code is paid more often than the list has it. A long code counts
+   as a code of its own.
+10. No serial is paid twice, by its long code or its short one, however they're spelled and whatever
+    else on its row is edited.
+11. If every payment has a serial, a listed row's long code is paid the first time, whatever has
+    happened to other rows.
+12. One wrong character, or one swap of neighbors, in a listed or paid long code never gets another
+    weighing paid.
 
 ## Other rules
 The owner has decided these:
@@ -31,21 +38,40 @@ The owner has decided these:
   So 2G4-2-1AG-26, copied as 2G4-2-14G-20, pays the weighing that has the second code.
 - A damaged code that fits only a paid weighing gets ALREADY PAID, with a warning that it's only the
   likely reading. One that fits both a paid and an unclaimed weighing gets a question.
-- Equal weighings, which have the same day, plastic and weight, are told apart by the ticket that
-  the clerk names.
+- Equal weighings, which have the same day, plastic and weight, share a short code. They're told
+  apart by their long codes, or by the ticket that the clerk names.
+- CHECK is right for a code that's been paid as often as it's listed.
 - The price per kilogram stays on each row of the list.
 - A name isn't required. A payment with no name belongs to a row that has no name either, and has
   its date, ticket, plastic, weight and value. That row gets ALREADY PAID with that payment, which
   holds up no other weighing. If there's no such row, no weighing with its code or ticket is paid.
   If equal weighings are renumbered so that another nameless one takes the paid ticket, nothing in
   the files can show it.
-- Until there's a serial number, a paid weighing is recognized by its collector's name with its code
-  or ticket, and a doubtful weighing isn't paid. That can't follow a paid row whose date changes, or
-  whose name, code and ticket all do, which is paid as a new weighing. Nor can it tell apart two
-  rows that have the same name and code, once they're renumbered or one is renamed. The paid one may
-  then be paid in place of the other, or be paid again if its weight was corrected too.
+- Without a serial, a paid weighing is recognized by its collector's name with its code or ticket,
+  and a doubtful weighing isn't paid. That can't follow a paid row whose date changes, or whose
+  name, code and ticket all do, which is paid as a new weighing. Nor can it tell apart two rows that
+  have the same name and code, once they're renumbered or one is renamed. The paid one may then be
+  paid in place of the other, or be paid again if its weight was corrected too.
+- A serial is blank, or a whole number from 1 to 1048575, perhaps with leading zeros. Anything else
+  is a bad row in either file, and so is a serial that the list has twice, even on different days.
+- A payment records its row's serial. The payments gain that column, last, with the first serial.
+- A valid long code gets the first of these answers that applies, and a ticket after it is ignored.
+  1. If its serial has been paid, ALREADY PAID with that payment. But it's CHECK if the payment has
+     a name, and the serial's row has another name or none.
+  2. If its serial isn't listed, NOT LISTED.
+  3. If the serial's row has another day, plastic or weight, CHANGED, and nothing is paid.
+  4. If a payment with no serial holds that row up, ALREADY PAID or CHECK, as for a short code.
+  5. PAY. Payments with other serials never hold it up, even with its name and ticket.
+- A damaged code of 13 characters is compared with the long codes of the rows and payments that have
+  serials. One of 9 is compared with the short codes of them all.
+- A short code counts every row and payment, with or without serials. But a row whose serial has
+  been paid is refused as its long code is, and a row with a serial gets CHECK in place of ALREADY
+  PAID for a payment with another serial.
+- A paid row that's given a different serial looks like a new weighing to its new long code, and a
+  paid serial that's used again is never paid.
 
-And these are the program's own:
+And these are the program's own. Where they speak of paying a code, they mean a short one, and the
+owner's rules on serials come first.
 - A likely copy has at most two slips, in different places. A slip is a lookalike character, from the
   table in src/slips.stet, or two neighbors that were swapped, even across a hyphen.
 - A code with any other single wrong character is only a possible copy. It's asked about and never
@@ -54,6 +80,7 @@ And these are the program's own:
 - A ticket after a code only chooses among weighings that have that code. It never settles a repair.
 - A list may cover several days, and a voucher doesn't expire. Each ticket appears once a day.
 - A bad row in either file stops the run before anything is paid. Other columns are ignored and kept.
+- A serial that the payments have twice isn't a bad row. Its first payment is the one that counts.
 - Spaces around a cell or a heading are ignored.
 - A value is rounded to the nearest kobo, and half a kobo goes to the collector.
 - A payment follows its collector's name and its code when the list is renumbered. Whoever else gets
