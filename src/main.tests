@@ -429,3 +429,21 @@ test "it stops if the old decoder reads a code differently" {
   entry = Entry.parse(each("2G4-1-172-11", "damaged"))
   expect tasks.isolated(() => check_against_old_decoder([entry])) fails tasks.StopReport { .. }
 }
+
+fn with_serials(rows: [Text]) -> Text {
+  "date,ticket,collector,plastic,kg,naira_per_kg,serial\n{rows.join("\n")}\n"
+}
+
+const amina = "2027-01-08,1,Amina,PET,12.50,150.00,1001"
+
+test "a serial that's listed twice or out of range stops the run" with scenarios {
+  at_kiosk(() => {
+    write_file("list.csv", with_serials([amina, "2027-01-09,2,Tunde,HDPE,3.05,200.00,1001"]))
+    expect run_command("pay list.csv paid.csv 2G4-1-172-00Z9-65")
+      == refusal("list.csv: line 3: serial 1001 is listed twice")
+    write_file("list.csv", with_serials([amina, "2027-01-08,3,Ngozi,PET,10.56,150.00,1048576"]))
+    expect run_command("codes list.csv") == refusal(
+      "list.csv: line 3: the serial has to be blank, or a whole number from 1 to 1048575"
+    )
+  })
+}

@@ -6,6 +6,9 @@ pub type Day = Int where 0 <= it <= 32767     // Days since 1 January 2020.
 pub type Weight = Int where 1 <= it <= 32767  // Steps of 10 g.
 pub type Kg = Decimal(2)
 
+// The number that's printed in the voucher book. The old format has no room for it.
+pub type Serial = Int where 1 <= it <= 1048575
+
 const first_date = time.Date { year: 2020, month: 1, day: 1 }
 
 pub table Plastic | resin: Int {
@@ -28,6 +31,15 @@ pub table BadField | message: Str {
   date             | "the date has to be from 2020-01-01 to 2109-09-18"
   plastic          | "the plastic has to be PET, HDPE, PVC, LDPE, PP, PS or OTHER"
   weight           | "the weight has to be from 0.01 to 327.67 kg"
+  serial           | "the serial has to be blank, or a whole number from 1 to 1048575"
+}
+
+// Returns none for a blank cell.
+pub fn read_serial(cell: Str) -> Serial? {
+  if cell.is_empty() { return none }
+  number = cell.parse_digits(10) else fail BadField.serial
+  serial = Serial.of(number) else fail BadField.serial
+  serial
 }
 
 pub fn Voucher.of(date: time.Date, plastic: Str, kg: Kg) -> Voucher {

@@ -57,3 +57,29 @@ test "a ticket may be used once a day" {
 }
 
 expect parse("date,ticket\n") fails BadSheet { message: "there's no column named collector" }
+
+// One row on each day from 1 January, with these cells as their serials.
+fn serials_of(cells: [Text]) -> List<Serial?> {
+  var text = "date,ticket,collector,plastic,kg,naira_per_kg, serial\n"
+  for at, cell in cells { text.add("2027-01-0{at + 1},1,Ada,PP,1,1,{cell}\n") }
+  parse(text).map(row => row.serial)
+}
+
+expect serials_of(["1", "", " 1048575 ", " "]) == [1, none, 1048575, none]
+
+test "a serial is a decimal number, which may have leading zeros" (serial: Serial) {
+  expect serials_of(["{"0".repeat(each(0, 1, 30))}{serial}"]) == [serial]
+}
+
+test "any other serial is refused" {
+  cell = each("0", "000", "1048576", "-1", "+1", "1.0", "1e3", "1 0", "1_0", "A1", "9".repeat(30))
+  expect serials_of([cell]) fails BadSheet {
+    message: "line 2: the serial has to be blank, or a whole number from 1 to 1048575",
+  }
+}
+
+test "a serial may be listed once, even over several days" {
+  expect serials_of(["1001", "7", each("1001", "01001")]) fails BadSheet {
+    message: "line 4: serial 1001 is listed twice",
+  }
+}
