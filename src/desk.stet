@@ -82,7 +82,7 @@ spec fn is_in_step(list: [Weighing], payments: [Payment]) -> Bool {
 
 pub fn Outcome.payment(self) -> Payment? {
   claim if self is :pay(weighing) {
-    result is some(paid) and is_record_of(paid, weighing)
+    result is some(paid) and is_record_of(paid, weighing) and paid.serial == weighing.serial
   } else {
     result is none
   }
@@ -510,8 +510,10 @@ fn refusal(weighing: Weighing, list: [Weighing], payments: [Payment]) -> Outcome
   suspects = that_day.filter(paid => paid.may_be_for(weighing, list))
 
   // Any other payment with no name may have gone to somebody else, so the row's own comes first.
-  own = Payment.of(weighing)
-  if own.collector.is_empty() and suspects.has(own) { return :already_paid(own) }
+  if weighing.collector.is_empty()
+      and suspects.first_where(paid => paid.is_just_like(weighing)) is some(own) {
+    return :already_paid(own)
+  }
 
   if suspects.first_where(paid => paid.is_surely_for(weighing, list)) is some(paid) {
     return :already_paid(paid)

@@ -1,4 +1,5 @@
 import ./pen { blotted_copies, likely_copies }
+import ./vouchers
 import ./weighings { Naira }
 
 const sack = Voucher { day: 2564, plastic: :pet, weight: 1250 }  // 2G4-1-172-11
@@ -139,6 +140,18 @@ test "a code isn't called paid while one of its weighings is in doubt" {
   list = [row(1, sack), row(2, sack), row(3, heavier)]
   expect hand_in(["2G4-1-172-11"], list, [paid(1, sack), paid(2, heavier)])
     == [:may_be_paid(paid(2, heavier))]
+}
+
+fn numbered(ticket: Ticket, collector: Str, serial: Int?) -> Weighing {
+  Weighing { ..row(ticket, sack), collector, serial: serial.map(number => vouchers.Serial(number)) }
+}
+
+test "a paid row that gains or loses a serial still holds up no other weighing" {
+  (then, now) = each((none, some(1001)), (some(1001), none))
+  earlier = Payment.of(numbered(1, each("Amina", ""), then))
+  list = [numbered(1, earlier.collector, now), numbered(2, earlier.collector, none)]
+  expect hand_in(["2G4-1-172-11#1", "2G4-1-172-11#2"], list, [earlier])
+    == [:already_paid(earlier), :pay(list[1])]
 }
 
 // These three codes are close enough to be mistaken for each other.

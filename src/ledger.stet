@@ -4,7 +4,7 @@ import csv
 import time
 import ./payments { Payment }
 import ./sheets
-import ./vouchers { Kg, Voucher }
+import ./vouchers { Kg, Voucher, read_serial }
 import ./weighings { Naira, Ticket }
 
 data Row {
@@ -14,23 +14,28 @@ data Row {
   kg: Kg,
   naira: Naira,
   collector: Text = "",
+  serial: Text? = none,
 }
 
 // Older files don't have this column.
 const collector_column = "collector"
+
+// A file doesn't have this one until a serial is recorded.
+const serial_column = "serial"
 
 Row is csv.Csv { is_saved = true }
 
 pub fn parse(text: Str) -> List<Payment> {
   var payments = List<Payment>()
   if text.is_blank() { return payments }
-  sheets.each_row<Row>(text, may_lack: [collector_column], (row, _line) => {
+  sheets.each_row<Row>(text, may_lack: [collector_column, serial_column], (row, _line) => {
     voucher = Voucher.of(row.date, row.plastic, row.kg)
     payments.push(Payment {
       ticket: row.ticket,
       collector: row.collector,
       voucher,
       value: row.naira,
+      serial: read_serial(row.serial else ""),
     })
   })
 
@@ -43,11 +48,14 @@ pub fn append(text: Str, payments: [Payment]) -> Text {
   if payments.is_empty() { return text }
 
   line_ending: csv.LineEnding = if text.contains("\r\n") { :crlf } else { :lf }
+  has_serial = payments.any(payment => payment.serial is not none)
+  columns = csv.column_names<Row>().filter(name => has_serial or name != serial_column)
   var writer = csv.Writer.for_programs(',', line_ending), kept = ""
   if text.is_blank() {
-    writer.write_header<Row>()
+    writer.write_row(columns)
+    writer.use_header(columns)
   } else {
-    kept = with_collector_column(text) catch _ { panic("parse has read these rows") }
+    kept = with_columns(text, columns) catch _ { panic("parse has read these rows") }
     reader = sheets.reader_for<Row>(kept) catch _ { panic("parse has read this header") }
     writer.use_header(reader.names)
     if not kept.ends_with("\n") { kept.add(line_ending.text()) }
@@ -60,15 +68,19 @@ pub fn append(text: Str, payments: [Payment]) -> Text {
   kept + writer.take_text()
 }
 
-fn with_collector_column(text: Str) -> Text {
+// Adds each of these columns that the text lacks, after its last.
+fn with_columns(text: Str, columns: [Text]) -> Text {
   var reader = sheets.reader_for<Row>(text)
-  if reader.names.has(collector_column) { return text }
+  missing = columns.filter(name => not reader.names.has(name))
+  if missing.is_empty() { return text }
 
-  column = reader.names.size
-  var changes: List<csv.Change> = [:set(reader.row_number, column, collector_column)]
+  first = reader.names.size
+  var changes = List<csv.Change>()
+  for at, name in missing { changes.push(:set(reader.row_number, first + at, name)) }
 
   // with_changes won't lengthen a row for an empty cell, and a space is read as one.
-  while reader.next() { changes.push(:set(reader.row_number, column, " ")) }
+  last = first + missing.size - 1
+  while reader.next() { changes.push(:set(reader.row_number, last, " ")) }
   csv.with_changes(text, csv.Writer.for_programs(','), changes)
 }
 
@@ -81,5 +93,6 @@ fn Row.of(payment: Payment) -> Row {
     kg: voucher.kg(),
     naira: payment.value,
     collector: payment.collector,
+    serial: payment.serial.map(serial => "{serial}"),
   }
 }

@@ -30,6 +30,36 @@ test "a file from before names were recorded gains their column, and keeps its f
     == "{names},collector\r\n\r\n,,,,,, \r\n{row}, \r\n7,,2027-01-08,PET,12.50,1875.00,Amina\r\n"
 }
 
+const numbered = Payment { ..payment, ticket: 8, serial: 1001 }
+
+test "a file gains the serial's column with the first serial, and other rows leave it blank" {
+  (names, plain) =
+    ("date,ticket,plastic,kg,naira,collector", "2027-01-08,7,PET,12.50,1875.00,Amina")
+  row = "2027-01-08,8,PET,12.50,1875.00,Amina,1001"
+  expect append("", [payment, numbered]) == "{names},serial\n{plain},\n{row}\n"
+
+  before = append(append("", [payment]), [payment])
+  expect before == "{names}\n{plain}\n{plain}\n"
+  after = append(before, [numbered])
+  expect after == "{names},serial\n{plain}, \n{plain}, \n{row}\n"
+  expect append(after, [payment]) == "{after}{plain},\n"
+}
+
+test "a file from before names were recorded gains both columns, with the serial last" {
+  (names, row) = ("ticket,date,plastic,kg,naira,note", "1,2027-01-07,pp,2,180,wet")
+  expect append("{names}\r\n{row}", [numbered])
+    == "{names},collector,serial\r\n{row},, \r\n8,2027-01-08,PET,12.50,1875.00,,Amina,1001\r\n"
+}
+
+test "a payment's serial is read as a row's is, but may be repeated" {
+  start = "date,ticket,plastic,kg,naira,collector,serial\n"
+  row = "2027-01-08,8,PET,12.50,1875.00,Amina"
+  expect parse("{start}{row},1001\n{row}, 001001\n") == [numbered, numbered]
+  expect parse("{start}{row},{each("0", "1048576", "+1", "x")}\n") fails sheets.BadSheet {
+    message: "line 2: the serial has to be blank, or a whole number from 1 to 1048575",
+  }
+}
+
 test "names are kept when their heading was typed with a space" {
   older = "date,ticket,plastic,kg,naira, collector\n2027-01-07,1,PP,2,180,Ada\n"
   expect parse(append(older, [payment])).map(paid => paid.collector) == ["Ada", "Amina"]
@@ -42,12 +72,13 @@ test "a damaged row is refused, and not skipped" {
 
 test "any damaged file that's accepted can be added to" (position: u8, byte: u8?) {
   older = "date,ticket,plastic,kg,naira\n2027-01-08,7,PET,12.50,1875.00\n"
-  var bytes = each(append("", [payment]), older).into_bytes()
+  var bytes = each(append("", [payment]), append("", [numbered]), older).into_bytes()
   at = Int(position) % bytes.size
   if byte is some(new) { bytes[at] = new } else { bytes.truncate(at) }
   text = bytes.utf8_lossy()
   earlier = parse(text) catch _ { return }
-  expect parse(append(text, [payment])) == earlier + [payment]
+  added = each(payment, numbered)
+  expect parse(append(text, [added])) == earlier + [added]
 }
 
 type Padding = bare | before | after
@@ -64,8 +95,10 @@ test "however its headings are typed, a file is refused or else keeps what's add
   paddings: [Padding; 5],
   extras: List<(u8, Padding)>,
 ) {
-  names: List<Text> = ["date", "ticket", "plastic", "kg", "naira", "collector", "note", ""]
-  more = extras.first_items(3).map(((pick, padding)) => padded(names[Int(pick) % 8], padding))
+  names: List<Text> = [
+    "date", "ticket", "plastic", "kg", "naira", "collector", "serial", "note", "",
+  ]
+  more = extras.first_items(3).map(((pick, padding)) => padded(names[Int(pick) % 9], padding))
   headings = [0, 1, 2, 3, 4].map(at => padded(names[at], paddings[at])) + more
   text = "{headings.join(",")}\n"
   _ = parse(text) catch _ {
@@ -74,5 +107,6 @@ test "however its headings are typed, a file is refused or else keeps what's add
     return
   }
 
-  expect parse(append(text, [payment])) == [payment]
+  added = each(payment, numbered)
+  expect parse(append(text, [added])) == [added]
 }

@@ -393,6 +393,7 @@ test "whatever fails, all of a run's payments are recorded or none is" with scen
 test "an older file gains its column and the payment together, or neither" with scenarios {
   older = "date,ticket,plastic,kg,naira\n2027-01-08,2,HDPE,3.05,610\n"
   scenarios.run(main, autostart: false, files: [("list.csv", list), ("paid.csv", older)], () => {
+    if each(false, true) { write_file("list.csv", with_serials([amina])) }
     scenarios.check_all_or_nothing("pay list.csv paid.csv 2G4-1-172-11")
   })
 }
@@ -445,5 +446,14 @@ test "a serial that's listed twice or out of range stops the run" with scenarios
     expect run_command("codes list.csv") == refusal(
       "list.csv: line 3: the serial has to be blank, or a whole number from 1 to 1048575"
     )
+  })
+}
+
+test "a payment records its row's serial" with scenarios {
+  at_kiosk(() => {
+    write_file("list.csv", with_serials([amina]))
+    expect answer_to("2G4-1-172-11").starts_with("PAY ")
+    expect read_file("paid.csv")
+      == "date,ticket,plastic,kg,naira,collector,serial\n2027-01-08,1,PET,12.50,1875.00,Amina,1001\n"
   })
 }

@@ -1,11 +1,17 @@
 // What has been paid.
 
-import ./vouchers { Voucher }
+import ./vouchers { Serial, Voucher }
 import ./weighings { Naira, Ticket, Weighing, has_distinct_tickets }
 
 // A weighing as it was listed when it was paid. `collector` is empty if the list gave no name, or
 // if the payment was made before names were recorded.
-pub data Payment { ticket: Ticket, collector: Text, voucher: Voucher, value: Naira }
+pub data Payment {
+  ticket: Ticket,
+  collector: Text,
+  voucher: Voucher,
+  value: Naira,
+  serial: Serial? = none,
+}
 
 pub fn Payment.of(weighing: Weighing) -> Payment {
   Payment {
@@ -13,6 +19,7 @@ pub fn Payment.of(weighing: Weighing) -> Payment {
     collector: weighing.collector,
     voucher: weighing.voucher,
     value: weighing.value,
+    serial: weighing.serial,
   }
 }
 
@@ -42,7 +49,14 @@ pub fn Payment.may_be_for(self, weighing: Weighing, list: [Weighing]) -> Bool {
 pub fn Payment.has_row_in(self, list: [Weighing]) -> Bool {
   claim result == is_unchanged(self, list)
 
-  list.any(row => row.ticket == @ticket and Payment.of(row) == self)
+  list.any(row => @is_just_like(row))
+}
+
+// Serials are left out, since a row may be given one after it's paid.
+pub fn Payment.is_just_like(self, row: Weighing) -> Bool {
+  claim result == is_record_of(self, row)
+
+  row.ticket == @ticket and Payment { ..Payment.of(row), serial: @serial } == self
 }
 
 pub fn Payment.is_surely_for(self, weighing: Weighing, list: [Weighing]) -> Bool {
