@@ -2,13 +2,13 @@
 
 import ./codes { Code, decode, encode }
 import ./payments {
-  Payment, belongs_to, has_name_of, has_ticket_of, is_cleared, is_record_of, is_still_listed,
-  is_unchanged,
+  Payment, belongs_to, has_name_of, has_serial_of, has_ticket_of, is_as_paid, is_cleared, is_own,
+  is_record_of, is_still_listed, is_unchanged,
 }
 import ./readings { Question, Reading }
 import ./slips { is_likely_copy, is_possible_copy }
 import ./vouchers { Voucher }
-import ./weighings { Ticket, Weighing, has_distinct_tickets }
+import ./weighings { Ticket, Weighing, has_distinct_serials, has_distinct_tickets }
 
 // What the clerk typed. The ticket only chooses among weighings that have the same code.
 pub data Entry { spelling: Text, ticket: Ticket? }
@@ -42,6 +42,7 @@ pub fn settle(entries: [Entry], list: [Weighing], edit payments: List<Payment>) 
   claim result.size == entries.size
   claim payments == old payments + result.filter_map(outcome => outcome.payment())
   claim if pays_each_once(old payments) { pays_each_once(payments) }
+  claim if pays_each_serial_once(old payments) { pays_each_serial_once(payments) }
   claim if is_in_step(list, old payments) { is_in_step(list, payments) }
 
   // Each entry is decided with all the payments that came before it.
@@ -73,11 +74,20 @@ spec fn pays_each_once(payments: [Payment]) -> Bool {
   }
 }
 
+spec fn pays_each_serial_once(payments: [Payment]) -> Bool {
+  every later in 0..payments.size {
+    every earlier in 0..later {
+      payments[later].serial is none or payments[earlier].serial != payments[later].serial
+    }
+  }
+}
+
 // Each payment is the one record of a row. That's so for as long as the list is only added to.
 spec fn is_in_step(list: [Weighing], payments: [Payment]) -> Bool {
   has_distinct_tickets(list)
+    and has_distinct_serials(list)
     and pays_each_once(payments)
-    and every paid in payments { is_unchanged(paid, list) }
+    and every paid in payments { is_as_paid(paid, list) }
 }
 
 pub fn Outcome.payment(self) -> Payment? {
@@ -93,6 +103,11 @@ pub fn Outcome.payment(self) -> Payment? {
 
 fn decide(entry: Entry, list: [Weighing], payments: [Payment]) -> Outcome {
   claim if result is :pay(weighing) { list.has(weighing) }
+
+  // No serial is paid twice, whatever was typed and however the list has been edited.
+  claim if result is :pay(weighing) {
+    every paid in payments { not has_serial_of(paid, weighing) }
+  }
 
   // A ticket is paid again only if it has passed to another collector, and the weighing that it was
   // paid for is still on the list.
@@ -156,8 +171,8 @@ fn decide(entry: Entry, list: [Weighing], payments: [Payment]) -> Outcome {
     }
   }
 
-  // A code with one reading is paid if just one weighing has it, neither it nor that ticket has
-  // been paid, and the list still has whatever else its collector was paid for that day.
+  // A code with one reading is paid if just one weighing has it, none of it, that ticket and that
+  // serial has been paid, and the list still has whatever else its collector was paid for that day.
   claim every weighing in list {
     if codes.read(entry.spelling) is some(written)
         and stands_for(written, weighing.voucher, list, payments)
@@ -285,11 +300,17 @@ spec fn is_untouched(weighing: Weighing, list: [Weighing], payments: [Payment]) 
   every paid in payments {
     paid.voucher != weighing.voucher
       and not has_ticket_of(paid, weighing)
+      and not has_serial_of(paid, weighing)
       and (is_still_listed(paid, list) or not has_name_of(paid, weighing))
   }
 }
 
 spec fn is_unclaimed(weighing: Weighing, list: [Weighing], payments: [Payment]) -> Bool {
+  is_free(weighing, list, payments) and every paid in payments { not has_serial_of(paid, weighing) }
+}
+
+// None of these payments holds the weighing up, by the rules that don't look at serials.
+spec fn is_free(weighing: Weighing, list: [Weighing], payments: [Payment]) -> Bool {
   not is_used_up(weighing.voucher, list, payments)
     and every paid in payments { is_cleared(weighing, paid, list) }
 }
@@ -314,7 +335,7 @@ spec fn times_listed(weighing: Weighing, list: [Weighing]) -> Int {
 
 // Each of the collector's payments has a different ticket, and that's on another of their rows.
 proof fn one_is_left(weighing: Weighing, list: [Weighing], payments: [Payment]) {
-  require list.has(weighing), is_unclaimed(weighing, list, payments), pays_each_once(payments)
+  require list.has(weighing), is_free(weighing, list, payments), pays_each_once(payments)
   claim times_paid(weighing, list, payments) < times_listed(weighing, list)
 
   spec own = payments.filter(paid => counts_against(paid, weighing, list))
@@ -354,7 +375,9 @@ proof fn code_is_not_used_up(weighing: Weighing, list: [Weighing], payments: [Pa
 // A payment is in doubt only if its row isn't as it was paid, or else if its code is used up by a
 // file that has some name's ticket twice.
 spec fn is_doubtful(paid: Payment, list: [Weighing], payments: [Payment]) -> Bool {
-  not (has_distinct_tickets(list) and is_unchanged(paid, list))
+  not (has_distinct_tickets(list)
+      and is_as_paid(paid, list)
+      and (paid.serial is none or has_distinct_serials(list)))
     or (is_used_up(paid.voucher, list, payments) and not pays_each_once(payments))
 }
 
@@ -393,16 +416,15 @@ fn redeem(voucher: Voucher, ticket: Ticket?, list: [Weighing], payments: [Paymen
     if result is :already_paid(_)
         and weighing.voucher == voucher
         and (ticket is none or ticket == weighing.ticket) {
-      any paid in payments { belongs_to(paid, weighing, list) }
+      any paid in payments { is_own(paid, weighing, list) }
     }
   }
 
   // The payment that it shows is on record, and is for this code or a weighing that has it.
   claim if result is :already_paid(paid) {
     payments.has(paid)
-      and (paid.voucher == voucher or any weighing in list {
-        weighing.voucher == voucher and belongs_to(paid, weighing, list)
-      })
+      and (paid.voucher == voucher
+        or any weighing in list { weighing.voucher == voucher and is_own(paid, weighing, list) })
   }
 
   // Where the list can't say whose a code is, the holder of a ticket is told ALREADY PAID just when
@@ -419,8 +441,10 @@ fn redeem(voucher: Voucher, ticket: Ticket?, list: [Weighing], payments: [Paymen
   claim if result is :may_be_paid(paid) {
     payments.has(paid)
       and if list.any(row => row.voucher == voucher) {
-        list.any(row => row.voucher == voucher and not is_cleared(row, paid, list))
-          or (paid.voucher == voucher and is_used_up(voucher, list, payments))
+        list.any(
+          row => row.voucher == voucher
+            and (has_serial_of(paid, row) or not is_cleared(row, paid, list))
+        ) or (paid.voucher == voucher and is_used_up(voucher, list, payments))
       } else {
         paid.voucher == voucher and ticket is not none
       }
@@ -486,7 +510,49 @@ fn refusal(weighing: Weighing, list: [Weighing], payments: [Payment]) -> Outcome
   claim (result is none) == is_unclaimed(weighing, list, payments)
   claim result is none | some(:already_paid(_)) | some(:may_be_paid(_))
   claim if result is some(:already_paid(paid)) {
-    payments.has(paid) and belongs_to(paid, weighing, list)
+    payments.has(paid) and is_own(paid, weighing, list)
+  }
+
+  claim if result is some(:already_paid(paid)) and is_in_step(list, payments) {
+    is_record_of(paid, weighing)
+  }
+
+  claim if result is some(:may_be_paid(paid)) {
+    payments.has(paid)
+      and (has_serial_of(paid, weighing)
+        or not is_cleared(weighing, paid, list)
+        or (paid.voucher == weighing.voucher and is_used_up(weighing.voucher, list, payments)))
+      and is_doubtful(paid, list, payments)
+  }
+
+  if weighing.serial is none { return hold_up(weighing, list, payments) }
+  if payments.first_where(paid => paid.serial == weighing.serial) is some(paid) {
+    return refuse_paid_serial(paid, weighing)
+  }
+
+  answer = try hold_up(weighing, list, payments)
+
+  // This payment has another serial, so it may have been for another voucher.
+  if answer is :already_paid(paid) and paid.serial is not none { return :may_be_paid(paid) }
+  answer
+}
+
+// The serial's row may have been renamed, or else the serial may have been used again.
+fn refuse_paid_serial(paid: Payment, row: Weighing) -> Outcome {
+  if paid.collector.is_empty() or paid.collector == row.collector {
+    :already_paid(paid)
+  } else {
+    :may_be_paid(paid)
+  }
+}
+
+// Goes by names, codes and tickets, and not by serials. Returns none if nothing holds it up.
+fn hold_up(weighing: Weighing, list: [Weighing], payments: [Payment]) -> Outcome? {
+  proved require list.has(weighing)
+  claim (result is none) == is_free(weighing, list, payments)
+  claim result is none | some(:already_paid(_)) | some(:may_be_paid(_))
+  claim if result is some(:already_paid(paid)) {
+    payments.has(paid) and belongs_to(paid, weighing, list) and not is_cleared(weighing, paid, list)
   }
 
   claim if result is some(:already_paid(paid)) and is_in_step(list, payments) {

@@ -154,6 +154,40 @@ test "a paid row that gains or loses a serial still holds up no other weighing" 
     == [:already_paid(earlier), :pay(list[1])]
 }
 
+test "a short code doesn't pay a serial again, whatever else on its row has changed" {
+  earlier = Payment.of(numbered(1, each("Amina", ""), 1001))
+  moved = Weighing {
+    ..numbered(7, earlier.collector, 1001),
+    voucher: Voucher { ..heavier, day: 9 },
+  }
+
+  expect hand_in([short_code(moved.voucher)], [moved], [earlier]) == [:already_paid(earlier)]
+}
+
+fn short_code(voucher: Voucher) -> Text { codes.show(encode(voucher)) }
+
+test "a paid serial gets CHECK if its row has lost the payment's name" {
+  (named, nameless) = (Payment.of(numbered(1, "Amina", 1001)), Payment.of(numbered(1, "", 1001)))
+  expect hand_in(["2G4-1-172-11"], [numbered(1, each("Musa", ""), 1001)], [named])
+    == [:may_be_paid(named)]
+  expect hand_in(["2G4-1-172-11"], [numbered(1, "Musa", 1001)], [nameless])
+    == [:already_paid(nameless)]
+}
+
+test "a row isn't told ALREADY PAID for a payment with another serial" {
+  name = each("Amina", "")
+  earlier = Payment.of(numbered(1, name, 1001))
+  expect hand_in([each("2G4-1-172-11", "2G4-1-172-11#1")], [numbered(1, name, 1002)], [earlier])
+    == [:may_be_paid(earlier)]
+}
+
+test "a row whose serial has been paid isn't offered among equal weighings" {
+  list = [numbered(1, "Amina", 1001), numbered(2, "Musa", 1002)]
+  earlier = Payment { ..Payment.of(list[0]), voucher: Voucher { ..sack, day: 9 } }
+  expect hand_in(["2G4-1-172-11", "2G4-1-172-11#2", "2G4-1-172-11"], list, [earlier])
+    == [:ask_whose([list[1]]), :pay(list[1]), :already_paid(earlier)]
+}
+
 // These three codes are close enough to be mistaken for each other.
 test "a copy with one mistake never takes another's money, and everyone is paid once in the end" (
   visits: List<(u8, Bool, u16)>,

@@ -73,13 +73,20 @@ pub fn Payment.is_surely_for(self, weighing: Weighing, list: [Weighing]) -> Bool
     and list.all(row => @may_be_for(row, list) == (row == weighing))
 }
 
-// The payment was for some other weighing.
+// The payment was for some other weighing, as far as can be told without serials.
 pub spec fn is_cleared(weighing: Weighing, paid: Payment, list: [Weighing]) -> Bool {
   if has_name_of(paid, weighing) and not is_still_listed(paid, list) { return false }
 
   is_someone_elses = is_still_listed(paid, list) and paid.collector != weighing.collector
   if has_ticket_of(paid, weighing) { return is_someone_elses }
   paid.voucher != weighing.voucher or is_someone_elses or is_unchanged(paid, list)
+}
+
+// Where both have a serial, it has to be the same, and the payment mustn't name somebody else.
+pub spec fn is_own(paid: Payment, weighing: Weighing, list: [Weighing]) -> Bool {
+  if paid.serial is none or weighing.serial is none { return belongs_to(paid, weighing, list) }
+  paid.serial == weighing.serial
+    and (paid.collector.size == 0 or paid.collector == weighing.collector)
 }
 
 // The payment has this weighing's code or ticket, and wasn't made to somebody else. Any other row
@@ -101,6 +108,10 @@ pub spec fn has_ticket_of(paid: Payment, weighing: Weighing) -> Bool {
   paid.voucher.day == weighing.voucher.day and paid.ticket == weighing.ticket
 }
 
+pub spec fn has_serial_of(paid: Payment, weighing: Weighing) -> Bool {
+  paid.serial is not none and paid.serial == weighing.serial
+}
+
 // Like a ticket, a name only links a payment to the weighings of its own day.
 pub spec fn has_name_of(paid: Payment, weighing: Weighing) -> Bool {
   paid.voucher.day == weighing.voucher.day
@@ -117,6 +128,13 @@ pub spec fn is_still_listed(paid: Payment, list: [Weighing]) -> Bool {
 
 pub spec fn is_unchanged(paid: Payment, list: [Weighing]) -> Bool {
   any row in list { is_record_of(paid, row) }
+}
+
+// The payment's row is unchanged, and so is any serial that it had.
+pub spec fn is_as_paid(paid: Payment, list: [Weighing]) -> Bool {
+  any row in list {
+    is_record_of(paid, row) and (paid.serial is none or paid.serial == row.serial)
+  }
 }
 
 pub spec fn is_record_of(paid: Payment, weighing: Weighing) -> Bool {
