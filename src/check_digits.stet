@@ -2,10 +2,17 @@
 // divided by 97, and no single mistake changes that number by a multiple of 97.
 part of codes
 
-type Digits = [Digit; code_size]
+// A short code's end in zeros.
+type Digits = [Digit; long_size]
 
-spec fn digits_of(voucher: Voucher) -> Digits {
-  check = check_number(voucher)
+spec fn digits_of(label: Label) -> Digits {
+  (voucher, check) = (label.voucher, check_number(label))
+  rest: [Digit; 6] = if label.serial is some(serial) {
+    [serial / 32768, serial / 1024 % 32, serial / 32 % 32, serial % 32, check / 10, check % 10]
+  } else {
+    [check / 10, check % 10, 0, 0, 0, 0]
+  }
+
   [
     voucher.day / 1024,
     voucher.day / 32 % 32,
@@ -14,68 +21,89 @@ spec fn digits_of(voucher: Voucher) -> Digits {
     voucher.weight / 1024,
     voucher.weight / 32 % 32,
     voucher.weight % 32,
-    check / 10,
-    check % 10,
+    rest[0],
+    rest[1],
+    rest[2],
+    rest[3],
+    rest[4],
+    rest[5],
   ]
 }
 
 // This is 100 N + CC, in the words of legacy/voucher.h.
-spec fn as_number(digits: Digits) -> Int {
+spec fn as_number(digits: Digits, size: Int) -> Int {
   day = digits[0] * 1024 + digits[1] * 32 + digits[2]
   weight = digits[4] * 1024 + digits[5] * 32 + digits[6]
-  ((day * 32 + digits[3]) * 32768 + weight) * 100 + digits[7] * 10 + digits[8]
+  fields = (day * 32 + digits[3]) * 32768 + weight
+  if size == short_size { return fields * 100 + digits[7] * 10 + digits[8] }
+
+  serial = digits[7] * 32768 + digits[8] * 1024 + digits[9] * 32 + digits[10]
+  (fields * 1048576 + serial) * 100 + digits[11] * 10 + digits[12]
 }
 
-proof fn valid_codes_leave_one(voucher: Voucher) { claim as_number(digits_of(voucher)) % 97 == 1 }
-
-proof fn codes_spell_digits(voucher: Voucher) {
-  claim every at in 0..code_size { digit(encode(voucher)[at]) == digits_of(voucher)[at] }
-  claim every at in 0..code_size { encode(voucher)[at] == symbol(digits_of(voucher)[at]) }
+proof fn valid_codes_leave_one(label: Label) {
+  claim as_number(digits_of(label), size_of(encode(label))) % 97 == 1
 }
 
-spec fn place_value(at: Int) -> Int {
-  match at {
-    8 => 1
-    7 => 10
-    6 => 100
-    5 => 100 << 5
-    4 => 100 << 10
-    3 => 100 << 15
-    2 => 100 << 20
-    1 => 100 << 25
-    else => 100 << 30
+proof fn codes_spell_digits(label: Label) {
+  spec code = encode(label)
+  claim every at in 0..size_of(code) { digit(code[at]) == digits_of(label)[at] }
+  claim every at in 0..size_of(code) { code[at] == symbol(digits_of(label)[at]) }
+  claim every at in size_of(code)..long_size { code[at] == ' ' and digits_of(label)[at] == 0 }
+}
+
+spec fn place_value(at: Int, size: Int) -> Int {
+  match size - at {
+    1 => 1
+    2 => 10
+    3 => 100
+    4 => 100 << 5
+    5 => 100 << 10
+    6 => 100 << 15
+    7 => 100 << 20
+    8 => 100 << 25
+    9 => 100 << 30
+    10 => 100 << 35
+    11 => 100 << 40
+    12 => 100 << 45
+    else => 100 << 50
   }
 }
 
-proof fn no_change_is_a_multiple(change: Int, at: Int) {
-  require -32 < change < 32, change != 0, 0 <= at < code_size
-  claim (change * place_value(at)) % 97 != 0
-  claim if at < 8 { (change * (place_value(at) - place_value(at + 1))) % 97 != 0 }
+proof fn no_change_is_a_multiple(change: Int, at: Int, size: Int) {
+  require -32 < change < 32, change != 0, 0 <= at < size <= long_size
+  claim (change * place_value(at, size)) % 97 != 0
+  claim if at < size - 1 {
+    (change * (place_value(at, size) - place_value(at + 1, size))) % 97 != 0
+  }
 }
 
-proof fn wrong_digit_shows(a: Digits, b: Digits, at: Int) {
-  require 0 <= at < code_size, as_number(a) % 97 == 1, as_number(b) % 97 == 1
-  require every other in 0..code_size { other == at or a[other] == b[other] }
+proof fn wrong_digit_shows(a: Digits, b: Digits, at: Int, size: Int) {
+  require size == short_size or size == long_size, 0 <= at < size
+  require as_number(a, size) % 97 == 1, as_number(b, size) % 97 == 1
+  require every other in 0..long_size { other == at or a[other] == b[other] }
   claim a[at] == b[at]
 
-  prove as_number(a) - as_number(b) == (a[at] - b[at]) * place_value(at)
+  prove as_number(a, size) - as_number(b, size) == (a[at] - b[at]) * place_value(at, size)
 
-  if a[at] != b[at] { no_change_is_a_multiple(a[at] - b[at], at) }
+  if a[at] != b[at] { no_change_is_a_multiple(a[at] - b[at], at, size) }
 }
 
-proof fn swap_shows(a: Digits, b: Digits, at: Int) {
-  require 0 <= at < code_size - 1, as_number(a) % 97 == 1, as_number(b) % 97 == 1
+proof fn swap_shows(a: Digits, b: Digits, at: Int, size: Int) {
+  require size == short_size or size == long_size, 0 <= at < size - 1
+  require as_number(a, size) % 97 == 1, as_number(b, size) % 97 == 1
   require a[at] == b[at + 1], a[at + 1] == b[at]
-  require every other in 0..code_size { other == at or other == at + 1 or a[other] == b[other] }
+  require every other in 0..long_size { other == at or other == at + 1 or a[other] == b[other] }
   claim a[at] == b[at]
 
-  prove as_number(a) - as_number(b) == (a[at] - b[at]) * (place_value(at) - place_value(at + 1))
+  prove as_number(a, size) - as_number(b, size)
+    == (a[at] - b[at]) * (place_value(at, size) - place_value(at + 1, size))
 
-  if a[at] != b[at] { no_change_is_a_multiple(a[at] - b[at], at) }
+  if a[at] != b[at] { no_change_is_a_multiple(a[at] - b[at], at, size) }
 }
 
-proof fn no_mistake_at(a: Voucher, b: Voucher, at: Int) {
-  require 0 <= at < code_size
+proof fn no_mistake_at(a: Label, b: Label, at: Int) {
+  require 0 <= at < long_size, is_long(encode(a)) == is_long(encode(b))
   require is_wrong_at(encode(a), encode(b), at) or is_swapped_at(encode(a), encode(b), at)
   claim encode(a) == encode(b)
 
@@ -83,17 +111,20 @@ proof fn no_mistake_at(a: Voucher, b: Voucher, at: Int) {
   valid_codes_leave_one(b)
   codes_spell_digits(a)
   codes_spell_digits(b)
+  spec size = size_of(encode(a))
+  if at >= size { return }
   if is_wrong_at(encode(a), encode(b), at) {
-    wrong_digit_shows(digits_of(a), digits_of(b), at)
+    wrong_digit_shows(digits_of(a), digits_of(b), at, size)
   } else {
-    swap_shows(digits_of(a), digits_of(b), at)
+    swap_shows(digits_of(a), digits_of(b), at, size)
   }
 }
 
-proof fn valid_codes_are_apart(a: Voucher, b: Voucher) {
+proof fn valid_codes_are_apart(a: Label, b: Label) {
   claim not has_one_mistake(encode(a), encode(b))
 
-  prove every at in 0..code_size {
+  if is_long(encode(a)) != is_long(encode(b)) { return }
+  prove every at in 0..long_size {
     if is_wrong_at(encode(a), encode(b), at) or is_swapped_at(encode(a), encode(b), at) {
       encode(a) == encode(b)
     }

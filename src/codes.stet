@@ -1,42 +1,53 @@
-// The decoder that replaces the one in C. legacy/voucher.h describes the format.
+// The decoder that replaces the one in C. legacy/voucher.h describes a short code.
+// A long one, DDD-P-WWW-SSSS-CC, has the serial too, and its CC is worked out from all before it.
 
 part check_digits
 
-import ./vouchers { Plastic, Voucher, Weight }
+import ./vouchers { Label, Plastic, Voucher, Weight }
 
-pub const code_size = 9
+pub const short_size = 9
+pub const long_size = 13
 
-// The characters of a code, which may be damaged. All spellings of a code give the same Code.
-pub type Code = [u8; code_size]
+// The characters of a code, which may be damaged. All spellings of a code give the same Code. A
+// short one ends in four spaces, so that a year's codes can be compared without allocating.
+pub type Code = [u8; long_size]
 
-pub type Place = Int where 0 <= it < code_size
+pub type Place = Int where 0 <= it < long_size
 
-pub const places: [Place; code_size] = [0, 1, 2, 3, 4, 5, 6, 7, 8]
+pub const places: [Place; long_size] = [0, 1, 2, 3, 4, 5, 6, 7, 8, 9, 10, 11, 12]
 
 type Digit = Int where 0 <= it < 32
 
 const alphabet = "0123456789ABCDEFGHJKMNPQRSTVWXYZ"
 
+pub fn is_long(code: Code) -> Bool { code[short_size] != ' ' }
+
+pub fn size_of(code: Code) -> Size {
+  if is_long(code) { long_size } else { short_size }
+}
+
 // Returns none unless there are nine characters, apart from hyphens and spaces.
 pub fn read(text: Str) -> Code? {
   claim if result is some(code) {
-    code[..] == spelled(text.char_list())
+    code[..size_of(code)] == spelled(text.char_list())
+      and every at in size_of(code)..long_size { code[at] == ' ' }
   } else {
-    spelled(text.char_list()).size != code_size
+    spelled(text.char_list()).size != short_size
   }
 
-  var code: Code = ['?'; code_size], count = 0
+  var code: Code = [' '; long_size], count = 0
   for character in text.chars {
-    invariant 0 <= count <= code_size
+    invariant 0 <= count <= long_size
+    invariant every at in 0..long_size { (code[at] == ' ') == (at >= count) }
     invariant code[..count] + spelled(_rest.char_list()) == spelled(text.char_list())
 
     if character is '-' | ' ' { continue }
-    if count == code_size { return none }
+    if count == long_size { return none }
     code[count] = standard_form(character)
     count += 1
   }
 
-  if count == code_size { code } else { none }
+  if count == short_size { code } else { none }
 }
 
 spec fn spelled(characters: [Char]) -> [u8] {
@@ -66,12 +77,15 @@ fn standard_form(character: Char) -> u8 {
 }
 
 pub fn show(code: Code) -> Text {
-  concat([code[..3], "-", code[3..4], "-", code[4..7], "-", code[7..]]).utf8_lossy()
+  rest = if is_long(code) { concat([code[7..11], "-", code[11..]]) } else { copy code[7..9] }
+  concat([code[..3], "-", code[3..4], "-", code[4..7], "-", rest]).utf8_lossy()
 }
 
-pub fn encode(voucher: Voucher) -> Code {
-  check = check_number(voucher)
-  [
+pub fn encode(label: Label) -> Code {
+  claim is_long(result) == (label.serial is not none)
+
+  (voucher, check) = (label.voucher, check_number(label))
+  var code: Code = [
     symbol(voucher.day / 1024),
     symbol(voucher.day / 32 % 32),
     symbol(voucher.day % 32),
@@ -81,12 +95,26 @@ pub fn encode(voucher: Voucher) -> Code {
     symbol(voucher.weight % 32),
     symbol(check / 10),
     symbol(check % 10),
+    ' ',
+    ' ',
+    ' ',
+    ' ',
   ]
+
+  if label.serial is some(serial) {
+    (code[11], code[12]) = (code[7], code[8])
+    code[7] = symbol(serial / 32768)
+    code[8] = symbol(serial / 1024 % 32)
+    code[9] = symbol(serial / 32 % 32)
+    code[10] = symbol(serial % 32)
+  }
+
+  code
 }
 
-pub fn decode(code: Code) -> Voucher? {
-  // Only a voucher's own code decodes as that voucher.
-  claim if result is some(voucher) { encode(voucher) == code }
+pub fn decode(code: Code) -> Label? {
+  // Only a label's own code decodes as that label.
+  claim if result is some(label) { encode(label) == code }
 
   voucher = Voucher {
     day: try number(code[0], code[1], code[2]),
@@ -94,55 +122,57 @@ pub fn decode(code: Code) -> Voucher? {
     weight: try Weight.of(try number(code[4], code[5], code[6])),
   }
 
-  check = check_number(voucher)
-  if digit(code[7]) == check / 10 and digit(code[8]) == check % 10 { voucher } else { none }
+  label = Label { voucher }
+  if encode(label) == code { label } else { none }
 }
 
-pub proof fn every_code_decodes(voucher: Voucher) { claim decode(encode(voucher)) == voucher }
+pub proof fn every_code_decodes(label: Label) { claim decode(encode(label)) == label }
 
 // Any one wrong character, or any two neighbors that were swapped, make a code invalid.
-pub proof fn one_mistake_is_caught(written: Code, voucher: Voucher) {
-  require has_one_mistake(written, encode(voucher))
+pub proof fn one_mistake_is_caught(written: Code, label: Label) {
+  require has_one_mistake(written, encode(label))
   claim decode(written) is none
 
-  if decode(written) is some(other) { valid_codes_are_apart(other, voucher) }
+  if decode(written) is some(other) { valid_codes_are_apart(other, label) }
 }
 
 pub spec fn has_one_mistake(written: Code, code: Code) -> Bool {
-  written != code and any at in 0..code_size {
+  written != code and is_long(written) == is_long(code) and any at in 0..long_size {
     is_wrong_at(written, code, at) or is_swapped_at(written, code, at)
   }
 }
 
 pub spec fn is_wrong_at(written: Code, code: Code, at: Int) -> Bool {
-  every other in 0..code_size { other == at or written[other] == code[other] }
+  every other in 0..long_size { other == at or written[other] == code[other] }
 }
 
 pub spec fn is_swapped_at(written: Code, code: Code, at: Int) -> Bool {
-  0 <= at < code_size - 1
+  0 <= at < long_size - 1
     and written[at] == code[at + 1]
     and written[at + 1] == code[at]
-    and every other in 0..code_size {
+    and every other in 0..long_size {
       other == at or other == at + 1 or written[other] == code[other]
     }
 }
 
-// Whether a valid code may have this character in this place.
-pub fn can_appear(character: u8, place: Place) -> Bool {
-  claim every voucher: Voucher {
-    if encode(voucher)[place] == character { result }
+// Whether a valid code of this length may have the character that this one has in this place.
+pub fn can_appear(written: Code, place: Place) -> Bool {
+  claim every label: Label {
+    if is_long(encode(label)) == is_long(written) and encode(label)[place] == written[place] {
+      result
+    }
   }
 
-  value = digit(character) else return false
-  match place {
-    3 => Plastic.of_resin(value) is not none
-    7 | 8 => value < 10
-    else => true
-  }
+  if place >= size_of(written) { return true }
+  value = digit(written[place]) else return false
+  if place == 3 { return Plastic.of_resin(value) is not none }
+  place < size_of(written) - 2 or value < 10
 }
 
-fn check_number(voucher: Voucher) -> Int {
-  packed = (voucher.day * 32 + voucher.plastic.resin) * 32768 + voucher.weight
+fn check_number(label: Label) -> Int {
+  voucher = label.voucher
+  fields = (voucher.day * 32 + voucher.plastic.resin) * 32768 + voucher.weight
+  packed = if label.serial is some(serial) { fields * 1048576 + serial } else { fields }
   98 - packed * 100 % 97
 }
 

@@ -1,8 +1,9 @@
 import ./legacy { Fields, Legacy }
+import ./vouchers { Serial }
 
 fn expect_same_as_old_decoder(text: Str) {
-  voucher = if read(text) is some(code) { decode(code) } else { none }
-  expect voucher.map(found => Fields.of(found)) == Legacy.decode(text)
+  label = if read(text) is some(code) { decode(code) } else { none }
+  expect label.map(found => Fields.of(found.voucher)) == Legacy.decode(text)
 }
 
 fn shown(text: Str) -> Text? { read(text).map(code => show(code)) }
@@ -13,7 +14,31 @@ expect shown("2G4-1-172-1") is none
 expect shown("2G4-1-172-110") is none
 
 test "it makes the same codes as the old module" (voucher: Voucher) {
-  expect Legacy.make(Fields.of(voucher)) == show(encode(voucher))
+  expect Legacy.make(Fields.of(voucher)) == show(encode(Label { voucher }))
+}
+
+// Long division, a character at a time.
+fn check_digits_for(characters: Str) -> Text {
+  var left = 0
+  for character in characters.bytes { left = (left * 32 + value_in_base_32(character)) % 97 }
+  (98 - left * 100 % 97).zero_pad(2)
+}
+
+fn value_in_base_32(character: u8) -> Int {
+  "0123456789ABCDEFGHJKMNPQRSTVWXYZ".find(character) else panic("that's not a digit")
+}
+
+test "a long code is the old module's fields, the serial and a check of them all" (
+  voucher: Voucher,
+  serial: Serial,
+) {
+  short = Legacy.make(Fields.of(voucher)) else panic("the fields are in range")
+  long = show(encode(Label { voucher, serial }))
+  expect long == "{short[..9]}-{long[10..14]}-{check_digits_for(long[..14].replace("-", ""))}"
+
+  var number = 0
+  for character in long[10..14].bytes { number = number * 32 + value_in_base_32(character) }
+  expect number == serial
 }
 
 test "it agrees with the old decoder on every day and every weight" {
@@ -46,7 +71,7 @@ test "it agrees with the old decoder on respelled codes" (
   voucher: Voucher,
   changes: List<(u8, Respelling)>,
 ) {
-  var text = show(encode(voucher)).into_bytes()
+  var text = show(encode(Label { voucher })).into_bytes()
   for (place, change) in changes {
     at = Int(place) % text.size
     match change {

@@ -7,7 +7,7 @@ import ./payments {
 }
 import ./readings { Question, Reading }
 import ./slips { is_likely_copy, is_possible_copy }
-import ./vouchers { Voucher }
+import ./vouchers { Label, Serial, Voucher }
 import ./weighings { Ticket, Weighing, has_distinct_serials, has_distinct_tickets }
 
 // What the clerk typed. The ticket only chooses among weighings that have the same code.
@@ -35,7 +35,7 @@ pub fn Entry.parse(line: Str) -> Entry {
 }
 
 // Returns none if the code is damaged.
-pub fn Entry.exact_voucher(self) -> Voucher? { decode(try codes.read(@spelling)) }
+pub fn Entry.exact_label(self) -> Label? { decode(try codes.read(@spelling)) }
 
 // Decides the entries in order, and adds a payment for each one that's to be paid.
 pub fn settle(entries: [Entry], list: [Weighing], edit payments: List<Payment>) -> List<Outcome> {
@@ -154,20 +154,20 @@ fn decide(entry: Entry, list: [Weighing], payments: [Payment]) -> Outcome {
   // What's paid is the code's one reading.
   claim if result is :pay(weighing) {
     codes.read(entry.spelling) is some(written)
-      and stands_for(written, weighing.voucher, list, payments)
+      and stands_for(written, Label { voucher: weighing.voucher }, list, payments)
   }
 
   // One mistake in the code of a listed or paid voucher never gets a different voucher paid.
-  claim every own: Voucher {
+  claim every own: Label {
     if result is :pay(weighing)
         and is_known(own, list, payments)
         and codes.read(entry.spelling) is some(written)
         and codes.has_one_mistake(written, encode(own)) {
-      weighing.voucher == own
+      is_code_for(own, weighing.voucher, weighing.serial)
     }
   } by {
     if result is :pay(weighing) and codes.read(entry.spelling) is some(written) {
-      one_mistake_is_harmless(written, weighing.voucher, list, payments)
+      one_mistake_is_harmless(written, Label { voucher: weighing.voucher }, list, payments)
     }
   }
 
@@ -175,7 +175,7 @@ fn decide(entry: Entry, list: [Weighing], payments: [Payment]) -> Outcome {
   // serial has been paid, and the list still has whatever else its collector was paid for that day.
   claim every weighing in list {
     if codes.read(entry.spelling) is some(written)
-        and stands_for(written, weighing.voucher, list, payments)
+        and stands_for(written, Label { voucher: weighing.voucher }, list, payments)
         and entry.ticket is none
         and list.count(other => other.voucher == weighing.voucher) == 1
         and is_untouched(weighing, list, payments) {
@@ -191,105 +191,106 @@ fn decide(entry: Entry, list: [Weighing], payments: [Payment]) -> Outcome {
 
   claim if result is :no_fit {
     codes.read(entry.spelling) is some(written)
-      and every voucher: Voucher { not may_be(written, voucher, list, payments) }
+      and every label: Label { not may_be(written, label, list, payments) }
   }
 
   // Every other answer that isn't about the handwriting is `redeem`'s, for the code's one reading.
   claim result is :wrong_length | :no_fit | :ask_character(_)
-    or any voucher: Voucher { is_read_as(entry, voucher, list, payments) }
+    or any label: Label { is_read_as(entry, label, list, payments) }
 
-  claim every voucher: Voucher {
-    if is_read_as(entry, voucher, list, payments) {
-      result == redeem(voucher, entry.ticket, list, payments)
+  claim every label: Label {
+    if is_read_as(entry, label, list, payments) {
+      result == redeem(label.voucher, entry.ticket, list, payments)
     }
   }
 
   written = codes.read(entry.spelling) else return :wrong_length
   match identify(written, list, payments) {
-    :exact(voucher) | :repaired(voucher) => redeem(voucher, entry.ticket, list, payments)
+    :exact(label) | :repaired(label) => redeem(label.voucher, entry.ticket, list, payments)
     :in_doubt(question) => :ask_character(question)
     :no_fit => :no_fit
   }
 }
 
 fn identify(written: Code, list: [Weighing], payments: [Payment]) -> Reading {
-  claim if result is :exact(voucher) | :repaired(voucher) {
-    is_reading(written, voucher, list, payments)
-  }
+  claim if result is :exact(label) | :repaired(label) { is_reading(written, label, list, payments) }
 
-  claim every voucher: Voucher {
-    if is_reading(written, voucher, list, payments) {
-      result == :exact(voucher) or result == :repaired(voucher)
+  claim every label: Label {
+    if is_reading(written, label, list, payments) {
+      result == :exact(label) or result == :repaired(label)
     }
   }
 
   claim if result is :in_doubt(question) { is_fair(question, written, list, payments) }
   claim if result is :no_fit {
-    every voucher: Voucher { not may_be(written, voucher, list, payments) }
+    every label: Label { not may_be(written, label, list, payments) }
   }
 
   // Most codes are valid, and needn't be compared with years of payments.
   if decode(written) is not none { return readings.interpret(written, []) }
 
-  known = list.map(weighing => weighing.voucher) + payments.map(paid => paid.voucher)
-  prove every voucher in known { is_known(voucher, list, payments) }
-  prove every voucher: Voucher { known.has(voucher) == is_known(voucher, list, payments) }
-  prove every voucher: Voucher {
-    if is_reading(written, voucher, list, payments) {
-      known.has(voucher) and readings.is_only_reading(voucher, written, known)
+  known = list.map(row => Label { voucher: row.voucher })
+    + payments.map(paid => Label { voucher: paid.voucher })
+  prove every label in known { is_known(label, list, payments) }
+  prove every label: Label { known.has(label) == is_known(label, list, payments) }
+  prove every label: Label {
+    if is_reading(written, label, list, payments) {
+      known.has(label) and readings.is_only_reading(label, written, known)
     }
   }
 
   readings.interpret(written, known)
 }
 
-spec fn is_read_as(entry: Entry, voucher: Voucher, list: [Weighing], payments: [Payment]) -> Bool {
-  codes.read(entry.spelling) is some(written) and is_reading(written, voucher, list, payments)
+spec fn is_read_as(entry: Entry, label: Label, list: [Weighing], payments: [Payment]) -> Bool {
+  codes.read(entry.spelling) is some(written) and is_reading(written, label, list, payments)
 }
 
-spec fn is_reading(written: Code, voucher: Voucher, list: [Weighing], payments: [Payment]) -> Bool {
-  stands_for(written, voucher, list, payments)
-    and (decode(written) is not none or is_known(voucher, list, payments))
+spec fn is_reading(written: Code, label: Label, list: [Weighing], payments: [Payment]) -> Bool {
+  stands_for(written, label, list, payments)
+    and (decode(written) is not none or is_known(label, list, payments))
 }
 
 spec fn is_fair(question: Question, written: Code, list: [Weighing], payments: [Payment]) -> Bool {
-  readings.narrows_down(question, written) and every voucher: Voucher {
-    question.choices.has(voucher) == may_be(written, voucher, list, payments)
+  readings.narrows_down(question, written) and every label: Label {
+    question.choices.has(label) == may_be(written, label, list, payments)
   }
 }
 
-spec fn may_be(written: Code, voucher: Voucher, list: [Weighing], payments: [Payment]) -> Bool {
-  is_known(voucher, list, payments) and is_possible_copy(written, encode(voucher))
+spec fn may_be(written: Code, label: Label, list: [Weighing], payments: [Payment]) -> Bool {
+  is_known(label, list, payments) and is_possible_copy(written, encode(label))
 }
 
-spec fn is_known(voucher: Voucher, list: [Weighing], payments: [Payment]) -> Bool {
-  list.any(row => row.voucher == voucher) or payments.any(paid => paid.voucher == voucher)
+spec fn is_known(label: Label, list: [Weighing], payments: [Payment]) -> Bool {
+  list.any(row => is_code_for(label, row.voucher, row.serial))
+    or payments.any(paid => is_code_for(label, paid.voucher, paid.serial))
 }
 
-// A valid code stands for its own voucher. A damaged one has to be a likely copy of the voucher's,
+// A row or a payment that has a serial has both a long code and a short one.
+spec fn is_code_for(label: Label, voucher: Voucher, serial: Serial?) -> Bool {
+  label.voucher == voucher and (label.serial is none or label.serial == serial)
+}
+
+// A valid code stands for its own label. A damaged one has to be a likely copy of the label's,
 // and not a possible copy of any other that's listed or paid.
-spec fn stands_for(written: Code, voucher: Voucher, list: [Weighing], payments: [Payment]) -> Bool {
-  if decode(written) is some(decoded) { return decoded == voucher }
+spec fn stands_for(written: Code, label: Label, list: [Weighing], payments: [Payment]) -> Bool {
+  if decode(written) is some(decoded) { return decoded == label }
 
-  is_likely_copy(written, encode(voucher))
-    and (every other in list { not is_rival(other.voucher, voucher, written) })
-    and (every other in payments { not is_rival(other.voucher, voucher, written) })
-}
-
-spec fn is_rival(other: Voucher, voucher: Voucher, written: Code) -> Bool {
-  other != voucher and is_possible_copy(written, encode(other))
+  is_likely_copy(written, encode(label)) and every other: Label {
+    if may_be(written, other, list, payments) { other == label }
+  }
 }
 
 proof fn one_mistake_is_harmless(
   written: Code,
-  voucher: Voucher,
+  label: Label,
   list: [Weighing],
   payments: [Payment],
 ) {
-  require stands_for(written, voucher, list, payments)
-  claim every own: Voucher {
+  require stands_for(written, label, list, payments)
+  claim every own: Label {
     if is_known(own, list, payments) and codes.has_one_mistake(written, encode(own)) {
-      own == voucher
+      own == label
     }
   } by {
     if codes.has_one_mistake(written, encode(own)) { codes.one_mistake_is_caught(written, own) }
@@ -383,7 +384,7 @@ spec fn is_doubtful(paid: Payment, list: [Weighing], payments: [Payment]) -> Boo
 
 fn redeem(voucher: Voucher, ticket: Ticket?, list: [Weighing], payments: [Payment]) -> Outcome {
   claim result is not :wrong_length | :no_fit | :ask_character(_)
-  claim (result is :not_listed(_)) == not is_known(voucher, list, payments)
+  claim (result is :not_listed(_)) == not is_known(Label { voucher }, list, payments)
   claim if result is :not_listed(missing) { missing == voucher }
 
   // An unclaimed weighing is paid if it's the only one with its code, or its ticket is named.

@@ -34,7 +34,11 @@ test "two spellings of a voucher make one payment, in either order" {
 }
 
 test "a damaged copy of a paid voucher doesn't claim another weighing that it fits" {
-  question = Question { places: [6], choices: [heavier, sack] }
+  question = Question {
+    places: [6],
+    choices: [Label { voucher: heavier }, Label { voucher: sack }],
+  }
+
   var list: List<Weighing> = [row(2, heavier)]
   if each(true, false) { list.push(row(1, sack)) }
   expect hand_in(["2G4-1-17Z-71"], list, [paid(1, sack)]) == [:ask_character(question)]
@@ -46,7 +50,7 @@ test "a valid code is paid as written, even if two slips could have made it from
     Voucher { day: 2564, plastic: :hdpe, weight: 1360 },
     Voucher { day: 2564, plastic: :hdpe, weight: 1168 },
   )
-  expect is_likely_copy(encode(second), encode(first))
+  expect is_likely_copy(encode(Label { voucher: second }), encode(Label { voucher: first }))
   expect hand_in(["2G4-2-1AG-26", "2G4-2-14G-20"], [row(1, first), row(2, second)])
     == [:pay(row(1, first)), :pay(row(2, second))]
 }
@@ -111,7 +115,7 @@ test "a paid row that's gone holds up only its own collector's weighings of that
     row(1, Voucher { ..sack, day: 2565 }),
   )
   list = [own, tunde, tomorrow]
-  lines = list.map(weighing => codes.show(encode(weighing.voucher)))
+  lines = list.map(weighing => short_code(weighing.voucher))
   expect hand_in(lines, list, [paid(1, sack)])
     == [:may_be_paid(paid(1, sack)), :pay(tunde), :pay(tomorrow)]
 
@@ -164,7 +168,7 @@ test "a short code doesn't pay a serial again, whatever else on its row has chan
   expect hand_in([short_code(moved.voucher)], [moved], [earlier]) == [:already_paid(earlier)]
 }
 
-fn short_code(voucher: Voucher) -> Text { codes.show(encode(voucher)) }
+fn short_code(voucher: Voucher) -> Text { codes.show(encode(Label { voucher })) }
 
 test "a paid serial gets CHECK if its row has lost the payment's name" {
   (named, nameless) = (Payment.of(numbered(1, "Amina", 1001)), Payment.of(numbered(1, "", 1001)))
@@ -196,13 +200,13 @@ test "a copy with one mistake never takes another's money, and everyone is paid 
   var payments = List<Payment>()
   for (who, is_blotted, pick) in visits {
     own = list[Int(who) % 3]
-    code = encode(own.voucher)
+    code = encode(own.label())
     copies = if is_blotted { blotted_copies(code) } else { likely_copies(code, slips: 1) }
     entry = Entry.parse(codes.show(copies[Int(pick) % copies.size]))
     if settle([entry], list, edit payments) is [:pay(weighing)] { expect weighing == own }
   }
 
-  _ = settle(list.map(own => Entry.parse(codes.show(encode(own.voucher)))), list, edit payments)
+  _ = settle(list.map(own => Entry.parse(short_code(own.voucher))), list, edit payments)
   expect payments.sorted_by(payment => payment.ticket)
     == [paid(1, sack), paid(2, heavier), paid(3, lighter)]
 }

@@ -1,6 +1,7 @@
 import cli
 import io
 import system
+import ./codes { encode, show }
 import ./desk { Entry, Outcome }
 import ./ledger
 import ./legacy { Fields, Legacy }
@@ -35,17 +36,20 @@ fn read_list(file: cli.File) -> List<Weighing> {
   weighings.parse(text) catch e { fail bad_file(file, e.message) }
 }
 
-// The old C module still makes the codes.
 fn print_codes(list: [Weighing]) -> u8 {
   var output = ""
   for weighing in list {
-    code =
-      Legacy.make(Fields.of(weighing.voucher)) else panic("a Voucher has the C module's ranges")
-    output.add("{report.code_line(code, weighing)}\n")
+    output.add("{report.code_line(code_of(weighing), weighing)}\n")
   }
 
   io.write_stdout(output) catch e { fail Failure.lost_output(e.unquoted()) }
   0
+}
+
+// The old C module still makes the short codes.
+fn code_of(weighing: Weighing) -> Text {
+  if weighing.serial is not none { return show(encode(weighing.label())) }
+  Legacy.make(Fields.of(weighing.voucher)) else panic("a Voucher has the C module's ranges")
 }
 
 fn read_entries(arguments: [Text]) -> List<Entry> {
@@ -62,7 +66,7 @@ fn read_entries(arguments: [Text]) -> List<Entry> {
 // Nothing can be proved about C, so the two decoders are compared on every entry.
 fn check_against_old_decoder(entries: [Entry]) {
   for entry in entries {
-    if Legacy.decode(entry.spelling) != entry.exact_voucher().map(voucher => Fields.of(voucher)) {
+    if Legacy.decode(entry.spelling) != entry.exact_label().map(label => Fields.of(label.voucher)) {
       panic("the old and the new decoder disagree")
     }
   }
@@ -122,8 +126,8 @@ fn is_payment(outcome: Outcome) -> Bool { outcome is :pay(_) }
 fn run(command: Command) -> u8 {
   match command {
     :codes(list_file) => print_codes(read_list(list_file))
-    :pay(list_file, payments_file, codes, options) => {
-      entries = read_entries(codes)
+    :pay(list_file, payments_file, arguments, options) => {
+      entries = read_entries(arguments)
       pay(entries, read_list(list_file), payments_file, options.dry_run)
     }
   }

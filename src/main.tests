@@ -457,3 +457,26 @@ test "a payment records its row's serial" with scenarios {
       == "date,ticket,plastic,kg,naira,collector,serial\n2027-01-08,1,PET,12.50,1875.00,Amina,1001\n"
   })
 }
+
+const numbered_rows: List<Text> = [
+  amina,
+  "2027-01-08,2,Tunde,HDPE,3.05,200.00,",
+  "2027-01-08,3,Ngozi,PET,10.56,150.00,1048575",
+  "2027-01-08,4,Bisi,PP,5.00,120.00,1004",
+  "2027-01-08,5,Musa,PP,5.00,120.00,1005",
+]
+
+test "codes prints a long code for each row that has a serial" with scenarios {
+  stdout = """
+    2G4-1-172-00Z9-65: #1 Amina, 12.50 kg PET on 2027-01-08
+    2G4-2-09H-87: #2 Tunde, 3.05 kg HDPE on 2027-01-08
+    2G4-1-110-ZZZZ-46: #3 Ngozi, 10.56 kg PET on 2027-01-08
+    2G4-5-0FM-00ZC-11: #4 Bisi, 5.00 kg PP on 2027-01-08
+    2G4-5-0FM-00ZD-08: #5 Musa, 5.00 kg PP on 2027-01-08
+
+    """
+  at_kiosk(() => {
+    write_file("list.csv", with_serials(numbered_rows).replace(",1001", ",001001"))
+    expect run_command("codes list.csv") == CommandResult { stdout }
+  })
+}

@@ -55,7 +55,7 @@ fn Kiosk.list(self) -> List<Weighing> {
 // One run, in which the clerk enters this weighing's code and ticket as they now are.
 fn Kiosk.hand_in(edit self, id: Id) -> Outcome {
   var recorded = ledger.parse(@file)
-  entry = Entry { spelling: codes.show(codes.encode(@rows[id].voucher)), ticket: @rows[id].ticket }
+  entry = Entry { spelling: codes.show(codes.encode(@rows[id].label())), ticket: @rows[id].ticket }
   earlier = recorded.size
   outcomes = desk.settle([entry], @list(), edit recorded)
   @file = ledger.append(@file, recorded[earlier..])

@@ -1,6 +1,6 @@
 // A model of a careless pen. It makes each slip, where slips.stet recognizes them, and it has its
 // own table of lookalikes so that a mistake in either one shows.
-import ./codes { Code }
+import ./codes { Code, size_of }
 
 table mistaken_for(character: u8) -> Str {
   '0'  => "6CDQ"
@@ -42,12 +42,12 @@ table mistaken_for(character: u8) -> Str {
 pub fn likely_copies(code: Code, slips: Int = 2, start: Int = 0) -> List<Code> {
   var copies: List<Code> = [code]
   if slips == 0 { return copies }
-  for at in start..9 {
+  for at in start..size_of(code) {
     for character in mistaken_for(code[at]).bytes {
       copies += likely_copies(with_character(code, at, character), slips - 1, at + 1)
     }
 
-    if at < 8 {
+    if at + 1 < size_of(code) {
       var swapped = code
       swapped.swap(at, at + 1)
       copies += likely_copies(swapped, slips - 1, at + 2)
@@ -60,7 +60,7 @@ pub fn likely_copies(code: Code, slips: Int = 2, start: Int = 0) -> List<Code> {
 // Every copy of `code` that has exactly one wrong character.
 pub fn blotted_copies(code: Code) -> List<Code> {
   var copies = List<Code>()
-  for at in 0..9 {
+  for at in 0..size_of(code) {
     for character in "0123456789ABCDEFGHJKMNPQRSTUVWXYZ?".bytes {
       if character != code[at] { copies.push(with_character(code, at, character)) }
     }

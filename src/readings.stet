@@ -1,57 +1,56 @@
-// Works out which voucher a written code stands for.
+// Works out which label a written code stands for.
 
-import ./codes { Code, Place, code_size, decode, encode }
+import ./codes { Code, Place, decode, encode, long_size }
 import ./slips { is_likely_copy, is_possible_copy }
-import ./vouchers { Voucher }
+import ./vouchers { Label }
 
-pub type Reading = exact(Voucher) | repaired(Voucher) | in_doubt(Question) | no_fit
+pub type Reading = exact(Label) | repaired(Label) | in_doubt(Question) | no_fit
 
-// The characters to ask about, and the vouchers that the code may be, if there are any. One
+// The characters to ask about, and the labels that the code may be, if there are any. One
 // character is enough unless there are three choices or more.
-pub data Question { places: List<Place>, choices: List<Voucher> }
+pub data Question { places: List<Place>, choices: List<Label> }
 
-// `known` has to include the vouchers that are already paid. Otherwise a damaged copy of one could
+// `known` has to include the labels that are already paid. Otherwise a damaged copy of one could
 // be repaired into somebody else's.
-pub fn interpret(written: Code, known: [Voucher]) -> Reading {
+pub fn interpret(written: Code, known: [Label]) -> Reading {
   // A valid code is taken as it is, whatever else is known.
-  claim if decode(written) is some(voucher) {
-    result == :exact(voucher)
+  claim if decode(written) is some(label) {
+    result == :exact(label)
   } else {
     result is not :exact(_)
   }
 
-  // A repair undoes likely slips, and no other known voucher is even possible.
-  claim if result is :repaired(voucher) {
-    known.has(voucher) and is_only_reading(voucher, written, known)
+  // A repair undoes likely slips, and no other known label is even possible.
+  claim if result is :repaired(label) {
+    known.has(label) and is_only_reading(label, written, known)
   }
 
   // Every code that can be repaired in that way is.
-  claim every voucher in known {
-    if decode(written) is none and is_only_reading(voucher, written, known) {
-      result == :repaired(voucher)
+  claim every label in known {
+    if decode(written) is none and is_only_reading(label, written, known) {
+      result == :repaired(label)
     }
   }
 
   claim if result is :in_doubt(question) { is_worth_asking(question, written, known) }
 
-  // A question offers just the vouchers that the code may be, and its answer leaves just one.
+  // A question offers just the labels that the code may be, and its answer leaves just one.
   claim if result is :in_doubt(question) {
-    narrows_down(question, written) and every voucher: Voucher {
-      question.choices.has(voucher)
-        == (known.has(voucher) and is_possible_copy(written, encode(voucher)))
+    narrows_down(question, written) and every label: Label {
+      question.choices.has(label) == (known.has(label) and is_possible_copy(written, encode(label)))
     }
   }
 
   claim if result is :no_fit {
-    every voucher in known { not is_possible_copy(written, encode(voucher)) }
+    every label in known { not is_possible_copy(written, encode(label)) }
   }
 
-  if decode(written) is some(voucher) { return :exact(voucher) }
+  if decode(written) is some(label) { return :exact(label) }
 
-  choices = possible_vouchers(written, known)
+  choices = possible_labels(written, known)
   if choices is [only] and is_likely_copy(written, encode(only)) { return :repaired(only) }
 
-  prove every voucher in choices { encode(voucher) != written }
+  prove every label in choices { encode(label) != written }
 
   prove if choices.size > 1 { encode(choices[0]) != encode(choices[1]) } by {
     codes.every_code_decodes(choices[1])
@@ -63,17 +62,17 @@ pub fn interpret(written: Code, known: [Voucher]) -> Reading {
   :in_doubt(Question { places, choices })
 }
 
-pub spec fn is_only_reading(voucher: Voucher, written: Code, known: [Voucher]) -> Bool {
-  is_likely_copy(written, encode(voucher)) and every other in known {
-    if is_possible_copy(written, encode(other)) { other == voucher }
+pub spec fn is_only_reading(label: Label, written: Code, known: [Label]) -> Bool {
+  is_likely_copy(written, encode(label)) and every other in known {
+    if is_possible_copy(written, encode(other)) { other == label }
   }
 }
 
-// No code has this character there, or a voucher that this may be has another.
-spec fn is_worth_asking(question: Question, written: Code, known: [Voucher]) -> Bool {
+// No code has this character there, or a label that this may be has another.
+spec fn is_worth_asking(question: Question, written: Code, known: [Label]) -> Bool {
   every place in question.places {
-    not codes.can_appear(written[place], place) or any voucher in known {
-      is_possible_copy(written, encode(voucher)) and encode(voucher)[place] != written[place]
+    not codes.can_appear(written, place) or any label in known {
+      is_possible_copy(written, encode(label)) and encode(label)[place] != written[place]
     }
   }
 }
@@ -83,13 +82,13 @@ pub spec fn narrows_down(question: Question, written: Code) -> Bool {
   question.places.size > 0
     and tells_apart(question.places, question.choices)
     and every place in question.places {
-      (not codes.can_appear(written[place], place)
+      (not codes.can_appear(written, place)
           or any choice in question.choices { encode(choice)[place] != written[place] })
         and (question.choices.size <= 1 or differ_at(question.choices, place))
     }
 }
 
-spec fn tells_apart(places: [Place], choices: [Voucher]) -> Bool {
+spec fn tells_apart(places: [Place], choices: [Label]) -> Bool {
   every a in choices {
     every b in choices {
       a == b or any place in places { encode(a)[place] != encode(b)[place] }
@@ -97,38 +96,38 @@ spec fn tells_apart(places: [Place], choices: [Voucher]) -> Bool {
   }
 }
 
-spec fn differ_at(choices: [Voucher], place: Place) -> Bool {
+spec fn differ_at(choices: [Label], place: Place) -> Bool {
   any a in choices {
     any b in choices { encode(a)[place] != encode(b)[place] }
   }
 }
 
-fn possible_vouchers(written: Code, known: [Voucher]) -> List<Voucher> {
-  claim every voucher in result {
-    known.has(voucher) and is_possible_copy(written, encode(voucher))
+fn possible_labels(written: Code, known: [Label]) -> List<Label> {
+  claim every label in result {
+    known.has(label) and is_possible_copy(written, encode(label))
   }
 
-  claim every voucher in known {
-    if is_possible_copy(written, encode(voucher)) { result.has(voucher) }
+  claim every label in known {
+    if is_possible_copy(written, encode(label)) { result.has(label) }
   }
 
   claim if result.size > 1 { result[0] != result[1] }
 
-  Set.of(known.filter(voucher => is_possible_copy(written, encode(voucher)))).keys()
+  Set.of(known.filter(label => is_possible_copy(written, encode(label)))).keys()
 }
 
 // Of the characters that are in doubt, this picks the one that tells the most choices apart.
-fn place_to_ask(written: Code, choices: [Voucher]) -> Place? {
+fn place_to_ask(written: Code, choices: [Label]) -> Place? {
   claim if result is some(place) { is_in_doubt(written, place, choices) }
-  claim every at in 0..code_size {
+  claim every at in 0..long_size {
     if is_in_doubt(written, at, choices) { result is not none }
   }
 
-  claim every at in 0..code_size {
+  claim every at in 0..long_size {
     if differ_at(choices, at) { result is some(place) and differ_at(choices, place) }
   }
 
-  prove every at in 0..code_size {
+  prove every at in 0..long_size {
     if differ_at(choices, at) { is_in_doubt(written, at, choices) }
   }
 
@@ -138,12 +137,12 @@ fn place_to_ask(written: Code, choices: [Voucher]) -> Place? {
 }
 
 // Adds each place that separates two choices which would otherwise have the same answer.
-fn with_tie_breakers(first: Place, choices: [Voucher]) -> List<Place> {
+fn with_tie_breakers(first: Place, choices: [Label]) -> List<Place> {
   claim result.has(first) and tells_apart(result, choices)
   claim every place in result { place == first or differ_at(choices, place) }
 
   var asked: List<Place> = [first]
-  for place in 0..code_size {
+  for place in 0..long_size {
     invariant every a in choices {
       every b in choices {
         if is_tie(a, b, asked) {
@@ -168,14 +167,14 @@ fn with_tie_breakers(first: Place, choices: [Voucher]) -> List<Place> {
   asked
 }
 
-fn is_tie(a: Voucher, b: Voucher, asked: [Place]) -> Bool {
+fn is_tie(a: Label, b: Label, asked: [Place]) -> Bool {
   asked.all(place => encode(a)[place] == encode(b)[place])
 }
 
-fn answer_count(choices: [Voucher], place: Place) -> Int {
+fn answer_count(choices: [Label], place: Place) -> Int {
   claim (result > 1) == differ_at(choices, place)
 
-  answers = Set.of(choices.map(voucher => encode(voucher)[place]))
+  answers = Set.of(choices.map(label => encode(label)[place]))
   prove every choice in choices { answers.has(encode(choice)[place]) }
   prove every answer in answers.keys() {
     any choice in choices { encode(choice)[place] == answer }
@@ -185,7 +184,7 @@ fn answer_count(choices: [Voucher], place: Place) -> Int {
   answers.size
 }
 
-fn is_in_doubt(written: Code, place: Place, choices: [Voucher]) -> Bool {
-  not codes.can_appear(written[place], place)
-    or choices.any(voucher => encode(voucher)[place] != written[place])
+fn is_in_doubt(written: Code, place: Place, choices: [Label]) -> Bool {
+  not codes.can_appear(written, place)
+    or choices.any(label => encode(label)[place] != written[place])
 }

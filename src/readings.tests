@@ -1,13 +1,18 @@
 import ./legacy { Fields, Legacy }
 import ./pen { blotted_copies, code_of, likely_copies }
+import ./vouchers { Voucher, Weight }
 
-const sack = Voucher { day: 2564, plastic: :pet, weight: 1250 }  // 2G4-1-172-11
-const heavier = Voucher { ..sack, weight: 1279 }                 // 2G4-1-17Z-21
-const lighter = Voucher { ..sack, weight: 1056 }                 // 2G4-1-110-11
+const sack = pet(1250)     // 2G4-1-172-11
+const heavier = pet(1279)  // 2G4-1-17Z-21
+const lighter = pet(1056)  // 2G4-1-110-11
 
-fn reading(text: Str, known: [Voucher]) -> Reading { interpret(code_of(text), known) }
+fn pet(weight: Weight) -> Label {
+  Label { voucher: Voucher { day: 2564, plastic: :pet, weight } }
+}
 
-fn question(place: Place, take choices: List<Voucher>) -> Reading {
+fn reading(text: Str, known: [Label]) -> Reading { interpret(code_of(text), known) }
+
+fn question(place: Place, take choices: List<Label>) -> Reading {
   :in_doubt(Question { places: [place], choices })
 }
 
@@ -41,7 +46,7 @@ test "when nothing fits, it asks about a character that can't be right" {
 }
 
 // The valid codes that are within reach of `written`. Random vouchers would hardly ever be rivals.
-fn neighbors(written: Code) -> List<Voucher> {
+fn neighbors(written: Code) -> List<Label> {
   Set.of((likely_copies(written, slips: 3) + blotted_copies(written)).filter_map(decode)).keys()
 }
 
@@ -50,19 +55,20 @@ test "it matches trying every slip on the old decoder" (
   pick: u16,
   rival_picks: List<u8>,
 ) {
-  copies = likely_copies(encode(voucher)) + blotted_copies(encode(voucher))
+  label = Label { voucher }
+  copies = likely_copies(encode(label)) + blotted_copies(encode(label))
   written = copies[Int(pick) % copies.size]
   nearby = neighbors(written)
-  known = rival_picks.map(rival => nearby[Int(rival) % nearby.size]) + [voucher]
+  known = rival_picks.map(rival => nearby[Int(rival) % nearby.size]) + [label]
 
   likely = likely_copies(written).filter_map(candidate => Legacy.decode(candidate))
   possible = likely + blotted_copies(written).filter_map(candidate => Legacy.decode(candidate))
-  fits = Set.of(known.filter(other => possible.has(Fields.of(other))))
+  fits = Set.of(known.filter(other => possible.has(Fields.of(other.voucher))))
   found = interpret(written, known)
   if Legacy.decode(written) is some(fields) {
-    expect found is :exact(decoded) and Fields.of(decoded) == fields
+    expect found is :exact(decoded) and Fields.of(decoded.voucher) == fields
   } else if fits.size == 1 and likely.has(Fields.of(voucher)) {
-    expect found == :repaired(voucher)
+    expect found == :repaired(label)
   } else {
     :in_doubt(asked) = found else panic("it should have asked")
     expect Set.of(asked.choices) == fits

@@ -5,6 +5,7 @@ import ./codes { Code, Place, encode, show }
 import ./desk { Entry, Outcome }
 import ./payments { Payment }
 import ./readings { Question }
+import ./vouchers { Label }
 import ./weighings { Naira, Weighing }
 
 pub fn line(entry: Entry, outcome: Outcome) -> Text {
@@ -16,10 +17,10 @@ pub fn code_line(code: Str, weighing: Weighing) -> Text {
 }
 
 fn advice(entry: Entry, outcome: Outcome) -> Text {
-  if entry.exact_voucher() is not none { return verdict(outcome) }
+  if entry.exact_label() is not none { return verdict(outcome) }
 
   verdict(outcome) + match outcome {
-    :pay(weighing) => " (repaired to {show(encode(weighing.voucher))})"
+    :pay(weighing) => " (repaired to {show(encode(Label { voucher: weighing.voucher }))})"
     :already_paid(_) | :may_be_paid(_) | :ask_whose(_) =>
       " (the code is damaged, so this is only its likely reading)"
     :not_listed(_) | :ask_character(_) | :no_fit | :wrong_length => ""
@@ -37,7 +38,7 @@ fn verdict(outcome: Outcome) -> Text {
       "ASK whose it is, and add the ticket to the code: {unclaimed.map(holder).join(" or ")}"
     :ask_character(question) => ask(question)
     :no_fit => "ASK for the whole code again: no weighing fits it"
-    :wrong_length => "ASK for the whole code again: it should have {codes.code_size} characters"
+    :wrong_length => "ASK for the whole code again: it should have {codes.short_size} characters"
   }
 }
 

@@ -18,8 +18,8 @@ test "an answer about a weighing always shows whether the code was damaged" (
     :shared_code => ([own, other], [])
   }
 
-  copies = likely_copies(encode(voucher)).filter(written => codes.decode(written) is none)
-  clean = advice_for(encode(voucher), list, payments)
+  copies = likely_copies(encode(own.label())).filter(written => codes.decode(written) is none)
+  clean = advice_for(encode(own.label()), list, payments)
   damaged = advice_for(copies[Int(pick) % copies.size], list, payments)
   expect damaged.starts_with(clean) and damaged != clean
 }

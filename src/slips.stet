@@ -1,6 +1,6 @@
 // The slips that a pen makes when a code is copied.
 
-import ./codes { Code, code_size, has_one_mistake, is_swapped_at, is_wrong_at }
+import ./codes { Code, has_one_mistake, is_long, is_swapped_at, is_wrong_at, long_size }
 
 const max_slips = 2
 
@@ -13,13 +13,13 @@ const lookalikes = [
 // Whether `written` is `code` with at most two slips, in different places. A slip is a lookalike
 // character, or two neighbors that were swapped.
 pub fn is_likely_copy(written: Code, code: Code) -> Bool {
-  claim every place in 0..code_size {
+  claim every place in 0..long_size {
     if is_swapped_at(written, code, place) { result }
   }
 
   var at = 0, slips = 0
-  while at < code_size {
-    invariant every place in 0..code_size {
+  while at < long_size {
+    invariant every place in 0..long_size {
       if is_swapped_at(written, code, place) {
         (slips == 0 and (at <= place or written == code)) or at >= place + 2
       }
@@ -53,12 +53,12 @@ pub fn is_possible_copy(written: Code, code: Code) -> Bool {
 }
 
 fn wrong_characters(written: Code, code: Code) -> Int {
-  claim every place in 0..code_size {
+  claim every place in 0..long_size {
     if is_wrong_at(written, code, place) { result <= 1 }
   }
 
   var count = 0
-  for at in 0..code_size {
+  for at in 0..long_size {
     if written[at] != code[at] { count += 1 }
   }
 
@@ -66,7 +66,7 @@ fn wrong_characters(written: Code, code: Code) -> Int {
 }
 
 fn is_swapped(written: Code, code: Code, at: Size) -> Bool {
-  at + 1 < code_size and written[at] == code[at + 1] and written[at + 1] == code[at]
+  at + 1 < long_size and written[at] == code[at + 1] and written[at + 1] == code[at]
 }
 
 fn looks_like(a: u8, b: u8) -> Bool {

@@ -1,5 +1,5 @@
 import ./pen { blotted_copies, code_of, likely_copies }
-import ./vouchers { Voucher }
+import ./vouchers { Label, Voucher }
 
 const sample = code_of("2G4-1-172-11")
 
@@ -19,7 +19,7 @@ test "worse damage is neither" {
 }
 
 test "it recognizes exactly the copies that the pen makes" (voucher: Voucher, pick: u16) {
-  code = codes.encode(voucher)
+  code = codes.encode(Label { voucher })
   made = likely_copies(code)
   expect made.all(written => is_likely_copy(written, code))
 
@@ -33,7 +33,7 @@ test "it recognizes exactly the copies that the pen makes" (voucher: Voucher, pi
 }
 
 test "the check digits catch any one wrong character or swap" (voucher: Voucher) {
-  code = codes.encode(voucher)
+  code = codes.encode(Label { voucher })
   for written in likely_copies(code, slips: 1) + blotted_copies(code) {
     expect written == code or codes.decode(written) is none
   }

@@ -27,6 +27,9 @@ pub Voucher is Shown {
   fn text(self) -> Text { "{@kg()} kg {@plastic.label()} on {@date()}" }
 }
 
+// What a code says. A long code has a serial, and a short one doesn't.
+pub data Label { voucher: Voucher, serial: Serial? = none }
+
 pub table BadField | message: Str {
   date             | "the date has to be from 2020-01-01 to 2109-09-18"
   plastic          | "the plastic has to be PET, HDPE, PVC, LDPE, PP, PS or OTHER"

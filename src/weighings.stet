@@ -3,7 +3,7 @@
 import csv
 import time
 import ./sheets { BadSheet }
-import ./vouchers { Day, Kg, Serial, Voucher, read_serial }
+import ./vouchers { Day, Kg, Label, Serial, Voucher, read_serial }
 
 pub type Naira = Decimal(2)
 
@@ -17,6 +17,9 @@ pub data Weighing {
   value: Naira,
   serial: Serial? = none,
 }
+
+// What its voucher's code says.
+pub fn Weighing.label(self) -> Label { Label { voucher: @voucher, serial: @serial } }
 
 type Price = Naira where it >= 0, "can't be negative"
 
