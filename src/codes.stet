@@ -3,7 +3,7 @@
 
 part check_digits
 
-import ./vouchers { Label, Plastic, Voucher, Weight }
+import ./vouchers { Label, Plastic, Serial, Voucher, Weight }
 
 pub const short_size = 9
 pub const long_size = 13
@@ -26,13 +26,13 @@ pub fn size_of(code: Code) -> Size {
   if is_long(code) { long_size } else { short_size }
 }
 
-// Returns none unless there are nine characters, apart from hyphens and spaces.
+// Returns none unless there are nine or thirteen characters, apart from hyphens and spaces.
 pub fn read(text: Str) -> Code? {
   claim if result is some(code) {
     code[..size_of(code)] == spelled(text.char_list())
       and every at in size_of(code)..long_size { code[at] == ' ' }
   } else {
-    spelled(text.char_list()).size != short_size
+    spelled(text.char_list()).size != short_size and spelled(text.char_list()).size != long_size
   }
 
   var code: Code = [' '; long_size], count = 0
@@ -47,7 +47,7 @@ pub fn read(text: Str) -> Code? {
     count += 1
   }
 
-  if count == short_size { code } else { none }
+  if count == short_size or count == long_size { code } else { none }
 }
 
 spec fn spelled(characters: [Char]) -> [u8] {
@@ -122,7 +122,12 @@ pub fn decode(code: Code) -> Label? {
     weight: try Weight.of(try number(code[4], code[5], code[6])),
   }
 
-  label = Label { voucher }
+  var label = Label { voucher }
+  if is_long(code) {
+    serial = (try digit(code[7])) * 32768 + (try number(code[8], code[9], code[10]))
+    label.serial = try Serial.of(serial)
+  }
+
   if encode(label) == code { label } else { none }
 }
 

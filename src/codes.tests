@@ -1,9 +1,8 @@
 import ./legacy { Fields, Legacy }
-import ./vouchers { Serial }
 
 fn expect_same_as_old_decoder(text: Str) {
   label = if read(text) is some(code) { decode(code) } else { none }
-  expect label.map(found => Fields.of(found.voucher)) == Legacy.decode(text)
+  expect Fields.of_short(label) == Legacy.decode(text)
 }
 
 fn shown(text: Str) -> Text? { read(text).map(code => show(code)) }
@@ -12,6 +11,27 @@ expect shown(" 2g4 l--i7O u1") == "2G4-1-170-U1"
 expect shown("2G4-1-1₦2-\x1b1") == "2G4-1-1?2-?1"
 expect shown("2G4-1-172-1") is none
 expect shown("2G4-1-172-110") is none
+expect shown(" 2g4 l--i72 ooz9 65") == "2G4-1-172-00Z9-65"
+
+test "a code has 9 or 13 characters" {
+  size = each(0..20)
+  expect (read("1-".repeat(size)) is not none) == (size == 9 or size == 13)
+}
+
+test "a long code decodes to what it was made from, and the old decoder refuses it" (
+  voucher: Voucher,
+  serial: Serial,
+) {
+  label = Label { voucher, serial }
+  text = show(encode(label))
+  expect read(text) is some(code) and decode(code) == label
+  expect Legacy.decode(text) is none
+}
+
+test "no code has the serial 0000" {
+  expect read("2G4-5-0FM-0000-{check_digits_for("2G450FM0000")}") is some(code)
+    and decode(code) is none
+}
 
 test "it makes the same codes as the old module" (voucher: Voucher) {
   expect Legacy.make(Fields.of(voucher)) == show(encode(Label { voucher }))

@@ -1,6 +1,6 @@
 // Decides whether to pay each voucher that's handed in.
 
-import ./codes { Code, decode, encode }
+import ./codes { Code, decode, encode, is_long }
 import ./payments {
   Payment, belongs_to, has_name_of, has_serial_of, has_ticket_of, is_as_paid, is_cleared, is_own,
   is_record_of, is_still_listed, is_unchanged,
@@ -10,14 +10,15 @@ import ./slips { is_likely_copy, is_possible_copy }
 import ./vouchers { Label, Serial, Voucher }
 import ./weighings { Ticket, Weighing, has_distinct_serials, has_distinct_tickets }
 
-// What the clerk typed. The ticket only chooses among weighings that have the same code.
+// What the clerk typed. The ticket only chooses among weighings that have the same short code.
 pub data Entry { spelling: Text, ticket: Ticket? }
 
 pub type Outcome =
   | pay(Weighing)
   | already_paid(Payment)
   | may_be_paid(Payment)
-  | not_listed(Voucher)
+  | not_listed(Label)
+  | changed(Weighing)
   | ask_whose(unclaimed: List<Weighing>)
   | ask_character(Question)
   | no_fit
@@ -41,7 +42,10 @@ pub fn Entry.exact_label(self) -> Label? { decode(try codes.read(@spelling)) }
 pub fn settle(entries: [Entry], list: [Weighing], edit payments: List<Payment>) -> List<Outcome> {
   claim result.size == entries.size
   claim payments == old payments + result.filter_map(outcome => outcome.payment())
-  claim if pays_each_once(old payments) { pays_each_once(payments) }
+  claim if pays_each_once(old payments) and not entries.any(has_long_code) {
+    pays_each_once(payments)
+  }
+
   claim if pays_each_serial_once(old payments) { pays_each_serial_once(payments) }
   claim if is_in_step(list, old payments) { is_in_step(list, payments) }
 
@@ -101,7 +105,26 @@ pub fn Outcome.payment(self) -> Payment? {
   Payment.of(weighing)
 }
 
+spec fn has_long_code(entry: Entry) -> Bool {
+  codes.read(entry.spelling) is some(written) and is_long(written)
+}
+
+// A long code is held up by its own serial's payment, and otherwise only by those that have none.
+spec fn counted_for(entry: Entry, payments: [Payment]) -> [Payment] {
+  if has_long_code(entry) { without_serials(payments) } else { payments }
+}
+
+spec fn without_serials(payments: [Payment]) -> [Payment] {
+  payments.filter(paid => paid.serial is none)
+}
+
+// What the weighing's code says, in the form that was written.
+spec fn label_of(weighing: Weighing, written: Code) -> Label {
+  Label { voucher: weighing.voucher, serial: if is_long(written) { weighing.serial } else { none } }
+}
+
 fn decide(entry: Entry, list: [Weighing], payments: [Payment]) -> Outcome {
+  spec counted = counted_for(entry, payments)
   claim if result is :pay(weighing) { list.has(weighing) }
 
   // No serial is paid twice, whatever was typed and however the list has been edited.
@@ -109,22 +132,32 @@ fn decide(entry: Entry, list: [Weighing], payments: [Payment]) -> Outcome {
     every paid in payments { not has_serial_of(paid, weighing) }
   }
 
+  // If every payment has a serial, a listed row's long code is paid the first time.
+  claim every weighing in list {
+    if has_distinct_serials(list)
+        and weighing.serial is not none
+        and codes.read(entry.spelling) == encode(weighing.label())
+        and payments.all(paid => paid.serial is not none and paid.serial != weighing.serial) {
+      result == :pay(weighing)
+    }
+  }
+
   // A ticket is paid again only if it has passed to another collector, and the weighing that it was
   // paid for is still on the list.
   claim if result is :pay(weighing) {
-    every paid in payments {
+    every paid in counted {
       if has_ticket_of(paid, weighing) {
         paid.collector != weighing.collector and is_still_listed(paid, list)
       }
     }
   }
 
-  // A code is paid again only for a second listed weighing, whose ticket the clerk has named. If
+  // A code is paid again only for a second listed weighing, whose ticket or serial was entered. If
   // that's the same collector's, or the first had no name, the first one's row has to be unchanged.
   claim if result is :pay(weighing) {
-    every paid in payments {
+    every paid in counted {
       if paid.voucher == weighing.voucher {
-        entry.ticket == weighing.ticket
+        (has_long_code(entry) or entry.ticket == weighing.ticket)
           and (is_unchanged(paid, list)
             or (is_still_listed(paid, list) and paid.collector != weighing.collector))
       }
@@ -133,31 +166,30 @@ fn decide(entry: Entry, list: [Weighing], payments: [Payment]) -> Outcome {
 
   // Nobody is paid while the list no longer has them with a code that they were paid for that day.
   claim if result is :pay(weighing) {
-    every paid in payments {
+    every paid in counted {
       if has_name_of(paid, weighing) { is_still_listed(paid, list) }
     }
   }
 
   // However the list has been edited, no code is paid more often than the list has it.
-  claim if result is :pay(weighing) { not is_used_up(weighing.voucher, list, payments) }
+  claim if result is :pay(weighing) { not is_used_up(weighing.voucher, list, counted) }
 
   // However the list has been edited, nobody is paid for a code more often than they're listed with
   // it. A payment that has no name counts against everybody, unless its row is unchanged.
-  claim if result is :pay(weighing) and pays_each_once(payments) {
-    times_paid(weighing, list, payments) < times_listed(weighing, list)
+  claim if result is :pay(weighing) and pays_each_once(counted) {
+    times_paid(weighing, list, counted) < times_listed(weighing, list)
   } by {
-    if result is :pay(weighing) and pays_each_once(payments) {
-      one_is_left(weighing, list, payments)
-    }
+    if result is :pay(weighing) and pays_each_once(counted) { one_is_left(weighing, list, counted) }
   }
 
   // What's paid is the code's one reading.
   claim if result is :pay(weighing) {
     codes.read(entry.spelling) is some(written)
-      and stands_for(written, Label { voucher: weighing.voucher }, list, payments)
+      and stands_for(written, label_of(weighing, written), list, payments)
   }
 
   // One mistake in the code of a listed or paid voucher never gets a different voucher paid.
+  // For a long code, that means a row with another serial too.
   claim every own: Label {
     if result is :pay(weighing)
         and is_known(own, list, payments)
@@ -167,12 +199,13 @@ fn decide(entry: Entry, list: [Weighing], payments: [Payment]) -> Outcome {
     }
   } by {
     if result is :pay(weighing) and codes.read(entry.spelling) is some(written) {
-      one_mistake_is_harmless(written, Label { voucher: weighing.voucher }, list, payments)
+      one_mistake_is_harmless(written, label_of(weighing, written), list, payments)
     }
   }
 
-  // A code with one reading is paid if just one weighing has it, none of it, that ticket and that
-  // serial has been paid, and the list still has whatever else its collector was paid for that day.
+  // A short code with one reading is paid if just one weighing has it, none of it, that ticket and
+  // that serial has been paid, and the list still has whatever else its collector was paid for that
+  // day.
   claim every weighing in list {
     if codes.read(entry.spelling) is some(written)
         and stands_for(written, Label { voucher: weighing.voucher }, list, payments)
@@ -194,19 +227,28 @@ fn decide(entry: Entry, list: [Weighing], payments: [Payment]) -> Outcome {
       and every label: Label { not may_be(written, label, list, payments) }
   }
 
-  // Every other answer that isn't about the handwriting is `redeem`'s, for the code's one reading.
+  // Every other answer that isn't about the handwriting is for the code's one reading.
   claim result is :wrong_length | :no_fit | :ask_character(_)
     or any label: Label { is_read_as(entry, label, list, payments) }
 
   claim every label: Label {
     if is_read_as(entry, label, list, payments) {
-      result == redeem(label.voucher, entry.ticket, list, payments)
+      result
+        == if label.serial is some(serial) {
+          redeem_long(label.voucher, serial, list, payments)
+        } else {
+          redeem(label.voucher, entry.ticket, list, payments)
+        }
     }
   }
 
   written = codes.read(entry.spelling) else return :wrong_length
   match identify(written, list, payments) {
-    :exact(label) | :repaired(label) => redeem(label.voucher, entry.ticket, list, payments)
+    :exact(label) | :repaired(label) => if label.serial is some(serial) {
+      redeem_long(label.voucher, serial, list, payments)
+    } else {
+      redeem(label.voucher, entry.ticket, list, payments)
+    }
     :in_doubt(question) => :ask_character(question)
     :no_fit => :no_fit
   }
@@ -382,10 +424,81 @@ spec fn is_doubtful(paid: Payment, list: [Weighing], payments: [Payment]) -> Boo
     or (is_used_up(paid.voucher, list, payments) and not pays_each_once(payments))
 }
 
+fn redeem_long(voucher: Voucher, serial: Serial, list: [Weighing], payments: [Payment]) -> Outcome {
+  spec is_paid = payments.any(paid => paid.serial == serial)
+  spec counted = without_serials(payments)
+  claim result is not :wrong_length | :no_fit | :ask_character(_) | :ask_whose(_)
+
+  // A paid serial is shown its payment. That's in doubt just if its row has lost the payment's
+  // name.
+  claim if is_paid {
+    result is :already_paid(paid) | :may_be_paid(paid)
+      and payments.has(paid)
+      and paid.serial == serial
+      and if has_distinct_serials(list) {
+        (result is :may_be_paid(_))
+          == list.any(row => row.serial == serial and not is_own(paid, row, list))
+      }
+  }
+
+  claim (result is :not_listed(_)) == (not is_paid and not list.any(row => row.serial == serial))
+  claim if result is :not_listed(missing) { missing == Label { voucher, serial } }
+  claim if result is :changed(row) {
+    list.has(row) and row.serial == serial and row.voucher != voucher
+  }
+
+  claim if result is :pay(row) {
+    list.has(row)
+      and row.serial == serial
+      and row.voucher == voucher
+      and is_free(row, list, counted)
+  }
+
+  // An unpaid serial's row is paid unless it has changed, or a payment with no serial holds it up.
+  claim every row in list {
+    if has_distinct_serials(list) and row.serial == serial and not is_paid {
+      if row.voucher != voucher {
+        result == :changed(row)
+      } else if is_free(row, list, counted) {
+        result == :pay(row)
+      } else if result is :already_paid(paid) {
+        counted.has(paid) and belongs_to(paid, row, list)
+      } else {
+        result is :may_be_paid(paid) and counted.has(paid)
+      }
+    }
+  }
+
+  claim if result is :may_be_paid(paid) { is_doubtful(paid, list, payments) }
+
+  // While every paid row is as it was, it's paid the first time, and shown its payment after that.
+  claim every row in list {
+    if is_in_step(list, payments) and row.voucher == voucher and row.serial == serial {
+      if payments.any(paid => is_record_of(paid, row)) {
+        result is :already_paid(shown) and is_record_of(shown, row)
+      } else {
+        result == :pay(row)
+      }
+    }
+  }
+
+  listed = list.first_where(row => row.serial == serial)
+  if payments.first_where(paid => paid.serial == serial) is some(paid) {
+    return refuse_paid_serial(paid, listed else return :already_paid(paid))
+  }
+
+  weighing = listed else return :not_listed(Label { voucher, serial })
+  if weighing.voucher != voucher { return :changed(weighing) }
+
+  // Other days make no difference, and there may be years of them to copy.
+  unnumbered = payments.filter(paid => paid.voucher.day == voucher.day and paid.serial is none)
+  hold_up(weighing, list, unnumbered) else :pay(weighing)
+}
+
 fn redeem(voucher: Voucher, ticket: Ticket?, list: [Weighing], payments: [Payment]) -> Outcome {
-  claim result is not :wrong_length | :no_fit | :ask_character(_)
+  claim result is not :wrong_length | :no_fit | :ask_character(_) | :changed(_)
   claim (result is :not_listed(_)) == not is_known(Label { voucher }, list, payments)
-  claim if result is :not_listed(missing) { missing == voucher }
+  claim if result is :not_listed(missing) { missing == Label { voucher } }
 
   // An unclaimed weighing is paid if it's the only one with its code, or its ticket is named.
   claim every weighing in list {
@@ -467,7 +580,7 @@ fn redeem(voucher: Voucher, ticket: Ticket?, list: [Weighing], payments: [Paymen
   // This may be an earlier day's code, which several collectors had.
   if not list.any(row => row.voucher == voucher) {
     earlier = payments.filter(paid => paid.voucher == voucher)
-    first = earlier.first() else return :not_listed(voucher)
+    first = earlier.first() else return :not_listed(Label { voucher })
     own = earlier.first_where(paid => ticket is none or ticket == paid.ticket)
     return :already_paid(own else return :may_be_paid(first))
   }

@@ -1,6 +1,6 @@
 // The kiosk's old C module, in legacy/. legacy.c answers the port.
 
-import ./vouchers { Voucher }
+import ./vouchers { Label, Voucher }
 
 // The numbers in a code, as C's `struct voucher` has them.
 pub data Fields { day: Int, resin: Int, weight: Int }
@@ -13,4 +13,10 @@ pub port Legacy {
 
 pub fn Fields.of(voucher: Voucher) -> Fields {
   Fields { day: voucher.day, resin: voucher.plastic.resin, weight: voucher.weight }
+}
+
+// Returns none unless this is what a short code says.
+pub fn Fields.of_short(label: Label?) -> Fields? {
+  found = try label
+  if found.serial is none { Fields.of(found.voucher) } else { none }
 }

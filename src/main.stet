@@ -63,10 +63,11 @@ fn read_entries(arguments: [Text]) -> List<Entry> {
     .map(line => Entry.parse(line))
 }
 
-// Nothing can be proved about C, so the two decoders are compared on every entry.
+// Nothing can be proved about C, so the two decoders are compared on every entry. The old one has
+// to refuse a long code.
 fn check_against_old_decoder(entries: [Entry]) {
   for entry in entries {
-    if Legacy.decode(entry.spelling) != entry.exact_label().map(label => Fields.of(label.voucher)) {
+    if Legacy.decode(entry.spelling) != Fields.of_short(entry.exact_label()) {
       panic("the old and the new decoder disagree")
     }
   }

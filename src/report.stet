@@ -1,7 +1,7 @@
 // Words each outcome for the clerk.
 
 import printf
-import ./codes { Code, Place, encode, show }
+import ./codes { Code, Place, encode, long_size, short_size, show }
 import ./desk { Entry, Outcome }
 import ./payments { Payment }
 import ./readings { Question }
@@ -23,7 +23,7 @@ fn advice(entry: Entry, outcome: Outcome) -> Text {
     :pay(weighing) => " (repaired to {show(encode(Label { voucher: weighing.voucher }))})"
     :already_paid(_) | :may_be_paid(_) | :ask_whose(_) =>
       " (the code is damaged, so this is only its likely reading)"
-    :not_listed(_) | :ask_character(_) | :no_fit | :wrong_length => ""
+    :not_listed(_) | :changed(_) | :ask_character(_) | :no_fit | :wrong_length => ""
   }
 }
 
@@ -33,13 +33,19 @@ fn verdict(outcome: Outcome) -> Text {
     :already_paid(paid) => "ALREADY PAID {naira(paid.value)} to {payee(paid)} for {paid.voucher}"
     :may_be_paid(paid) =>
       "CHECK the list: this may be the {naira(paid.value)} paid to {payee(paid)} for {paid.voucher}"
-    :not_listed(voucher) => "NOT LISTED: there's no weighing of {voucher}"
+    :not_listed(label) => "NOT LISTED: there's no weighing of {label.voucher}{with_serial(label)}"
+    :changed(row) => "CHANGED on the list to {code_line(show(encode(row.label())), row)}"
     :ask_whose(unclaimed) =>
       "ASK whose it is, and add the ticket to the code: {unclaimed.map(holder).join(" or ")}"
     :ask_character(question) => ask(question)
     :no_fit => "ASK for the whole code again: no weighing fits it"
-    :wrong_length => "ASK for the whole code again: it should have {codes.short_size} characters"
+    :wrong_length =>
+      "ASK for the whole code again: it should have {short_size} or {long_size} characters"
   }
+}
+
+fn with_serial(label: Label) -> Text {
+  if label.serial is some(serial) { " with serial {serial}" } else { "" }
 }
 
 // Each answer comes with its whole code, since the clerk can't confirm a character by typing the
