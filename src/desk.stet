@@ -38,11 +38,15 @@ pub fn Entry.parse(line: Str) -> Entry {
 // Returns none if the code is damaged.
 pub fn Entry.exact_label(self) -> Label? { decode(try codes.read(@spelling)) }
 
+pub fn Entry.has_long_code(self) -> Bool {
+  codes.read(@spelling) is some(written) and is_long(written)
+}
+
 // Decides the entries in order, and adds a payment for each one that's to be paid.
 pub fn settle(entries: [Entry], list: [Weighing], edit payments: List<Payment>) -> List<Outcome> {
   claim result.size == entries.size
   claim payments == old payments + result.filter_map(outcome => outcome.payment())
-  claim if pays_each_once(old payments) and not entries.any(has_long_code) {
+  claim if pays_each_once(old payments) and not entries.any(entry => entry.has_long_code()) {
     pays_each_once(payments)
   }
 
@@ -105,13 +109,9 @@ pub fn Outcome.payment(self) -> Payment? {
   Payment.of(weighing)
 }
 
-spec fn has_long_code(entry: Entry) -> Bool {
-  codes.read(entry.spelling) is some(written) and is_long(written)
-}
-
 // A long code is held up by its own serial's payment, and otherwise only by those that have none.
 spec fn counted_for(entry: Entry, payments: [Payment]) -> [Payment] {
-  if has_long_code(entry) { without_serials(payments) } else { payments }
+  if entry.has_long_code() { without_serials(payments) } else { payments }
 }
 
 spec fn without_serials(payments: [Payment]) -> [Payment] {
@@ -157,7 +157,7 @@ fn decide(entry: Entry, list: [Weighing], payments: [Payment]) -> Outcome {
   claim if result is :pay(weighing) {
     every paid in counted {
       if paid.voucher == weighing.voucher {
-        (has_long_code(entry) or entry.ticket == weighing.ticket)
+        (entry.has_long_code() or entry.ticket == weighing.ticket)
           and (is_unchanged(paid, list)
             or (is_still_listed(paid, list) and paid.collector != weighing.collector))
       }
@@ -271,10 +271,15 @@ fn identify(written: Code, list: [Weighing], payments: [Payment]) -> Reading {
   // Most codes are valid, and needn't be compared with years of payments.
   if decode(written) is not none { return readings.interpret(written, []) }
 
-  known = list.map(row => Label { voucher: row.voucher })
-    + payments.map(paid => Label { voucher: paid.voucher })
+  known = list.filter_map(row => label_like(written, row.voucher, row.serial))
+    + payments.filter_map(paid => label_like(written, paid.voucher, paid.serial))
   prove every label in known { is_known(label, list, payments) }
-  prove every label: Label { known.has(label) == is_known(label, list, payments) }
+  prove every label: Label {
+    if is_possible_copy(written, encode(label)) {
+      known.has(label) == is_known(label, list, payments)
+    }
+  }
+
   prove every label: Label {
     if is_reading(written, label, list, payments) {
       known.has(label) and readings.is_only_reading(label, written, known)
@@ -282,6 +287,12 @@ fn identify(written: Code, list: [Weighing], payments: [Payment]) -> Reading {
   }
 
   readings.interpret(written, known)
+}
+
+// Returns none unless a row or a payment with these fields has a code of the length that was
+// written.
+fn label_like(written: Code, voucher: Voucher, serial: Serial?) -> Label? {
+  if is_long(written) { Label { voucher, serial: try serial } } else { Label { voucher } }
 }
 
 spec fn is_read_as(entry: Entry, label: Label, list: [Weighing], payments: [Payment]) -> Bool {

@@ -251,3 +251,26 @@ test "a copy with one mistake never takes another's money, and everyone is paid 
   expect payments.sorted_by(payment => payment.ticket)
     == [paid(1, sack), paid(2, heavier), paid(3, lighter)]
 }
+
+test "a damaged long code is compared with paid serials too, and with no short code" {
+  (own, gone) = (numbered(1, "Amina", 1004), numbered(2, "Musa", 1005))
+  plain = Weighing { ..row(3, heavier), collector: "Tunde" }
+  damaged = long_code(gone).replace("2G4", "ZG4")
+  expect hand_in([damaged], [own, plain], [Payment.of(gone)]) == [:already_paid(Payment.of(gone))]
+  expect hand_in([damaged], [own, plain]) == [:no_fit]
+  expect hand_in(["2G4-1-17Z-0000-21"], [own, plain]) == [:no_fit]
+}
+
+// A book's serials are so close that one slip often turns one into another.
+test "one mistake in a long code never takes another's money" (first: u16, pick: u8) {
+  list = List.filled_by(100, at => numbered(Ticket(at), "", 1 + Int(first) + at))
+  own = list[Int(pick) % list.size]
+  code = encode(own.label())
+  (rows, earlier): (List<Weighing>, List<Payment>) =
+    each((list, []), (list, [Payment.of(own)]), (list.filter(row => row != own), [Payment.of(own)]))
+  for written in likely_copies(code, slips: 1) + blotted_copies(code) {
+    if hand_in([codes.show(written)], rows, earlier) is [:pay(weighing)] {
+      expect weighing == own and earlier.is_empty()
+    }
+  }
+}

@@ -564,3 +564,24 @@ test "two clerks at once pay a serial once, by either of its codes" with scenari
     )
   })
 }
+
+test "a damaged long code is repaired or asked about, as a short one is" with scenarios {
+  at_kiosk(() => {
+    write_file("list.csv", with_serials(numbered_rows))
+    expect_answers("list.csv", [
+      "2G4-5-0FM-0Z0D-08: PAY ₦600.00 to #5 Musa for 5.00 kg PP on 2027-01-08 "
+        + "(repaired to 2G4-5-0FM-00ZD-08)",
+      "2G4-S-0EM-00ZD-08: ALREADY PAID ₦600.00 to #5 Musa for 5.00 kg PP on 2027-01-08 "
+        + "(the code is damaged, so this is only its likely reading)",
+      "2G4-5-0FM-00Z?-11: ASK about character 11, in the serial: is it C (2G4-5-0FM-00ZC-11)?",
+      "2G4-5-0FM-0ZC-11: ASK for the whole code again: it should have 9 or 13 characters",
+      "2G4-5-0FM-0000-16: ASK for the whole code again: no weighing fits it",
+      "2G4-1-17Z-11: PAY ₦1,875.00 to #1 Amina for 12.50 kg PET on 2027-01-08 "
+        + "(repaired to 2G4-1-172-11)",
+      "2G4-5-0F?-00ZC-11: ASK about character 7, in the weight: is it M (2G4-5-0FM-00ZC-11)?",
+      "2G4-5-0FM-?0ZC-11: ASK about character 8, in the serial: is it 0 (2G4-5-0FM-00ZC-11)?",
+      "2G4-5-0FM-00ZC-?1: ASK about character 12, in the check digits: "
+        + "is it 1 (2G4-5-0FM-00ZC-11)?",
+    ])
+  })
+}

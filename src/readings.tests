@@ -1,6 +1,6 @@
 import ./legacy { Fields, Legacy }
 import ./pen { blotted_copies, code_of, likely_copies }
-import ./vouchers { Voucher, Weight }
+import ./vouchers { Serial, Voucher, Weight }
 
 const sack = pet(1250)     // 2G4-1-172-11
 const heavier = pet(1279)  // 2G4-1-17Z-21
@@ -78,5 +78,37 @@ test "it matches trying every slip on the old decoder" (
     expect answers.size == fits.size
     expect fits.size > 1 or not answers.has(asked.places.map(place => written[place]))
     expect 1 <= asked.places.size <= max(1, fits.size - 1)
+  }
+}
+
+test "in a long code, only the last two characters have to be decimal" {
+  expect reading("2G4-1-172-ZZZZ-12", []) == :no_fit
+  expect reading("2G4-1-172-0UZ9-65", []) == question(8, [])
+  expect reading("2G4-1-172-00Z9-G5", []) == question(11, [])
+  expect reading("2G4-1-172-00Z9-6S", []) == question(12, [])
+}
+
+test "for a long code, it matches trying every slip" (
+  voucher: Voucher,
+  serial: Serial,
+  pick: u16,
+  rival_picks: List<u8>,
+) {
+  label = Label { voucher, serial }
+  copies = likely_copies(encode(label)) + blotted_copies(encode(label))
+  written = copies[Int(pick) % copies.size]
+  nearby = neighbors(written)
+  known = rival_picks.map(rival => nearby[Int(rival) % nearby.size]) + [label, Label { voucher }]
+
+  likely = likely_copies(written)
+  possible = likely + blotted_copies(written)
+  fits = Set.of(known.filter(other => possible.has(encode(other))))
+  found = interpret(written, known)
+  if decode(written) is some(decoded) {
+    expect found == :exact(decoded)
+  } else if fits.size == 1 and likely.has(encode(label)) {
+    expect found == :repaired(label)
+  } else {
+    expect found is :in_doubt(asked) and Set.of(asked.choices) == fits
   }
 }

@@ -17,17 +17,21 @@ pub fn code_line(code: Str, weighing: Weighing) -> Text {
 }
 
 fn advice(entry: Entry, outcome: Outcome) -> Text {
-  if entry.exact_label() is not none { return verdict(outcome) }
+  is_long = entry.has_long_code()
+  if entry.exact_label() is not none { return verdict(outcome, is_long) }
 
-  verdict(outcome) + match outcome {
-    :pay(weighing) => " (repaired to {show(encode(Label { voucher: weighing.voucher }))})"
+  verdict(outcome, is_long) + match outcome {
+    :pay(weighing) => {
+      label = if is_long { weighing.label() } else { Label { voucher: weighing.voucher } }
+      " (repaired to {show(encode(label))})"
+    }
     :already_paid(_) | :may_be_paid(_) | :ask_whose(_) =>
       " (the code is damaged, so this is only its likely reading)"
     :not_listed(_) | :changed(_) | :ask_character(_) | :no_fit | :wrong_length => ""
   }
 }
 
-fn verdict(outcome: Outcome) -> Text {
+fn verdict(outcome: Outcome, is_long: Bool) -> Text {
   match outcome {
     :pay(weighing) => "PAY {naira(weighing.value)} to {holder(weighing)} for {weighing.voucher}"
     :already_paid(paid) => "ALREADY PAID {naira(paid.value)} to {payee(paid)} for {paid.voucher}"
@@ -37,7 +41,7 @@ fn verdict(outcome: Outcome) -> Text {
     :changed(row) => "CHANGED on the list to {code_line(show(encode(row.label())), row)}"
     :ask_whose(unclaimed) =>
       "ASK whose it is, and add the ticket to the code: {unclaimed.map(holder).join(" or ")}"
-    :ask_character(question) => ask(question)
+    :ask_character(question) => ask(question, is_long)
     :no_fit => "ASK for the whole code again: no weighing fits it"
     :wrong_length =>
       "ASK for the whole code again: it should have {short_size} or {long_size} characters"
@@ -50,9 +54,9 @@ fn with_serial(label: Label) -> Text {
 
 // Each answer comes with its whole code, since the clerk can't confirm a character by typing the
 // same damaged code again.
-fn ask(question: Question) -> Text {
+fn ask(question: Question, is_long: Bool) -> Text {
   places = question.places
-  characters = places.map(place => "character {place + 1}, in the {part(place)}")
+  characters = places.map(place => "character {place + 1}, in the {part(place, is_long)}")
   opening = "ASK about {characters.join(", and ")}"
   if question.choices.is_empty() { return "{opening}: no code has that there" }
 
@@ -65,11 +69,12 @@ fn answer(code: Code, places: [Place]) -> Text {
   "{characters.join(" and ")} ({show(code)})"
 }
 
-table part(place: Place) -> Str {
-  0..=2 => "day"
-  3     => "plastic"
-  4..=6 => "weight"
-  else  => "check digits"
+table part(place: Place, is_long: Bool) -> Str {
+  0..=2  | _    => "day"
+  3      | _    => "plastic"
+  4..=6  | _    => "weight"
+  7..=10 | true => "serial"
+  _      | _    => "check digits"
 }
 
 fn holder(weighing: Weighing) -> Text { payee(Payment.of(weighing)) }

@@ -1,15 +1,21 @@
 import ./pen { likely_copies }
-import ./vouchers { Voucher }
 
 type History = unpaid | paid | unlisted_and_paid | paid_to_another_name | shared_code
 
 test "an answer about a weighing always shows whether the code was damaged" (
-  voucher: Voucher,
+  label: Label,
   pick: u16,
   history: History,
 ) {
-  own = Weighing { ticket: 1, collector: "Amina", voucher, value: 600 }
-  other = Weighing { ..own, ticket: 2, collector: "Musa" }
+  own = Weighing {
+    ticket: 1,
+    collector: "Amina",
+    voucher: label.voucher,
+    value: 600,
+    serial: label.serial,
+  }
+
+  other = Weighing { ..own, ticket: 2, collector: "Musa", serial: none }
   (list, payments): (List<Weighing>, List<Payment>) = match history {
     :unpaid => ([own], [])
     :paid => ([own], [Payment.of(own)])

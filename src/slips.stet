@@ -49,7 +49,8 @@ pub fn is_likely_copy(written: Code, code: Code) -> Bool {
 pub fn is_possible_copy(written: Code, code: Code) -> Bool {
   claim if has_one_mistake(written, code) { result }
 
-  wrong_characters(written, code) <= 1 or is_likely_copy(written, code)
+  is_long(written) == is_long(code)
+    and (wrong_characters(written, code) <= 1 or is_likely_copy(written, code))
 }
 
 fn wrong_characters(written: Code, code: Code) -> Int {

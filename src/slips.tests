@@ -1,5 +1,5 @@
 import ./pen { blotted_copies, code_of, likely_copies }
-import ./vouchers { Label, Voucher }
+import ./vouchers { Label }
 
 const sample = code_of("2G4-1-172-11")
 
@@ -18,8 +18,8 @@ test "worse damage is neither" {
   expect not is_possible_copy(code_of(text), sample)
 }
 
-test "it recognizes exactly the copies that the pen makes" (voucher: Voucher, pick: u16) {
-  code = codes.encode(Label { voucher })
+test "it recognizes exactly the copies that the pen makes" (label: Label, pick: u16) {
+  code = codes.encode(label)
   made = likely_copies(code)
   expect made.all(written => is_likely_copy(written, code))
 
@@ -32,8 +32,8 @@ test "it recognizes exactly the copies that the pen makes" (voucher: Voucher, pi
   }
 }
 
-test "the check digits catch any one wrong character or swap" (voucher: Voucher) {
-  code = codes.encode(Label { voucher })
+test "the check digits catch any one wrong character or swap" (label: Label) {
+  code = codes.encode(label)
   for written in likely_copies(code, slips: 1) + blotted_copies(code) {
     expect written == code or codes.decode(written) is none
   }
