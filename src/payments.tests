@@ -53,9 +53,10 @@ fn Kiosk.list(self) -> List<Weighing> {
 }
 
 // One run, in which the clerk enters this weighing's code and ticket as they now are.
-fn Kiosk.hand_in(edit self, id: Id) -> Outcome {
-  var recorded = ledger.parse(@file)
-  entry = Entry { spelling: codes.show(codes.encode(@rows[id].label())), ticket: @rows[id].ticket }
+fn Kiosk.hand_in(edit self, id: Id, is_short: Bool = false) -> Outcome {
+  var recorded = ledger.parse(@file), label = @rows[id].label()
+  if is_short { label.serial = none }
+  entry = Entry { spelling: codes.show(codes.encode(label)), ticket: @rows[id].ticket }
   earlier = recorded.size
   outcomes = desk.settle([entry], @list(), edit recorded)
   @file = ledger.append(@file, recorded[earlier..])
@@ -178,6 +179,50 @@ test "however the list is edited, no code is paid more often than the list has i
         expect paid.count(voucher => voucher == now.voucher)
           <= kiosk.list().count(row => row.voucher == now.voucher)
       }
+    }
+  }
+}
+
+type SerialStep = by_short_code(Id) | redate(Id) | other(Step)
+
+test "with serials, no edit gets a weighing paid twice, or holds up a long code" (
+  holders: [Holder; 5],
+  steps: List<SerialStep>,
+) {
+  var kiosk = Kiosk { rows: [] }, paid = Set<Id>()
+  for at, holder in holders {
+    kiosk.add(Load { holder, is_sack: false, is_next_day: false, is_dearer: false })
+    kiosk.rows[at].serial = Serial(1001 + at)
+  }
+
+  for step in steps + [0, 1, 2, 3, 4].map(id => SerialStep.other(:hand_in(Id(id)))) {
+    match step {
+      :redate(id) => kiosk.rows[id].voucher.day += 1
+      :other(:renumber(how)) => kiosk.renumber(how)
+      :other(:correct(id, what)) => kiosk.correct(id, what)
+      :other(:hand_in(id)) => {
+        is_owed = not kiosk.removed.has(id) and paid.add(id)
+        outcome = kiosk.hand_in(id)
+        expect if is_owed { outcome == :pay(kiosk.rows[id]) } else { outcome is not :pay(_) }
+      }
+      :by_short_code(id) => if kiosk.hand_in(id, is_short: true) is :pay(now) {
+        expect now == kiosk.rows[id] and paid.add(id)
+      }
+    }
+  }
+}
+
+test "on a list that's only added to, rows with and without serials are paid once by either code" (
+  arrivals: [(Load, Bool, List<(Id, Bool)>); 5],
+) {
+  var kiosk = Kiosk { rows: [] }, paid = Set<Id>()
+  for at, (load, has_serial, visits) in arrivals {
+    kiosk.add(load)
+    if has_serial { kiosk.rows[at].serial = Serial(1001 + at) }
+    for (id, is_short) in visits.filter(((id, _)) => id <= at) {
+      row = kiosk.rows[id]
+      expect kiosk.hand_in(id, is_short)
+        == if paid.add(id) { :pay(row) } else { :already_paid(Payment.of(row)) }
     }
   }
 }
