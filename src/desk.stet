@@ -271,8 +271,8 @@ fn identify(written: Code, list: [Weighing], payments: [Payment]) -> Reading {
   // Most codes are valid, and needn't be compared with years of payments.
   if decode(written) is not none { return readings.interpret(written, []) }
 
-  known = list.filter_map(row => label_like(written, row.voucher, row.serial))
-    + payments.filter_map(paid => label_like(written, paid.voucher, paid.serial))
+  known = list.filter_map(row => candidate(written, row.voucher, row.serial))
+    + payments.filter_map(paid => candidate(written, paid.voucher, paid.serial))
   prove every label in known { is_known(label, list, payments) }
   prove every label: Label {
     if is_possible_copy(written, encode(label)) {
@@ -289,10 +289,10 @@ fn identify(written: Code, list: [Weighing], payments: [Payment]) -> Reading {
   readings.interpret(written, known)
 }
 
-// Returns none unless a row or a payment with these fields has a code of the length that was
-// written.
-fn label_like(written: Code, voucher: Voucher, serial: Serial?) -> Label? {
-  if is_long(written) { Label { voucher, serial: try serial } } else { Label { voucher } }
+// Returns none unless `written` may be a copy of the code of a row or a payment with these fields.
+fn candidate(written: Code, voucher: Voucher, serial: Serial?) -> Label? {
+  label = if is_long(written) { Label { voucher, serial: try serial } } else { Label { voucher } }
+  if is_possible_copy(written, encode(label)) { label } else { none }
 }
 
 spec fn is_read_as(entry: Entry, label: Label, list: [Weighing], payments: [Payment]) -> Bool {
