@@ -291,8 +291,13 @@ fn identify(written: Code, list: [Weighing], payments: [Payment]) -> Reading {
 
 // Returns none unless `written` may be a copy of the code of a row or a payment with these fields.
 fn candidate(written: Code, voucher: Voucher, serial: Serial?) -> Label? {
-  label = if is_long(written) { Label { voucher, serial: try serial } } else { Label { voucher } }
-  if is_possible_copy(written, encode(label)) { label } else { none }
+  claim every label: Label {
+    (result == label)
+      == (is_code_for(label, voucher, serial) and is_possible_copy(written, encode(label)))
+  }
+
+  own = if is_long(written) { Label { voucher, serial: try serial } } else { Label { voucher } }
+  if is_possible_copy(written, encode(own)) { own } else { none }
 }
 
 spec fn is_read_as(entry: Entry, label: Label, list: [Weighing], payments: [Payment]) -> Bool {
@@ -641,6 +646,16 @@ fn refusal(weighing: Weighing, list: [Weighing], payments: [Payment]) -> Outcome
   claim if result is some(:already_paid(paid)) and is_in_step(list, payments) {
     is_record_of(paid, weighing)
   }
+
+  // A row whose serial has been paid is shown that payment, as its long code would be.
+  claim if payments.any(paid => has_serial_of(paid, weighing)) {
+    result is some(:already_paid(shown)) | some(:may_be_paid(shown))
+      and has_serial_of(shown, weighing)
+      and (result is some(:already_paid(_))) == is_own(shown, weighing, list)
+  }
+
+  // Serials make no difference to a row that has none.
+  claim if weighing.serial is none { result == hold_up(weighing, list, payments) }
 
   claim if result is some(:may_be_paid(paid)) {
     payments.has(paid)

@@ -13,9 +13,12 @@ const lookalikes = [
 // Whether `written` is `code` with at most two slips, in different places. A slip is a lookalike
 // character, or two neighbors that were swapped.
 pub fn is_likely_copy(written: Code, code: Code) -> Bool {
+  claim if result { is_long(written) == is_long(code) }
   claim every place in 0..long_size {
-    if is_swapped_at(written, code, place) { result }
+    if is_swapped_at(written, code, place) and is_long(written) == is_long(code) { result }
   }
+
+  if is_long(written) != is_long(code) { return false }
 
   var at = 0, slips = 0
   while at < long_size {
@@ -49,8 +52,8 @@ pub fn is_likely_copy(written: Code, code: Code) -> Bool {
 pub fn is_possible_copy(written: Code, code: Code) -> Bool {
   claim if has_one_mistake(written, code) { result }
 
-  is_long(written) == is_long(code)
-    and (wrong_characters(written, code) <= 1 or is_likely_copy(written, code))
+  (is_long(written) == is_long(code) and wrong_characters(written, code) <= 1)
+    or is_likely_copy(written, code)
 }
 
 fn wrong_characters(written: Code, code: Code) -> Int {
