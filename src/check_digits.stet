@@ -2,7 +2,7 @@
 // divided by 97, and no single mistake changes that number by a multiple of 97.
 part of codes
 
-// A short code's end in zeros.
+// The last four are zeros for a short code.
 type Digits = [Digit; long_size]
 
 spec fn digits_of(label: Label) -> Digits {

@@ -203,8 +203,8 @@ fn decide(entry: Entry, list: [Weighing], payments: [Payment]) -> Outcome {
     }
   }
 
-  // A short code with one reading is paid if just one weighing has it, none of it, that ticket and
-  // that serial has been paid, and the list still has whatever else its collector was paid for that
+  // A short code with one reading is paid if just one weighing has it, that weighing's code, ticket
+  // and serial are all unpaid, and the list still has whatever else its collector was paid for that
   // day.
   claim every weighing in list {
     if codes.read(entry.spelling) is some(written)

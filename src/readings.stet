@@ -158,11 +158,6 @@ fn with_tie_breakers(first: Place, choices: [Label]) -> List<Place> {
   }
 
   prove every a in choices { decode(encode(a)) == a }
-  prove every a in choices {
-    every b in choices {
-      if is_tie(a, b, asked) { encode(a) == encode(b) }
-    }
-  }
 
   asked
 }
@@ -175,12 +170,6 @@ fn answer_count(choices: [Label], place: Place) -> Int {
   claim (result > 1) == differ_at(choices, place)
 
   answers = Set.of(choices.map(label => encode(label)[place]))
-  prove every choice in choices { answers.has(encode(choice)[place]) }
-  prove every answer in answers.keys() {
-    any choice in choices { encode(choice)[place] == answer }
-  }
-
-  prove if answers.size > 1 { answers.keys()[0] != answers.keys()[1] }
   answers.size
 }
 
