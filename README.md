@@ -2,7 +2,7 @@
 
 Decodes the handwritten vouchers of a plastic buyback kiosk. It repairs likely slips of the pen when
 a single reading remains, and prints each voucher's value, or the character to ask the collector
-about. The old C module still makes the codes, and legacy/voucher.h describes them.
+about. The old C module still makes the short codes, and legacy/voucher.h describes them.
 
 ## Running it
 Build it with `stet build -o tmp/voucher`, which needs a C compiler. Keep the folder voucher.foreign
@@ -39,6 +39,33 @@ It exits with 0 if every code is to be paid, 1 if some aren't, 2 for a bad comma
 it couldn't save or print. After a 3, or a run that was cut off, check the last rows of the payments:
 they may be on record although you weren't told to pay them.
 
+## Serials
+The list may have a `serial` column, for the number that's printed in the voucher book. A cell is
+blank, or a number from 1 to 1048575 that no other row has. A row with a serial gets a long code,
+DDD-P-WWW-SSSS-CC, where SSSS is the serial in base 32, and CC checks all that's before it.
+
+    $ tmp/voucher codes example/serials.csv
+    2G5-1-172-00Z9-54: #1 Amina, 12.50 kg PET on 2027-01-09
+    2G5-2-09H-69: #2 Tunde, 3.05 kg HDPE on 2027-01-09
+    2G5-5-0FM-00ZC-97: #3 Bisi, 5.00 kg PP on 2027-01-09
+    2G5-5-0FM-00ZD-94: #4 Musa, 5.00 kg PP on 2027-01-09
+
+A long code needs no ticket, and is repaired as a short one is. If its row's day, plastic or weight
+is corrected before it's paid, it gets CHANGED with the new code, and nothing is paid.
+
+    $ tmp/voucher pay example/serials.csv tmp/paid.csv 2G5-5-0FM-0Z0D-94 2G5-5-0FM-00ZD-94 2G4-1-172-00Z9-65
+    2G5-5-0FM-0Z0D-94: PAY ₦600.00 to #4 Musa for 5.00 kg PP on 2027-01-09 (repaired to 2G5-5-0FM-00ZD-94)
+    2G5-5-0FM-00ZD-94: ALREADY PAID ₦600.00 to #4 Musa for 5.00 kg PP on 2027-01-09
+    2G4-1-172-00Z9-65: CHANGED on the list to 2G5-1-172-00Z9-54: #1 Amina, 12.50 kg PET on 2027-01-09
+
+A row's short code stays good too. Either code records the serial, and the file of payments gains a
+`serial` column with the first. That serial isn't paid again, whatever else on its row is edited.
+There are two limits:
+- A paid row that's given a different serial looks like a new weighing to its new long code, and
+  would be paid again. So correct the payment's serial whenever you correct its row's.
+- A paid serial that's used again is never paid, even years later. Don't use a book whose numbers
+  repeat an earlier one's.
+
 ## Editing the list
 Each payment records its collector, so the list can be renumbered between runs. If an edit leaves it
 unclear which weighing a payment was for, none that it could have been is paid, and the answer is:
@@ -48,11 +75,11 @@ unclear which weighing a payment was for, none that it could have been is paid, 
 Find the weighing that was really paid. Put its row back if it was removed, or else make the
 payment's row agree with it, and enter the code again. Until then, that collector's other weighings
 of the day may get CHECK too. It's safest to correct a payment whenever you correct its row, because
-a paid row that gets a new date looks like a new weighing, and would be paid. NOTES.md lists the
-other edits that can't be followed.
+a row that was paid without a serial and gets a new date looks like a new weighing, and would be
+paid. NOTES.md lists the other edits that can't be followed.
 
 A voucher from an earlier day is paid from that day's list. On another list it gets NOT LISTED, or
-if its code has been paid, ALREADY PAID. If that shows another collector, add the ticket to the code.
+if its code has been paid, ALREADY PAID. If a short code shows another collector, add the ticket.
 
 A weighing needn't have a name. Its payment belongs to the row that has no name and the same date,
 ticket, plastic, weight and value, and holds up no other weighing. So don't renumber equal weighings
@@ -64,12 +91,13 @@ names, so where two weighings that have names share a paid code, both get CHECK 
 who was paid. The same goes for any payment with no name whose row has changed.
 
 ## What's proved
-Codes:
+Codes, short and long:
 - Case, hyphens and spaces make no difference to a code. O is read as 0, and I and L as 1.
-- Every voucher's code decodes to that voucher, and no other nine characters do. A valid code is
-  never repaired into another.
+- Every code decodes to the day, plastic, weight and serial that it was made from, and no other
+  characters do. A valid code is never repaired into another.
 - The check digits catch any one wrong character, and any two swapped neighbors. One such mistake in
-  the code of a listed or paid voucher never gets a different code paid.
+  the code of a listed or paid voucher never gets a different code paid. So in a long code, it never
+  gets another weighing paid.
 - A damaged code is paid only if it's a likely copy of that weighing's code, and couldn't be a copy
   of any other that's listed or paid. Which copies count as likely or possible is only tested,
   except that one swap is always likely, and one wrong character always possible.
@@ -78,30 +106,42 @@ Codes:
   them have the same characters in the places that are asked about.
 
 Payments, for any list, and so however it's been edited:
-- Only a weighing on the list is paid, and its payment has its ticket, name, code and value.
+- Only a weighing on the list is paid, and its payment has its ticket, name, code, value and serial.
+- No serial is paid twice, by either code.
+- If every payment has a serial, a listed row's long code is paid unless its own serial has been.
+- While each payment is the one record of an unchanged row, as it is if the list is only added to,
+  a long code, or a short one with its ticket, gets PAY the first time, and ALREADY PAID with its
+  own payment after that. That holds in any order, with or without names.
+- A value is the weight times the price, to the nearest kobo. A list has each day's ticket once, and
+  each serial once.
+
+Payments of a short code, counting every payment. The first four hold for a long code too, counting
+just the payments that have no serial, and with its serial in place of a named ticket:
 - No code is paid more often than the list has it at the time.
 - No name is paid for a code more often than the list has that name with that code. This takes a
-  file in which no name has a day's ticket twice, and a run always keeps it that way.
+  file in which no name has a day's ticket twice, and short codes always keep it that way.
 - A paid code is paid again only if the clerk names a ticket, and the list still has another
   weighing with the paid name and code. If the payment has no name, its row has to be unchanged. A
   paid ticket is paid again only to another name, and only if the list still has the paid name and
   code.
 - A name isn't paid while it has a payment for that day whose name and code are no longer listed.
-- A weighing is paid if the code has that one reading, no payment may have been for it (by the rules
-  in NOTES.md), the code has been paid less often than it's listed, and either its ticket is named,
-  or none is and it's the only one with that code.
-- While each payment is the one record of an unchanged row, as it is if the list is only added to,
-  a code with its ticket gets PAY the first time, and ALREADY PAID with its own payment after that.
-  That holds in any order, with or without names.
-- A value is the weight times the price, to the nearest kobo. A list has each day's ticket once.
+- A weighing is paid if the code has that one reading, no payment has its serial or may have been
+  for it (by the rules in NOTES.md), the code has been paid less often than it's listed, and either
+  its ticket is named, or none is and it's the only one with that code.
 
 Answers:
-- ALREADY PAID is said only if each listed weighing that the entry could mean has a payment with its
-  code or ticket, which names nobody else. The payment that's shown is on record. If the code isn't
-  listed, it's a payment for that code, and for the ticket if one is named.
+- A long code whose serial has been paid is shown a payment with that serial. It's CHECK just when
+  that has a name, and the serial's row has another or none. If the serial is listed and unpaid, the
+  answer is CHANGED just when its row has another day, plastic or weight. Otherwise it's PAY, unless
+  payments with no serial hold the row up.
+- A short code gets ALREADY PAID only if each listed weighing that it could mean has a payment which
+  names nobody else. That has the weighing's serial, or if either has none, its code or ticket. The
+  payment that's shown is on record. If the code isn't listed, it's a payment for that code, and for
+  the ticket if one is named.
 - CHECK is said only of a payment whose row is no longer as it was paid. If the file has some name's
   ticket twice on one day, it may also be said of a code that's been paid as often as it's listed.
-- NOT LISTED is said just when a code is valid, and neither file has it.
+- NOT LISTED is said just when a code is valid, and neither file has that short code, or that long
+  code's serial.
 - "ASK whose it is" is said only if the entry doesn't single out one weighing. It offers just the
   unclaimed weighings with that code, and there's at least one.
 - Apart from a dry run, no answer is printed until the file of payments has been updated.
@@ -110,9 +150,10 @@ These proofs start from the rows and the entries as they were read, and end at w
 chosen and which payments are added. They know a collector only by name.
 
 ## What's tested, or checked as it runs
-- That the new decoder accepts the same codes as the C one, with the same fields, is tested. It's
+- That the new decoder accepts the same short codes as the C one, with the same fields, is tested. It's
   also checked on every code that's entered, and a difference stops the run before anything is paid.
-- Repairs are tested against a model that tries every slip on the C decoder.
+- That a long code is laid out as described above is tested against a model.
+- Repairs are tested against a model that tries every slip, on the C decoder if the code is short.
 - Random edits to the list between runs are tested against a model that knows which weighing each
   row really is.
 - That a dry run gives the answers of a real one is tested on drawn entries.
