@@ -150,8 +150,9 @@ These proofs start from the rows and the entries as they were read, and end at w
 chosen and which payments are added. They know a collector only by name.
 
 ## What's tested, or checked as it runs
-- That the new decoder accepts the same short codes as the C one, with the same fields, is tested. It's
-  also checked on every code that's entered, and a difference stops the run before anything is paid.
+- That the new decoder accepts the same short codes as the C one, with the same fields, is tested.
+  It's also checked on every code that's entered, and a difference stops the run before anything is
+  paid.
 - That a long code is laid out as described above is tested against a model.
 - Repairs are tested against a model that tries every slip, on the C decoder if the code is short.
 - Random edits to the list between runs are tested against a model that knows which weighing each
