@@ -1,10 +1,13 @@
 # Notes
 
 ## Open questions
-- **Can payments with no serial use up a long code's row?** Say that Musa is paid for two equal
-  weighings that have no serials, and then one of the rows names Bisi and is given a serial. Her
-  long code counts as a code of its own, which would pay her. But payments with no serial hold a row
-  up as they always have, and hers may be a row that was paid. So for now she gets CHECK.
+- **What if a long code loses four zeros, and so has nine characters, as a short code does?** It's
+  usually repaired, as 2G4-5-FM-ZD-8 is. There are two exceptions for now.
+  - If what's left happens to be a valid short code, it's taken as written, since rule 1 outranks
+    the repair. It gets NOT LISTED, or if that short code is listed or paid, that code's answer,
+    which may be PAY for another weighing.
+  - If it could also be a copy of another listed or paid code, neither is paid, by rule 2. No one
+    character would settle it, so it gets "it should have 9 or 13 characters", although it has 9.
 
 ## Rules that must always hold
 The owner's decisions on two slips, on serial numbers and on missing names, below, give the accepted
@@ -31,6 +34,9 @@ exceptions to 3 and 7.
     happened to other rows.
 12. One wrong character, or one swap of neighbors, in a listed or paid long code never gets another
     weighing paid.
+13. A code whose zeros are put back gets the answer that its whole code would get, and the line says
+    that it was damaged or repaired.
+14. A listed or paid code that has lost any one character never gets a different code paid.
 
 ## Other rules
 The owner has decided these:
@@ -40,7 +46,8 @@ The owner has decided these:
   likely reading. One that fits both a paid and an unclaimed weighing gets a question.
 - Equal weighings, which have the same day, plastic and weight, share a short code. They're told
   apart by their long codes, or by the ticket that the clerk names.
-- CHECK is right for a code that's been paid as often as it's listed.
+- CHECK is right for a code that's been paid as often as it's listed. It's right too where payments
+  with no serial have used up a long code's row.
 - The price per kilogram stays on each row of the list.
 - A name isn't required. A payment with no name belongs to a row that has no name either, and has
   its date, ticket, plastic, weight and value. That row gets ALREADY PAID with that payment, which
@@ -63,7 +70,14 @@ The owner has decided these:
   4. If a payment with no serial holds that row up, ALREADY PAID or CHECK, as for a short code.
   5. PAY. Payments with other serials never hold it up, even with its name and ticket.
 - A damaged code of 13 characters is compared with the long codes of the rows and payments that have
-  serials. One of 9 is compared with the short codes of them all.
+  serials. One of 9 is compared with the short codes of them all, and with long codes that may have
+  lost zeros.
+- A listed or paid code that has lost one or more of the zeros at the front of its weight, serial or
+  check digits, and has no other slip, is a likely copy of the whole code. A ticket after it works
+  as it would after the whole code.
+- Nothing else of the wrong length is repaired, and the clerk asks for the whole code again. That
+  includes a code that could also be a different listed or paid one, with either its leading zeros
+  or any one character left out.
 - A short code counts every row and payment, with or without serials. But a row whose serial has
   been paid is refused as its long code is, and a row with a serial gets CHECK in place of ALREADY
   PAID for a payment with another serial.
@@ -72,11 +86,12 @@ The owner has decided these:
 
 And these are the program's own. Where they speak of paying a code, they mean a short one, and the
 owner's rules on serials come first.
-- A likely copy has at most two slips, in different places. A slip is a lookalike character, from the
-  table in src/slips.stet, or two neighbors that were swapped, even across a hyphen.
+- A likely copy that has lost no zeros has at most two slips, in different places. A slip is a
+  lookalike character, from the table in src/slips.stet, or two neighbors that were swapped, even
+  across a hyphen.
 - A code with any other single wrong character is only a possible copy. It's asked about and never
   repaired, and it prevents a repair to a different voucher.
-- A missing or extra character is never repaired. The clerk asks for the whole code again.
+- Hyphens don't say where zeros were lost. A row's short and long codes count as different readings.
 - A ticket after a code only chooses among weighings that have that code. It never settles a repair.
 - A list may cover several days, and a voucher doesn't expire. Each ticket appears once a day.
 - A bad row in either file stops the run before anything is paid. Other columns are ignored and kept.
