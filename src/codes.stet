@@ -8,8 +8,9 @@ import ./vouchers { Label, Plastic, Serial, Voucher, Weight }
 pub const short_size = 9
 pub const long_size = 13
 
-// The characters of a code, which may be damaged. All spellings of a code give the same Code. A
-// short one ends in four spaces, so that a year's codes can be compared without allocating.
+// The characters of a code, which may be damaged or have some missing. All spellings of a code give
+// the same Code. It's padded with spaces, so that a year's codes can be compared without
+// allocating.
 pub type Code = [u8; long_size]
 
 pub type Place = Int where 0 <= it < long_size
@@ -22,17 +23,19 @@ const alphabet = "0123456789ABCDEFGHJKMNPQRSTVWXYZ"
 
 pub fn is_long(code: Code) -> Bool { code[short_size] != ' ' }
 
-pub fn size_of(code: Code) -> Size {
-  if is_long(code) { long_size } else { short_size }
+pub fn size_of(code: Code) -> Size { code.find_or_end(' ') }
+
+pub fn has_right_size(code: Code) -> Bool {
+  size_of(code) == short_size or size_of(code) == long_size
 }
 
-// Returns none unless there are nine or thirteen characters, apart from hyphens and spaces.
+// Returns none if there are more than thirteen characters, apart from hyphens and spaces.
 pub fn read(text: Str) -> Code? {
   claim if result is some(code) {
     code[..size_of(code)] == spelled(text.char_list())
       and every at in size_of(code)..long_size { code[at] == ' ' }
   } else {
-    spelled(text.char_list()).size != short_size and spelled(text.char_list()).size != long_size
+    spelled(text.char_list()).size > long_size
   }
 
   var code: Code = [' '; long_size], count = 0
@@ -47,7 +50,7 @@ pub fn read(text: Str) -> Code? {
     count += 1
   }
 
-  if count == short_size or count == long_size { code } else { none }
+  code
 }
 
 spec fn spelled(characters: [Char]) -> [u8] {
@@ -163,7 +166,7 @@ pub spec fn is_swapped_at(written: Code, code: Code, at: Int) -> Bool {
 // Whether a valid code of this length may have the character that this one has in this place.
 pub fn can_appear(written: Code, place: Place) -> Bool {
   claim every label: Label {
-    if is_long(encode(label)) == is_long(written) and encode(label)[place] == written[place] {
+    if size_of(encode(label)) == size_of(written) and encode(label)[place] == written[place] {
       result
     }
   }

@@ -9,13 +9,15 @@ fn shown(text: Str) -> Text? { read(text).map(code => show(code)) }
 
 expect shown(" 2g4 l--i7O u1") == "2G4-1-170-U1"
 expect shown("2G4-1-1₦2-\x1b1") == "2G4-1-1?2-?1"
-expect shown("2G4-1-172-1") is none
-expect shown("2G4-1-172-110") is none
+expect read("2G4-1-172-1") is some(code) and code == "2G411721     ".bytes
+expect read("2G4-1-172-110") is some(code) and code == "2G41172110   ".bytes
 expect shown(" 2g4 l--i72 ooz9 65") == "2G4-1-172-00Z9-65"
 
 test "a code has 9 or 13 characters" {
   size = each(0..20)
-  expect (read("1-".repeat(size)) is not none) == (size == 9 or size == 13)
+  written = read("1-".repeat(size))
+  expect written.map(code => size_of(code)) == if size <= 13 { some(size) } else { none }
+  expect (written is some(code) and has_right_size(code)) == (size == 9 or size == 13)
 }
 
 test "a long code decodes to what it was made from, and the old decoder refuses it" (

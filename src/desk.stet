@@ -216,7 +216,8 @@ fn decide(entry: Entry, list: [Weighing], payments: [Payment]) -> Outcome {
     }
   }
 
-  claim (result is :wrong_length) == (codes.read(entry.spelling) is none)
+  claim (result is :wrong_length)
+    == not (codes.read(entry.spelling) is some(written) and codes.has_right_size(written))
 
   claim if result is :ask_character(question) {
     codes.read(entry.spelling) is some(written) and is_fair(question, written, list, payments)
@@ -251,6 +252,7 @@ fn decide(entry: Entry, list: [Weighing], payments: [Payment]) -> Outcome {
     }
     :in_doubt(question) => :ask_character(question)
     :no_fit => :no_fit
+    :wrong_length => :wrong_length
   }
 }
 

@@ -69,7 +69,7 @@ pub fn blotted_copies(code: Code) -> List<Code> {
   copies
 }
 
-pub fn code_of(text: Str) -> Code { codes.read(text) else panic("a code has 9 or 13 characters") }
+pub fn code_of(text: Str) -> Code { codes.read(text) else panic("it's too long for a code") }
 
 fn with_character(code: Code, at: Int, character: u8) -> Code {
   var changed = code

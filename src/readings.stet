@@ -4,7 +4,7 @@ import ./codes { Code, Place, decode, encode, long_size }
 import ./slips { is_likely_copy, is_possible_copy }
 import ./vouchers { Label }
 
-pub type Reading = exact(Label) | repaired(Label) | in_doubt(Question) | no_fit
+pub type Reading = exact(Label) | repaired(Label) | in_doubt(Question) | no_fit | wrong_length
 
 // The characters to ask about, and the labels that the code may be, if there are any. One
 // character is enough unless there are three choices or more.
@@ -49,6 +49,7 @@ pub fn interpret(written: Code, known: [Label]) -> Reading {
 
   choices = possible_labels(written, known)
   if choices is [only] and is_likely_copy(written, encode(only)) { return :repaired(only) }
+  if not codes.has_right_size(written) { return :wrong_length }
 
   prove every label in choices { encode(label) != written }
 

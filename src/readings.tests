@@ -112,3 +112,8 @@ test "for a long code, it matches trying every slip" (
     expect found is :in_doubt(asked) and Set.of(asked.choices) == fits
   }
 }
+
+test "a code with a character missing or added is neither repaired nor asked about" {
+  text = each("", "2G4-1-172-1", "2G4-1-17-11", "2U4-1-17-11", "2G4-1-172-110")
+  expect reading(text, [sack]) == :wrong_length
+}
