@@ -1,6 +1,7 @@
 // A model of a careless pen. It makes each slip, where slips.stet recognizes them, and it has its
 // own table of lookalikes so that a mistake in either one shows.
 import ./codes { Code, size_of }
+import ./vouchers { Label, Serial, Voucher }
 
 table mistaken_for(character: u8) -> Str {
   '0'  => "6CDQ"
@@ -67,6 +68,37 @@ pub fn blotted_copies(code: Code) -> List<Code> {
   }
 
   copies
+}
+
+// Every copy of `code` that lacks one or more leading zeros of its weight, serial and check digits.
+pub fn copies_without_zeros(code: Code) -> List<Code> {
+  var starts: List<Text> = [""]
+  for at, field in codes.show(code).split('-').list() {
+    var forms: List<Text> = [field], rest = field
+    while at >= 2 and rest.strip_prefix("0") is some(shorter) {
+      forms.push(shorter)
+      rest = shorter
+    }
+
+    starts = starts.flat_map(start => forms.map(form => "{start}{form}"))
+  }
+
+  starts.map(text => code_of(text)).filter(written => written != code)
+}
+
+// Every copy of `code` that has exactly one character left out.
+pub fn clipped_copies(code: Code) -> List<Code> {
+  text = code.utf8_lossy()
+  List.filled_by(size_of(code), at => code_of("{text[..at]}{text[at + 1..]}"))
+}
+
+// Drawn numbers are mostly large, so this shortens the weight and the serial by some characters.
+pub fn with_zeros(label: Label, pick: u8) -> Label {
+  (weight_shift, serial_shift) = (5 * (Int(pick) % 3), 5 * (Int(pick) % 4))
+  Label {
+    voucher: Voucher { ..label.voucher, weight: max(label.voucher.weight >> weight_shift, 1) },
+    serial: label.serial.map(serial => Serial(max(serial >> serial_shift, 1))),
+  }
 }
 
 pub fn code_of(text: Str) -> Code { codes.read(text) else panic("it's too long for a code") }

@@ -4,6 +4,9 @@ import ./codes { Code, has_one_mistake, is_long, is_swapped_at, is_wrong_at, lon
 
 const max_slips = 2
 
+// The places of the weight, of the serial or a short code's check digits, and of a long code's.
+const number_starts = [4, 7, 11]
+
 // A Code is in capitals, so B, G and Q also stand for b, g and q, which look like 6, 9 and 9.
 const lookalikes = [
   "06", "0C", "0D", "0Q", "17", "1J", "1T", "27", "2Z", "38", "49", "4A", "56", "5S",
@@ -54,6 +57,28 @@ pub fn is_possible_copy(written: Code, code: Code) -> Bool {
 
   (is_long(written) == is_long(code) and wrong_characters(written, code) <= 1)
     or is_likely_copy(written, code)
+}
+
+// Whether `written` is `code` without one or more of the zeros at the front of its weight, serial
+// and check digits.
+pub fn has_lost_zeros(written: Code, code: Code) -> Bool {
+  var kept = 0, is_leading_zero = false
+  for at in 0..long_size {
+    // None of these numbers is ever 0, so a run of leading zeros ends inside its own number.
+    is_leading_zero = code[at] == '0' and (is_leading_zero or number_starts.has(at))
+    if written[kept] == code[at] { kept += 1 } else if not is_leading_zero { return false }
+  }
+
+  kept < long_size and written[kept..].all(character => character == ' ')
+}
+
+pub fn has_lost_a_character(written: Code, code: Code) -> Bool {
+  var kept = 0
+  for at in 0..long_size {
+    if written[kept] == code[at] { kept += 1 } else if kept < at { return false }
+  }
+
+  kept < long_size and written[kept] == ' '
 }
 
 fn wrong_characters(written: Code, code: Code) -> Int {

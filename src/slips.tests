@@ -1,4 +1,4 @@
-import ./pen { blotted_copies, code_of, likely_copies }
+import ./pen { blotted_copies, clipped_copies, code_of, copies_without_zeros, likely_copies }
 import ./vouchers { Label }
 
 const sample = code_of("2G4-1-172-11")
@@ -36,5 +36,27 @@ test "the check digits catch any one wrong character or swap" (label: Label) {
   code = codes.encode(label)
   for written in likely_copies(code, slips: 1) + blotted_copies(code) {
     expect written == code or codes.decode(written) is none
+  }
+}
+
+test "zeros are lost only from the front of the weight, the serial and the check digits" {
+  code = code_of("0G4-5-0F0-00Z0-08")
+  lost = each("0G4-5-F0-00Z0-08", "0G4-5-0F0-0Z0-08", "0G4-5-0F0-00Z0-8", "0G4-5-F0-Z0-8")
+  other = each("0G4-5-0F0-00Z0-08", "G4-5-0F0-00Z0-08", "0G4-5-F-Z-8", "0G4-5-F0-Z0-80")
+  expect has_lost_zeros(code_of(lost), code) and not has_lost_zeros(code_of(other), code)
+}
+
+test "it recognizes exactly what the pen leaves out" (label: Label, zeros: u8) {
+  code = codes.encode(pen.with_zeros(label, zeros))
+  (without_zeros, clipped) = (copies_without_zeros(code), clipped_copies(code))
+
+  // Damaging a copy again gives cases on both sides of the line.
+  for start in without_zeros + clipped + [code] {
+    var nearby = likely_copies(start, slips: 1) + clipped_copies(start)
+    if codes.read("{codes.show(start)}0") is some(longer) { nearby.push(longer) }
+    for written in nearby {
+      expect has_lost_zeros(written, code) == without_zeros.has(written)
+      expect has_lost_a_character(written, code) == clipped.has(written)
+    }
   }
 }
