@@ -42,6 +42,14 @@ pub fn Entry.has_long_code(self) -> Bool {
   codes.read(@spelling) is some(written) and is_long(written)
 }
 
+// Which of the weighing's two codes this is, given that it has been read as one of them.
+pub fn Entry.label_for(self, weighing: Weighing) -> Label {
+  if @exact_label() is some(label) { return label }
+  is_copy =
+    codes.read(@spelling) is some(written) and is_likely_copy(written, encode(weighing.label()))
+  if is_copy { weighing.label() } else { Label { voucher: weighing.voucher } }
+}
+
 // Decides the entries in order, and adds a payment for each one that's to be paid.
 pub fn settle(entries: [Entry], list: [Weighing], edit payments: List<Payment>) -> List<Outcome> {
   claim result.size == entries.size
@@ -273,8 +281,14 @@ fn identify(written: Code, list: [Weighing], payments: [Payment]) -> Reading {
   // Most codes are valid, and needn't be compared with years of payments.
   if decode(written) is not none { return readings.interpret(written, []) }
 
-  known = list.filter_map(row => candidate(written, row.voucher, row.serial))
-    + payments.filter_map(paid => candidate(written, paid.voucher, paid.serial))
+  // A long code can lose so many zeros that it's no longer than a short one.
+  var known = list.filter_map(row => long_candidate(written, row.voucher, row.serial))
+    + payments.filter_map(paid => long_candidate(written, paid.voucher, paid.serial))
+  if not is_long(written) {
+    known += list.filter_map(row => candidate(written, Label { voucher: row.voucher }))
+      + payments.filter_map(paid => candidate(written, Label { voucher: paid.voucher }))
+  }
+
   prove every label in known { is_known(label, list, payments) }
   prove every label: Label {
     if is_possible_copy(written, encode(label)) {
@@ -291,15 +305,13 @@ fn identify(written: Code, list: [Weighing], payments: [Payment]) -> Reading {
   readings.interpret(written, known)
 }
 
-// Returns none unless `written` may be a copy of the code of a row or a payment with these fields.
-fn candidate(written: Code, voucher: Voucher, serial: Serial?) -> Label? {
-  claim every label: Label {
-    (result == label)
-      == (is_code_for(label, voucher, serial) and is_possible_copy(written, encode(label)))
-  }
+// Returns none unless `written` may be a copy of the long code that has these fields.
+fn long_candidate(written: Code, voucher: Voucher, serial: Serial?) -> Label? {
+  candidate(written, Label { voucher, serial: try serial })
+}
 
-  own = if is_long(written) { Label { voucher, serial: try serial } } else { Label { voucher } }
-  if is_possible_copy(written, encode(own)) { own } else { none }
+fn candidate(written: Code, label: Label) -> Label? {
+  if is_possible_copy(written, encode(label)) { label } else { none }
 }
 
 spec fn is_read_as(entry: Entry, label: Label, list: [Weighing], payments: [Payment]) -> Bool {

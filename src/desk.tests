@@ -226,7 +226,7 @@ test "a payment with another serial doesn't hold up a long code, even with its n
   expect hand_in([long_code(own)], [own], [earlier]) == [:pay(own)]
 }
 
-// This is the open question in NOTES.md.
+// The owner has decided this. See NOTES.md.
 test "payments with no serial hold up a long code once they've used up its short one" {
   list = [row(1, sack), numbered(2, "Bisi", 1002)]
   expect hand_in([long_code(list[1])], list, [paid(1, sack), paid(2, sack)])

@@ -574,7 +574,8 @@ test "a damaged long code is repaired or asked about, as a short one is" with sc
       "2G4-S-0EM-00ZD-08: ALREADY PAID ₦600.00 to #5 Musa for 5.00 kg PP on 2027-01-08 "
         + "(the code is damaged, so this is only its likely reading)",
       "2G4-5-0FM-00Z?-11: ASK about character 11, in the serial: is it C (2G4-5-0FM-00ZC-11)?",
-      "2G4-5-0FM-0ZC-11: ASK for the whole code again: it should have 9 or 13 characters",
+      "2G4-5-0FM-0ZC-11: PAY ₦600.00 to #4 Bisi for 5.00 kg PP on 2027-01-08 "
+        + "(repaired to 2G4-5-0FM-00ZC-11)",
       "2G4-5-0FM-0000-16: ASK for the whole code again: no weighing fits it",
       "2G4-1-17Z-11: PAY ₦1,875.00 to #1 Amina for 12.50 kg PET on 2027-01-08 "
         + "(repaired to 2G4-1-172-11)",
@@ -583,5 +584,104 @@ test "a damaged long code is repaired or asked about, as a short one is" with sc
       "2G4-5-0FM-00ZC-?1: ASK about character 12, in the check digits: "
         + "is it 1 (2G4-5-0FM-00ZC-11)?",
     ])
+  })
+}
+
+const only_likely = "(the code is damaged, so this is only its likely reading)"
+const ask_again = "ASK for the whole code again: it should have 9 or 13 characters"
+
+test "lost zeros are put back, and the voucher is still paid once" with scenarios {
+  stdout = """
+    2G4-2-9H-87: PAY ₦610.00 to #2 Tunde for 3.05 kg HDPE on 2027-01-08 (repaired to 2G4-2-09H-87)
+    2G4-1-172-Z9-65: PAY ₦1,875.00 to #1 Amina for 12.50 kg PET on 2027-01-08 (repaired to 2G4-1-172-00Z9-65)
+    2g45fmozc11: PAY ₦600.00 to #4 Bisi for 5.00 kg PP on 2027-01-08 (repaired to 2G4-5-0FM-00ZC-11)
+
+    """
+  at_kiosk(() => {
+    write_file("list.csv", with_serials(numbered_rows))
+    expect run_command("pay list.csv paid.csv 2G4-2-9H-87 2G4-1-172-Z9-65 2g45fmozc11")
+      == CommandResult { stdout }
+    expect_answers("list.csv", [
+      "2G4-2-09H-87: ALREADY PAID ₦610.00 to #2 Tunde for 3.05 kg HDPE on 2027-01-08",
+      "2g429h87: ALREADY PAID ₦610.00 to #2 Tunde for 3.05 kg HDPE on 2027-01-08 {only_likely}",
+      "2G4-1-172-0Z9-65: ALREADY PAID ₦1,875.00 to #1 Amina for 12.50 kg PET on 2027-01-08 "
+        + only_likely,
+      "2G4-5-0FM-00ZD-8: PAY ₦600.00 to #5 Musa for 5.00 kg PP on 2027-01-08 "
+        + "(repaired to 2G4-5-0FM-00ZD-08)",
+      "2G4-5-0FM-00ZD-08: ALREADY PAID ₦600.00 to #5 Musa for 5.00 kg PP on 2027-01-08",
+    ])
+  })
+}
+
+test "a ticket after a code that has lost zeros works as it does after the whole" with scenarios {
+  at_kiosk(() => {
+    write_file("list.csv", with_serials(numbered_rows))
+    expect_answers("list.csv", [
+      "2G4-5-FM-52: ASK whose it is, and add the ticket to the code: #4 Bisi or #5 Musa "
+        + only_likely,
+      "2G4-5-FM-52#5: PAY ₦600.00 to #5 Musa for 5.00 kg PP on 2027-01-08 "
+        + "(repaired to 2G4-5-0FM-52)",
+      "2G4-5-FM-ZD-08: ALREADY PAID ₦600.00 to #5 Musa for 5.00 kg PP on 2027-01-08 {only_likely}",
+      "2G4-5-FM-ZC-11#5: PAY ₦600.00 to #4 Bisi for 5.00 kg PP on 2027-01-08 "
+        + "(repaired to 2G4-5-0FM-00ZC-11)",
+    ])
+  })
+}
+
+test "nothing else of the wrong length is repaired" with scenarios {
+  at_kiosk(() => {
+    write_file("list.csv", with_serials(numbered_rows))
+    expect_answers("list.csv", [
+      "2G4-2-9N-87: {ask_again}",
+      "2G4-1-172-9Z-65: {ask_again}",
+      "2G4-1-11-ZZZZ-46: {ask_again}",
+      "2G4-1-72-11: {ask_again}",
+      "2G4-2-009H-87: {ask_again}",
+      "2G4-5-0FM-ZH-93: {ask_again}",
+    ])
+  })
+}
+
+test "zeros aren't put back if another code may have lost a character" with scenarios {
+  header = "date,ticket,collector,plastic,kg,naira_per_kg"
+  (ada, femi) = ("2027-01-08,6,Ada,PET,11.01,150.00", "2027-01-08,7,Femi,PET,0.34,150.00")
+  at_kiosk(() => {
+    write_file("list.csv", "{header}\n{ada}\n{femi}\n")
+    expect_answers("list.csv", [
+      "2G4-1-12-70: {ask_again}",
+      "2G4-1-012-70: PAY ₦51.00 to #7 Femi for 0.34 kg PET on 2027-01-08",
+      "2G4-1-12-70: {ask_again}",
+      "2G4-1-12D-70: PAY ₦1,651.50 to #6 Ada for 11.01 kg PET on 2027-01-08",
+    ])
+
+    // The other code is paid, and no longer listed.
+    write_file("list.csv", "{header}\n{femi}\n")
+    write_payments(["6,PET,11.01,1651.50,Ada"])
+    expect_answers("list.csv", ["2G4-1-12-70: {ask_again}"])
+  })
+}
+
+test "a dry run puts zeros back, in paid codes as well as listed ones" with scenarios {
+  stdout = """
+    (dry run) 2G4-2-9H-87: ALREADY PAID ₦610.00 to #2 Tunde for 3.05 kg HDPE on 2027-01-08 {only_likely}
+    (dry run) 2G4-5-FM-ZC-11: CHECK the list: this may be the ₦600.00 paid to #4 Bisi for 5.00 kg PP on 2027-01-08 {only_likely}
+    (dry run) 2G5-4-M-62: PAY ₦18.00 to #1 Kemi for 0.20 kg LDPE on 2027-01-09 (repaired to 2G5-4-00M-62)
+
+    """
+  at_kiosk(() => {
+    write_file("list.csv", with_serials([
+      "2027-01-09,1,Kemi,LDPE,0.20,90.00,",
+      "2027-01-08,4,Sade,PP,5.00,120.00,1004",
+    ]))
+    write_file(
+      "paid.csv",
+      """
+        date,ticket,plastic,kg,naira,collector,serial
+        2027-01-08,2,HDPE,3.05,610.00,Tunde,
+        2027-01-08,4,PP,5.00,600.00,Bisi,1004
+        """,
+    )
+    expect run_command("pay --dry-run list.csv paid.csv 2G4-2-9H-87 2G4-5-FM-ZC-11 2G5-4-M-62")
+      == CommandResult { exit_code: 1, stdout }
   })
 }

@@ -1,6 +1,6 @@
 // Works out which label a written code stands for.
 
-import ./codes { Code, Place, decode, encode, long_size }
+import ./codes { Code, Place, decode, encode, is_long, long_size }
 import ./slips { is_likely_copy, is_possible_copy }
 import ./vouchers { Label }
 
@@ -49,7 +49,13 @@ pub fn interpret(written: Code, known: [Label]) -> Reading {
 
   choices = possible_labels(written, known)
   if choices is [only] and is_likely_copy(written, encode(only)) { return :repaired(only) }
-  if not codes.has_right_size(written) { return :wrong_length }
+
+  // A question goes by a character's place, which isn't known if some may be missing. Nine
+  // characters may be a long code that has lost four zeros.
+  if not codes.has_right_size(written)
+      or choices.any(label => is_long(encode(label)) != is_long(written)) {
+    return :wrong_length
+  }
 
   prove every label in choices { encode(label) != written }
 

@@ -21,10 +21,7 @@ fn advice(entry: Entry, outcome: Outcome) -> Text {
   if entry.exact_label() is not none { return verdict(outcome, is_long) }
 
   verdict(outcome, is_long) + match outcome {
-    :pay(weighing) => {
-      label = if is_long { weighing.label() } else { Label { voucher: weighing.voucher } }
-      " (repaired to {show(encode(label))})"
-    }
+    :pay(weighing) => " (repaired to {show(encode(entry.label_for(weighing)))})"
     :already_paid(_) | :may_be_paid(_) | :ask_whose(_) =>
       " (the code is damaged, so this is only its likely reading)"
     :not_listed(_) | :changed(_) | :ask_character(_) | :no_fit | :wrong_length => ""

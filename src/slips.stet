@@ -13,9 +13,14 @@ const lookalikes = [
   "6B", "6G", "7T", "8B", "9G", "9Q", "CG", "EF", "HN", "KX", "MN", "PR", "UV", "VY",
 ]
 
+// Lost zeros are likely only if there's no slip as well.
+pub fn is_likely_copy(written: Code, code: Code) -> Bool {
+  has_few_slips(written, code) or has_lost_zeros(written, code)
+}
+
 // Whether `written` is `code` with at most two slips, in different places. A slip is a lookalike
 // character, or two neighbors that were swapped.
-pub fn is_likely_copy(written: Code, code: Code) -> Bool {
+fn has_few_slips(written: Code, code: Code) -> Bool {
   claim if result { is_long(written) == is_long(code) }
   claim every place in 0..long_size {
     if is_swapped_at(written, code, place) and is_long(written) == is_long(code) { result }
@@ -50,18 +55,19 @@ pub fn is_likely_copy(written: Code, code: Code) -> Bool {
   true
 }
 
-// This also allows any one character to be wrong. That's too weak for a repair, but it's worth a
-// question, and it casts doubt on a repair to some other code.
+// This also allows any one character to be wrong or missing. That's too weak for a repair, but it
+// casts doubt on a repair to some other code, and a wrong one is worth a question.
 pub fn is_possible_copy(written: Code, code: Code) -> Bool {
   claim if has_one_mistake(written, code) { result }
 
   (is_long(written) == is_long(code) and wrong_characters(written, code) <= 1)
+    or has_lost_a_character(written, code)
     or is_likely_copy(written, code)
 }
 
 // Whether `written` is `code` without one or more of the zeros at the front of its weight, serial
 // and check digits.
-pub fn has_lost_zeros(written: Code, code: Code) -> Bool {
+fn has_lost_zeros(written: Code, code: Code) -> Bool {
   var kept = 0, is_leading_zero = false
   for at in 0..long_size {
     // None of these numbers is ever 0, so a run of leading zeros ends inside its own number.
@@ -72,7 +78,7 @@ pub fn has_lost_zeros(written: Code, code: Code) -> Bool {
   kept < long_size and written[kept..].all(character => character == ' ')
 }
 
-pub fn has_lost_a_character(written: Code, code: Code) -> Bool {
+fn has_lost_a_character(written: Code, code: Code) -> Bool {
   var kept = 0
   for at in 0..long_size {
     if written[kept] == code[at] { kept += 1 } else if kept < at { return false }
