@@ -1,4 +1,4 @@
-import ./pen { blotted_copies, likely_copies }
+import ./pen { blotted_copies, clipped_copies, copies_without_zeros, likely_copies }
 import ./vouchers
 import ./weighings { Naira }
 
@@ -271,6 +271,75 @@ test "one mistake in a long code never takes another's money" (first: u16, pick:
   for written in likely_copies(code, slips: 1) + blotted_copies(code) {
     if hand_in([codes.show(written)], rows, earlier) is [:pay(weighing)] {
       expect weighing == own and earlier.is_empty()
+    }
+  }
+}
+
+// The valid codes that `written` may have come from, and some that it only comes near to. Random
+// vouchers would hardly ever be rivals.
+fn rivals_of(written: Code) -> List<Label> {
+  text = written.utf8_lossy().trim()
+  var texts = List<Text>()
+  for at in 0..=text.size {
+    for added in "0123456789ABCDEFGHJKMNPQRSTVWXYZ".chars {
+      texts.push("{text[..at]}{added}{text[at..]}")
+    }
+  }
+
+  for at in 4..text.size {
+    (start, middle, last) = (text[..4], text[4..at], text[at..text.size - 1])
+    for zeros in 0..24 {
+      texts.push(
+        "{start}{"0".repeat(zeros % 3)}{middle}{"0".repeat(zeros / 3 % 4)}{last}"
+          + "{"0".repeat(zeros / 12)}{text[text.size - 1..]}"
+      )
+    }
+  }
+
+  nearby = texts.filter_map(longer => codes.read(longer))
+    + likely_copies(written)
+    + blotted_copies(written)
+  Set.of(nearby.filter_map(decode)).keys()
+}
+
+test "a code with characters left out is answered as the pen's model says" (
+  label: Label,
+  zeros: u8,
+  pick: u8,
+  rival_picks: [u8?; 2],
+  is_listed: [Bool; 3],
+  is_paid: [Bool; 3],
+) {
+  own = pen.with_zeros(label, zeros)
+  for written in copies_without_zeros(encode(own)) + clipped_copies(encode(own)) {
+    nearby = rivals_of(written)
+    labels = [own] + rival_picks.filter_map(rival => nearby[Int(try rival) % nearby.size])
+    var list = List<Weighing>(), payments = List<Payment>(), known = Set<Label>()
+    for at, other in labels {
+      weighing = Weighing { ..row(Ticket(at), other.voucher), serial: other.serial }
+      if is_listed[at] { list.push(weighing) }
+      if is_paid[at] { payments.push(Payment.of(weighing)) }
+      if is_listed[at] or is_paid[at] { known.extend([other, Label { voucher: other.voucher }]) }
+    }
+
+    ticket = ["", "#0", "#1"][Int(pick) % 3]
+    answer = hand_in(["{codes.show(written)}{ticket}"], list, payments)
+    restored = known.filter(other => copies_without_zeros(encode(other)).has(written))
+    fits = known.filter(other => {
+      code = encode(other)
+      restored.has(other)
+        or (clipped_copies(code) + blotted_copies(code) + likely_copies(code)).has(written)
+    })
+
+    // Nine characters that are valid, or that no known code comes down to, have tests of their own.
+    if codes.has_right_size(written) and (decode(written) is not none or restored.is_empty()) {
+      continue
+    }
+
+    if restored.keys() is [whole] and fits.size == 1 {
+      expect answer == hand_in(["{codes.show(encode(whole))}{ticket}"], list, payments)
+    } else {
+      expect answer == [:wrong_length]
     }
   }
 }

@@ -685,3 +685,51 @@ test "a dry run puts zeros back, in paid codes as well as listed ones" with scen
       == CommandResult { exit_code: 1, stdout }
   })
 }
+
+test "a long code that's down to nine characters is repaired, and paid once" with scenarios {
+  at_kiosk(() => {
+    write_file("list.csv", with_serials(numbered_rows))
+    expect_answers("list.csv", [
+      "2G4-5-FM-ZD-8#4: PAY ₦600.00 to #5 Musa for 5.00 kg PP on 2027-01-08 "
+        + "(repaired to 2G4-5-0FM-00ZD-08)",
+      "2g45fmzd8: ALREADY PAID ₦600.00 to #5 Musa for 5.00 kg PP on 2027-01-08 {only_likely}",
+      "2G4-5-0FM-52#5: ALREADY PAID ₦600.00 to #5 Musa for 5.00 kg PP on 2027-01-08",
+    ])
+  })
+}
+
+// These two are the open question in NOTES.md. Musa's code is 2G4-5-0FM-00A8-02.
+test "nine characters that make a valid short code are taken as written" with scenarios {
+  musa = "2027-01-08,5,Musa,PP,5.00,120,328"
+  at_kiosk(() => {
+    write_file("list.csv", with_serials([musa]))
+    expect_answers("list.csv", [
+      "2G4-5-FM-A8-2: NOT LISTED: there's no weighing of 160.10 kg PP on 2027-01-08",
+    ])
+
+    write_file("list.csv", with_serials([musa, "2027-01-08,6,Obi,PP,160.10,100,"]))
+    expect answer_to("2G4-5-FM-A8-2") == "PAY ₦16,010.00 to #6 Obi for 160.10 kg PP on 2027-01-08\n"
+  })
+}
+
+// Musa's code is 2G4-5-0FM-0001-13, and Obi's is 2G4-5-FN1-13 or 2G4-5-CM1-13.
+test "nine characters that may be a long code or a damaged short one pay neither" with scenarios {
+  obi = "2027-01-08,6,Obi,PP,{each("160.33", "129.29")},100,"
+  at_kiosk(() => {
+    write_file("list.csv", with_serials(["2027-01-08,5,Musa,PP,5.00,120,1", obi]))
+    expect_answers("list.csv", [
+      "2G4-5-FM-1-13: {ask_again}",
+      "2G4-5-0FM-0001-13: PAY ₦600.00 to #5 Musa for 5.00 kg PP on 2027-01-08",
+      "2G4-5-FM-1-13#6: {ask_again}",
+    ])
+  })
+}
+
+// The codes are 2G4-5-01A-000C-76 and 2G4-5-01A-00C7-06.
+test "two codes that are the same without their zeros aren't repaired" with scenarios {
+  rows: List<Text> = ["2027-01-08,1,Ada,PP,0.42,100,12", "2027-01-08,2,Obi,PP,0.42,100,391"]
+  at_kiosk(() => {
+    write_file("list.csv", with_serials(rows))
+    expect_answers("list.csv", ["2G4-5-01A-C-76: {ask_again}", "2G4-5-1A-C7-6: {ask_again}"])
+  })
+}

@@ -1,4 +1,5 @@
-import ./pen { likely_copies }
+import ./pen { copies_without_zeros, likely_copies }
+import ./slips
 
 type History = unpaid | paid | unlisted_and_paid | paid_to_another_name | shared_code
 
@@ -7,6 +8,40 @@ test "an answer about a weighing always shows whether the code was damaged" (
   pick: u16,
   history: History,
 ) {
+  (list, payments) = files_for(label, history)
+  copies = likely_copies(encode(label)).filter(written => codes.decode(written) is none)
+  clean = advice_for(encode(label), list, payments)
+  damaged = advice_for(copies[Int(pick) % copies.size], list, payments)
+  expect damaged.starts_with(clean) and damaged != clean
+}
+
+test "a code that has lost zeros gets its whole code's line, and a warning" (
+  drawn: Label,
+  zeros: u8,
+  history: History,
+) {
+  label = pen.with_zeros(drawn, zeros)
+  (list, payments) = files_for(label, history)
+  (code, short) = (encode(label), encode(Label { voucher: label.voucher }))
+  clean = advice_for(code, list, payments)
+  warning = if clean.starts_with("PAY ") {
+    "repaired to {show(code)}"
+  } else {
+    "the code is damaged, so this is only its likely reading"
+  }
+
+  for written in copies_without_zeros(code).filter(written => codes.decode(written) is none) {
+    expected = if code != short and slips.is_possible_copy(written, short) {
+      "ASK for the whole code again: it should have 9 or 13 characters"
+    } else {
+      "{clean} ({warning})"
+    }
+
+    expect advice_for(written, list, payments) == expected
+  }
+}
+
+fn files_for(label: Label, history: History) -> (List<Weighing>, List<Payment>) {
   own = Weighing {
     ticket: 1,
     collector: "Amina",
@@ -16,18 +51,13 @@ test "an answer about a weighing always shows whether the code was damaged" (
   }
 
   other = Weighing { ..own, ticket: 2, collector: "Musa", serial: none }
-  (list, payments): (List<Weighing>, List<Payment>) = match history {
+  match history {
     :unpaid => ([own], [])
     :paid => ([own], [Payment.of(own)])
     :unlisted_and_paid => ([], [Payment.of(own)])
     :paid_to_another_name => ([own], [Payment.of(other)])
     :shared_code => ([own, other], [])
   }
-
-  copies = likely_copies(encode(own.label())).filter(written => codes.decode(written) is none)
-  clean = advice_for(encode(own.label()), list, payments)
-  damaged = advice_for(copies[Int(pick) % copies.size], list, payments)
-  expect damaged.starts_with(clean) and damaged != clean
 }
 
 fn advice_for(code: Code, list: [Weighing], take payments: List<Payment>) -> Text {
