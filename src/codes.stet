@@ -3,7 +3,7 @@
 
 part check_digits
 
-import ./vouchers { Label, Plastic, Serial, Voucher, Weight }
+import ./vouchers { Day, Label, Plastic, Serial, Voucher, Weight }
 
 pub const short_size = 9
 pub const long_size = 13
@@ -133,6 +133,9 @@ pub fn decode(code: Code) -> Label? {
 
   if encode(label) == code { label } else { none }
 }
+
+// A quick way to rule out most days, since it's the day's last character that changes daily.
+pub fn may_have_day(written: Code, day: Day) -> Bool { written[2] == symbol(day % 32) }
 
 pub proof fn every_code_decodes(label: Label) { claim decode(encode(label)) == label }
 

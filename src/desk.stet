@@ -307,6 +307,8 @@ fn identify(written: Code, list: [Weighing], payments: [Payment]) -> Reading {
 
 // Returns none unless `written` may be a copy of the long code that has these fields.
 fn long_candidate(written: Code, voucher: Voucher, serial: Serial?) -> Label? {
+  // One that's this short has lost only zeros, and most of a year's needn't be worked out.
+  if not is_long(written) and not codes.may_have_day(written, voucher.day) { return none }
   candidate(written, Label { voucher, serial: try serial })
 }
 

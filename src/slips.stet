@@ -13,6 +13,10 @@ const lookalikes = [
   "6B", "6G", "7T", "8B", "9G", "9Q", "CG", "EF", "HN", "KX", "MN", "PR", "UV", "VY",
 ]
 
+// This is worked out at build time, since a repair compares a year's codes.
+const lookalikes_of: List<AsciiSet> =
+  List.filled_by(256, a => ascii_set_where(b => is_pair(u8(a), b)))
+
 // Lost zeros are likely only if there's no slip as well.
 pub fn is_likely_copy(written: Code, code: Code) -> Bool {
   has_few_slips(written, code) or has_lost_zeros(written, code)
@@ -104,6 +108,8 @@ fn is_swapped(written: Code, code: Code, at: Size) -> Bool {
   at + 1 < long_size and written[at] == code[at + 1] and written[at + 1] == code[at]
 }
 
-fn looks_like(a: u8, b: u8) -> Bool {
+fn looks_like(a: u8, b: u8) -> Bool { lookalikes_of[a].has(b) }
+
+fn is_pair(a: u8, b: u8) -> Bool {
   lookalikes.any(pair => (pair[0] == a and pair[1] == b) or (pair[0] == b and pair[1] == a))
 }

@@ -26,6 +26,18 @@ expect_lines 110000 '^...-5-...-....-..$' year_codes
 tail -n 100 year_issued | cut -d: -f1 > long
 sed 's/^2/Z/' long > damaged
 
+# Without its zeros, each of these paid or unpaid codes gets its whole code's answer, and a warning.
+{ sed -n '331,430p' year_issued; tail -n 330 year_issued; } | cut -d: -f1 | grep -- -0 > whole
+sed 's/-0*/-/g' whole > no_zeros
+for form in whole no_zeros; do
+  "$PROGRAM" pay --dry-run year.csv year_paid.csv < $form > $form.out || [ $? = 1 ]
+  cut -d: -f2 $form.out | sed 's/ (.*//' > $form.verdicts
+done
+
+cmp whole.verdicts no_zeros.verdicts
+expect_lines 35 ': PAY .*(repaired to ...-5-...-....-..)$' no_zeros.out
+expect_lines 181 ': ALREADY PAID .*(the code is damaged' no_zeros.out
+
 "$PROGRAM" pay year.csv year_paid.csv < damaged > first_answers
 expect_lines 100 ': PAY .*(repaired to ...-5-...-....-..)$' first_answers
 expect_lines 110000 ',Ada,[0-9][0-9]*$' year_paid.csv
