@@ -43,6 +43,12 @@ spec fn as_number(digits: Digits, size: Int) -> Int {
 
 proof fn valid_codes_leave_one(label: Label) {
   claim as_number(digits_of(label), size_of(encode(label))) % 97 == 1
+
+  if label.serial is none {
+    prove as_number(digits_of(label), short_size) % 97 == 1
+  } else {
+    prove as_number(digits_of(label), long_size) % 97 == 1
+  }
 }
 
 proof fn codes_spell_digits(label: Label) {

@@ -86,6 +86,7 @@ pub fn show(code: Code) -> Text {
 
 pub fn encode(label: Label) -> Code {
   claim is_long(result) == (label.serial is not none)
+  claim size_of(result) == if label.serial is none { short_size } else { long_size }
 
   (voucher, check) = (label.voucher, check_number(label))
   var code: Code = [
@@ -164,6 +165,18 @@ pub spec fn is_swapped_at(written: Code, code: Code, at: Int) -> Bool {
     and every other in 0..long_size {
       other == at or other == at + 1 or written[other] == code[other]
     }
+}
+
+pub spec fn lacks_one_character(written: Code, code: Code) -> Bool {
+  any lost in 0..size_of(code) {
+    every at in 0..long_size {
+      written[at] == padded(code, if at < lost { at } else { at + 1 })
+    }
+  }
+}
+
+pub spec fn padded(code: Code, at: Int) -> u8 {
+  if 0 <= at < long_size { code[at] } else { ' ' }
 }
 
 // Whether a valid code of this length may have the character that this one has in this place.

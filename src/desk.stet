@@ -54,7 +54,7 @@ pub fn Entry.label_for(self, weighing: Weighing) -> Label {
 pub fn settle(entries: [Entry], list: [Weighing], edit payments: List<Payment>) -> List<Outcome> {
   claim result.size == entries.size
   claim payments == old payments + result.filter_map(outcome => outcome.payment())
-  claim if pays_each_once(old payments) and not entries.any(entry => entry.has_long_code()) {
+  claim if pays_each_once(old payments) and not entries.any(entry => is_long_entry(entry, list)) {
     pays_each_once(payments)
   }
 
@@ -118,21 +118,24 @@ pub fn Outcome.payment(self) -> Payment? {
 }
 
 // A long code is held up by its own serial's payment, and otherwise only by those that have none.
-spec fn counted_for(entry: Entry, payments: [Payment]) -> [Payment] {
-  if entry.has_long_code() { without_serials(payments) } else { payments }
+spec fn counted_for(entry: Entry, list: [Weighing], payments: [Payment]) -> [Payment] {
+  if is_long_entry(entry, list) { without_serials(payments) } else { payments }
+}
+
+// It's a valid long code, or else a likely copy of a listed one.
+spec fn is_long_entry(entry: Entry, list: [Weighing]) -> Bool {
+  if entry.exact_label() is some(label) { return label.serial is not none }
+  codes.read(entry.spelling) is some(written) and any row in list {
+    row.serial is not none and is_likely_copy(written, encode(row.label()))
+  }
 }
 
 spec fn without_serials(payments: [Payment]) -> [Payment] {
   payments.filter(paid => paid.serial is none)
 }
 
-// What the weighing's code says, in the form that was written.
-spec fn label_of(weighing: Weighing, written: Code) -> Label {
-  Label { voucher: weighing.voucher, serial: if is_long(written) { weighing.serial } else { none } }
-}
-
 fn decide(entry: Entry, list: [Weighing], payments: [Payment]) -> Outcome {
-  spec counted = counted_for(entry, payments)
+  spec counted = counted_for(entry, list, payments)
   claim if result is :pay(weighing) { list.has(weighing) }
 
   // No serial is paid twice, whatever was typed and however the list has been edited.
@@ -165,7 +168,7 @@ fn decide(entry: Entry, list: [Weighing], payments: [Payment]) -> Outcome {
   claim if result is :pay(weighing) {
     every paid in counted {
       if paid.voucher == weighing.voucher {
-        (entry.has_long_code() or entry.ticket == weighing.ticket)
+        (is_long_entry(entry, list) or entry.ticket == weighing.ticket)
           and (is_unchanged(paid, list)
             or (is_still_listed(paid, list) and paid.collector != weighing.collector))
       }
@@ -190,24 +193,24 @@ fn decide(entry: Entry, list: [Weighing], payments: [Payment]) -> Outcome {
     if result is :pay(weighing) and pays_each_once(counted) { one_is_left(weighing, list, counted) }
   }
 
-  // What's paid is the code's one reading.
+  // What's paid is the code's one reading, which is the one that a repair shows.
   claim if result is :pay(weighing) {
-    codes.read(entry.spelling) is some(written)
-      and stands_for(written, label_of(weighing, written), list, payments)
+    is_read_as(entry, entry.label_for(weighing), list, payments)
+      and is_code_for(entry.label_for(weighing), weighing.voucher, weighing.serial)
   }
 
-  // One mistake in the code of a listed or paid voucher never gets a different voucher paid.
-  // For a long code, that means a row with another serial too.
+  // One mistake in the code of a listed or paid voucher never gets a different voucher paid, and
+  // nor does one lost character. For a long code, that means a row with another serial too.
   claim every own: Label {
     if result is :pay(weighing)
         and is_known(own, list, payments)
         and codes.read(entry.spelling) is some(written)
-        and codes.has_one_mistake(written, encode(own)) {
-      is_code_for(own, weighing.voucher, weighing.serial)
+        and is_one_off(written, encode(own)) {
+      is_code_for(own, weighing.voucher, weighing.serial) and own == entry.label_for(weighing)
     }
   } by {
     if result is :pay(weighing) and codes.read(entry.spelling) is some(written) {
-      one_mistake_is_harmless(written, label_of(weighing, written), list, payments)
+      one_mistake_is_harmless(written, entry.label_for(weighing), list, payments)
     }
   }
 
@@ -225,7 +228,16 @@ fn decide(entry: Entry, list: [Weighing], payments: [Payment]) -> Outcome {
   }
 
   claim (result is :wrong_length)
-    == not (codes.read(entry.spelling) is some(written) and codes.has_right_size(written))
+    == if codes.read(entry.spelling) is some(written) {
+      is_wrong_length(written, list, payments)
+    } else {
+      true
+    }
+
+  // A repair never gets either of the two answers that don't say that the code was damaged.
+  claim if entry.exact_label() is none and has_distinct_serials(list) {
+    result is not :not_listed(_) | :changed(_)
+  }
 
   claim if result is :ask_character(question) {
     codes.read(entry.spelling) is some(written) and is_fair(question, written, list, payments)
@@ -252,6 +264,12 @@ fn decide(entry: Entry, list: [Weighing], payments: [Payment]) -> Outcome {
   }
 
   written = codes.read(entry.spelling) else return :wrong_length
+  prove every row in list {
+    if written == encode(row.label()) { is_reading(written, row.label(), list, payments) }
+  } by {
+    codes.every_code_decodes(row.label())
+  }
+
   match identify(written, list, payments) {
     :exact(label) | :repaired(label) => if label.serial is some(serial) {
       redeem_long(label.voucher, serial, list, payments)
@@ -264,7 +282,35 @@ fn decide(entry: Entry, list: [Weighing], payments: [Payment]) -> Outcome {
   }
 }
 
+// A listed or paid code that has lost zeros gets its whole code's answer, unless it has become a
+// valid code, or may be a copy of another that's listed or paid.
+pub proof fn lost_zeros_change_nothing(
+  entry: Entry,
+  whole: Entry,
+  label: Label,
+  list: [Weighing],
+  payments: [Payment],
+) {
+  require whole.exact_label() == label,
+    whole.ticket == entry.ticket,
+    is_known(label, list, payments)
+  require codes.read(entry.spelling) is some(written)
+    and slips.lacks_leading_zeros(written, encode(label))
+    and decode(written) is none
+    and every other: Label {
+      if may_be(written, other, list, payments) { other == label }
+    }
+
+  claim if decide(entry, list, payments) returns answer {
+    if decide(whole, list, payments) returns expected { answer == expected }
+  }
+
+  if codes.read(entry.spelling) is some(written) { slips.only_zeros_are_put_back(written, label) }
+  prove is_read_as(entry, label, list, payments) and is_read_as(whole, label, list, payments)
+}
+
 fn identify(written: Code, list: [Weighing], payments: [Payment]) -> Reading {
+  claim (result is :wrong_length) == is_wrong_length(written, list, payments)
   claim if result is :exact(label) | :repaired(label) { is_reading(written, label, list, payments) }
 
   claim every label: Label {
@@ -294,6 +340,8 @@ fn identify(written: Code, list: [Weighing], payments: [Payment]) -> Reading {
     if is_possible_copy(written, encode(label)) {
       known.has(label) == is_known(label, list, payments)
     }
+  } by {
+    slips.only_long_codes_change_kind(written, label)
   }
 
   prove every label: Label {
@@ -307,12 +355,23 @@ fn identify(written: Code, list: [Weighing], payments: [Payment]) -> Reading {
 
 // Returns none unless `written` may be a copy of the long code that has these fields.
 fn long_candidate(written: Code, voucher: Voucher, serial: Serial?) -> Label? {
+  claim every label: Label {
+    (result == label)
+      == (label == Label { voucher, serial }
+        and serial is not none
+        and is_possible_copy(written, encode(label)))
+  } by {
+    slips.only_long_codes_change_kind(written, label)
+  }
+
   // One that's this short has lost only zeros, and most of a year's needn't be worked out.
   if not is_long(written) and not codes.may_have_day(written, voucher.day) { return none }
   candidate(written, Label { voucher, serial: try serial })
 }
 
 fn candidate(written: Code, label: Label) -> Label? {
+  claim result == if is_possible_copy(written, encode(label)) { some(label) } else { none }
+
   if is_possible_copy(written, encode(label)) { label } else { none }
 }
 
@@ -323,6 +382,14 @@ spec fn is_read_as(entry: Entry, label: Label, list: [Weighing], payments: [Paym
 spec fn is_reading(written: Code, label: Label, list: [Weighing], payments: [Payment]) -> Bool {
   stands_for(written, label, list, payments)
     and (decode(written) is not none or is_known(label, list, payments))
+}
+
+// It has no one reading, and has the wrong length for any code, or for one that it may be.
+spec fn is_wrong_length(written: Code, list: [Weighing], payments: [Payment]) -> Bool {
+  (every label: Label { not is_reading(written, label, list, payments) })
+    and (not codes.has_right_size(written) or any label: Label {
+      is_known(label, list, payments) and readings.may_be_cut_from(written, label)
+    })
 }
 
 spec fn is_fair(question: Question, written: Code, list: [Weighing], payments: [Payment]) -> Bool {
@@ -355,6 +422,10 @@ spec fn stands_for(written: Code, label: Label, list: [Weighing], payments: [Pay
   }
 }
 
+spec fn is_one_off(written: Code, code: Code) -> Bool {
+  codes.has_one_mistake(written, code) or codes.lacks_one_character(written, code)
+}
+
 proof fn one_mistake_is_harmless(
   written: Code,
   label: Label,
@@ -363,9 +434,7 @@ proof fn one_mistake_is_harmless(
 ) {
   require stands_for(written, label, list, payments)
   claim every own: Label {
-    if is_known(own, list, payments) and codes.has_one_mistake(written, encode(own)) {
-      own == label
-    }
+    if is_known(own, list, payments) and is_one_off(written, encode(own)) { own == label }
   } by {
     if codes.has_one_mistake(written, encode(own)) { codes.one_mistake_is_caught(written, own) }
   }

@@ -45,6 +45,11 @@ pub fn interpret(written: Code, known: [Label]) -> Reading {
     every label in known { not is_possible_copy(written, encode(label)) }
   }
 
+  claim (result is :wrong_length)
+    == (result is not :exact(_) | :repaired(_)
+      and (not codes.has_right_size(written)
+        or any label in known { may_be_cut_from(written, label) }))
+
   if decode(written) is some(label) { return :exact(label) }
 
   choices = possible_labels(written, known)
@@ -67,6 +72,10 @@ pub fn interpret(written: Code, known: [Label]) -> Reading {
   places = with_tie_breakers(place, choices)
   prove every at in places { is_in_doubt(written, at, choices) }
   :in_doubt(Question { places, choices })
+}
+
+pub spec fn may_be_cut_from(written: Code, label: Label) -> Bool {
+  is_possible_copy(written, encode(label)) and is_long(encode(label)) != is_long(written)
 }
 
 pub spec fn is_only_reading(label: Label, written: Code, known: [Label]) -> Bool {

@@ -8,6 +8,8 @@ import ./readings { Question }
 import ./vouchers { Label }
 import ./weighings { Naira, Weighing }
 
+const damage_note = " (the code is damaged, so this is only its likely reading)"
+
 pub fn line(entry: Entry, outcome: Outcome) -> Text {
   printf.replace_control_chars("{entry.spelling}: {advice(entry, outcome)}")
 }
@@ -17,16 +19,26 @@ pub fn code_line(code: Str, weighing: Weighing) -> Text {
 }
 
 fn advice(entry: Entry, outcome: Outcome) -> Text {
+  // An answer about a weighing says so if the code was damaged.
+  claim if entry.exact_label() is none {
+    match outcome {
+      :pay(weighing) => result.ends_with(repair_note(entry.label_for(weighing)))
+      :already_paid(_) | :may_be_paid(_) | :ask_whose(_) => result.ends_with(damage_note)
+      else => true
+    }
+  }
+
   is_long = entry.has_long_code()
   if entry.exact_label() is not none { return verdict(outcome, is_long) }
 
   verdict(outcome, is_long) + match outcome {
-    :pay(weighing) => " (repaired to {show(encode(entry.label_for(weighing)))})"
-    :already_paid(_) | :may_be_paid(_) | :ask_whose(_) =>
-      " (the code is damaged, so this is only its likely reading)"
+    :pay(weighing) => repair_note(entry.label_for(weighing))
+    :already_paid(_) | :may_be_paid(_) | :ask_whose(_) => damage_note
     :not_listed(_) | :changed(_) | :ask_character(_) | :no_fit | :wrong_length => ""
   }
 }
+
+fn repair_note(label: Label) -> Text { " (repaired to {show(encode(label))})" }
 
 fn verdict(outcome: Outcome, is_long: Bool) -> Text {
   match outcome {

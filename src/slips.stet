@@ -1,6 +1,11 @@
 // The slips that a pen makes when a code is copied.
 
-import ./codes { Code, has_one_mistake, is_long, is_swapped_at, is_wrong_at, long_size }
+part lost_zeros
+
+import ./codes {
+  Code, encode, has_one_mistake, is_long, is_swapped_at, is_wrong_at, long_size, padded, size_of,
+}
+import ./vouchers { Label }
 
 const max_slips = 2
 
@@ -26,6 +31,10 @@ pub fn is_likely_copy(written: Code, code: Code) -> Bool {
 // character, or two neighbors that were swapped.
 fn has_few_slips(written: Code, code: Code) -> Bool {
   claim if result { is_long(written) == is_long(code) }
+  claim if result and is_padded(written) and is_well_formed(code) {
+    every at in 0..long_size { (written[at] == ' ') == (code[at] == ' ') }
+  }
+
   claim every place in 0..long_size {
     if is_swapped_at(written, code, place) and is_long(written) == is_long(code) { result }
   }
@@ -37,6 +46,12 @@ fn has_few_slips(written: Code, code: Code) -> Bool {
     invariant every place in 0..long_size {
       if is_swapped_at(written, code, place) {
         (slips == 0 and (at <= place or written == code)) or at >= place + 2
+      }
+    }
+
+    invariant if is_padded(written) and is_well_formed(code) {
+      every place in 0..long_size {
+        place >= at or (written[place] == ' ') == (code[place] == ' ')
       }
     }
 
@@ -62,7 +77,7 @@ fn has_few_slips(written: Code, code: Code) -> Bool {
 // This also allows any one character to be wrong or missing. That's too weak for a repair, but it
 // casts doubt on a repair to some other code, and a wrong one is worth a question.
 pub fn is_possible_copy(written: Code, code: Code) -> Bool {
-  claim if has_one_mistake(written, code) { result }
+  claim if has_one_mistake(written, code) or codes.lacks_one_character(written, code) { result }
 
   (is_long(written) == is_long(code) and wrong_characters(written, code) <= 1)
     or has_lost_a_character(written, code)
@@ -72,17 +87,47 @@ pub fn is_possible_copy(written: Code, code: Code) -> Bool {
 // Whether `written` is `code` without one or more of the zeros at the front of its weight, serial
 // and check digits.
 fn has_lost_zeros(written: Code, code: Code) -> Bool {
+  claim if is_well_formed(code) { result == lacks_leading_zeros(written, code) }
+  claim if result { written[2] == code[2] }
+  claim if result and is_well_formed(code) { is_long(code) or not is_long(written) }
+
   var kept = 0, is_leading_zero = false
+  spec var found = Lost { weight: 0, serial: 0, check: 0 }
   for at in 0..long_size {
+    invariant 0 <= kept <= at and (at > 4 or kept == at) and (at <= 2 or written[2] == code[2])
+    invariant if is_well_formed(code) {
+      is_leading_zero == is_leading_zero_at(code, at - 1)
+        and kept == at - found.total()
+        and found.weight <= max(at - 4, 0)
+        and found.serial <= max(at - 7, 0)
+        and found.check <= max(at - check_start(code), 0)
+        and lacks(written, code, found, kept)
+    }
+
+    invariant every lost: Lost {
+      if is_well_formed(code) and lacks(written, code, lost, long_size) {
+        kept == at - skipped(code, lost, at)
+      }
+    }
+
     // None of these numbers is ever 0, so a run of leading zeros ends inside its own number.
     is_leading_zero = code[at] == '0' and (is_leading_zero or number_starts.has(at))
-    if written[kept] == code[at] { kept += 1 } else if not is_leading_zero { return false }
+    if written[kept] == code[at] {
+      kept += 1
+    } else if is_leading_zero {
+      spec found = found.and_at(code, at)
+    } else {
+      return false
+    }
   }
 
   kept < long_size and written[kept..].all(character => character == ' ')
 }
 
 fn has_lost_a_character(written: Code, code: Code) -> Bool {
+  claim if codes.lacks_one_character(written, code) { result }
+  claim if result and is_well_formed(code) { is_long(written) == is_long(code) }
+
   var kept = 0
   for at in 0..long_size {
     if written[kept] == code[at] { kept += 1 } else if kept < at { return false }
@@ -108,7 +153,11 @@ fn is_swapped(written: Code, code: Code, at: Size) -> Bool {
   at + 1 < long_size and written[at] == code[at + 1] and written[at + 1] == code[at]
 }
 
-fn looks_like(a: u8, b: u8) -> Bool { lookalikes_of[a].has(b) }
+fn looks_like(a: u8, b: u8) -> Bool {
+  claim if result { a != ' ' and b != ' ' }
+
+  lookalikes_of[a].has(b)
+}
 
 fn is_pair(a: u8, b: u8) -> Bool {
   lookalikes.any(pair => (pair[0] == a and pair[1] == b) or (pair[0] == b and pair[1] == a))

@@ -1,5 +1,4 @@
 import ./pen { blotted_copies, clipped_copies, code_of, copies_without_zeros, likely_copies }
-import ./vouchers { Label }
 
 const sample = code_of("2G4-1-172-11")
 
