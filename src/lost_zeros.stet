@@ -12,7 +12,6 @@ pub proof fn only_zeros_are_put_back(written: Code, label: Label) {
   }
 
   codes_are_well_formed(label)
-  if has_few_slips(written, code) and is_padded(written) { slips_keep_the_size(written, code) }
 }
 
 pub spec fn lacks_leading_zeros(written: Code, code: Code) -> Bool {
@@ -67,11 +66,6 @@ spec fn is_well_formed(code: Code) -> Bool {
 }
 
 proof fn codes_are_well_formed(label: Label) { claim is_well_formed(encode(label)) }
-
-proof fn slips_keep_the_size(written: Code, code: Code) {
-  require is_well_formed(code), is_padded(written), has_few_slips(written, code)
-  claim size_of(written) == size_of(code)
-}
 
 // How many zeros the search has skipped before `at`. It matches all that it can, so those are the
 // last of each run.

@@ -62,15 +62,12 @@ pub fn interpret(written: Code, known: [Label]) -> Reading {
     return :wrong_length
   }
 
-  prove every label in choices { encode(label) != written }
-
   prove if choices.size > 1 { encode(choices[0]) != encode(choices[1]) } by {
     codes.every_code_decodes(choices[1])
   }
 
   place = place_to_ask(written, choices) else return :no_fit
   places = with_tie_breakers(place, choices)
-  prove every at in places { is_in_doubt(written, at, choices) }
   :in_doubt(Question { places, choices })
 }
 

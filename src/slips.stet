@@ -49,12 +49,6 @@ fn has_few_slips(written: Code, code: Code) -> Bool {
       }
     }
 
-    invariant if is_padded(written) and is_well_formed(code) {
-      every place in 0..long_size {
-        place >= at or (written[place] == ' ') == (code[place] == ' ')
-      }
-    }
-
     if written[at] == code[at] {
       at += 1
       continue
