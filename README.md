@@ -66,6 +66,27 @@ There are two limits:
 - A paid serial that's used again is never paid, even years later. Don't use a book whose numbers
   repeat an earlier one's.
 
+## Lost zeros
+People leave the zeros off the front of the weight, the serial and the check digits. They're put
+back if the whole code is listed or paid, and there's no other slip. The answer is the whole code's,
+and says that it was repaired or damaged. A ticket after it works as usual.
+
+    $ touch tmp/new.csv
+    $ tmp/voucher pay example/serials.csv tmp/new.csv 2G5-2-9H-69 2G5-1-172-Z9-54 2g529h69 2G5-2-9N-69
+    2G5-2-9H-69: PAY ₦610.00 to #2 Tunde for 3.05 kg HDPE on 2027-01-09 (repaired to 2G5-2-09H-69)
+    2G5-1-172-Z9-54: PAY ₦1,875.00 to #1 Amina for 12.50 kg PET on 2027-01-09 (repaired to 2G5-1-172-00Z9-54)
+    2g529h69: ALREADY PAID ₦610.00 to #2 Tunde for 3.05 kg HDPE on 2027-01-09 (the code is damaged, so this is only its likely reading)
+    2G5-2-9N-69: ASK for the whole code again: it should have 9 or 13 characters
+
+Nothing else of the wrong length is repaired. Nor is a code that could also be a different listed or
+paid one, with its leading zeros or any one character left out.
+
+A long code that loses four zeros has nine characters, like a short one. It's repaired too, unless
+it could also be a damaged copy of another code, or happens to be a valid short code. A valid one is
+taken as written, so it gets NOT LISTED, or the answer for whoever has that short code. If the paper
+has five groups, type the zeros yourself: the weight has three characters, the serial four and the
+check two.
+
 ## Editing the list
 Each payment records its collector, so the list can be renumbered between runs. If an edit leaves it
 unclear which weighing a payment was for, none that it could have been is paid, and the answer is:
@@ -100,7 +121,11 @@ Codes, short and long:
   gets another weighing paid.
 - A damaged code is paid only if it's a likely copy of that weighing's code, and couldn't be a copy
   of any other that's listed or paid. Which copies count as likely or possible is only tested,
-  except that one swap is always likely, and one wrong character always possible.
+  except that one swap is always likely, one wrong or missing character is always possible, and a
+  copy of another length is likely just when it has lost leading zeros and nothing else.
+- A listed or paid code that has lost any one character never gets a different code paid.
+- A listed or paid code that has lost leading zeros gets its whole code's answer, unless it has
+  become a valid code, or could be a copy of another that's listed or paid.
 - A character is asked about only if no code has it in that place, or a voucher that the code may be
   has another there. The choices are just the listed or paid vouchers that it may be, and no two of
   them have the same characters in the places that are asked about.
@@ -144,6 +169,8 @@ Answers:
   code's serial.
 - "ASK whose it is" is said only if the entry doesn't single out one weighing. It offers just the
   unclaimed weighings with that code, and there's at least one.
+- A repaired code's answer ends with the code that it was read as if it's PAY, and otherwise with
+  the warning that it's damaged.
 - Apart from a dry run, no answer is printed until the file of payments has been updated.
 
 These proofs start from the rows and the entries as they were read, and end at which answer is
@@ -155,13 +182,15 @@ chosen and which payments are added. They know a collector only by name.
   paid.
 - That a long code is laid out as described above is tested against a model.
 - Repairs are tested against a model that tries every slip, on the C decoder if the code is short.
+  So are codes with zeros or another character left out, among rivals that they could also be.
 - Random edits to the list between runs are tested against a model that knows which weighing each
   row really is.
 - That a dry run gives the answers of a real one is tested on drawn entries.
 - Also only tested: splitting what was typed into codes and tickets, reading the cells of both
-  files, writing the payments, the wording of the answers, runs at the same time, and crashes, power
-  cuts and a full disk.
+  files, writing the payments, the rest of the answers' wording, runs at the same time, and crashes,
+  power cuts and a full disk.
 
 Two mistakes can happen to make another valid code, which is then taken as written, as the old
 decoder would take it. They can also make a likely copy of another code, which is then repaired to
-that one. Either way somebody else's weighing may be paid, so check the name on each PAY line.
+that one. Either way somebody else's weighing may be paid, as it may when four lost zeros leave a
+valid short code. So check the name on each PAY line.
