@@ -24,6 +24,10 @@ const lookalikes_of: List<AsciiSet> =
 
 // Lost zeros are likely only if there's no slip as well.
 pub fn is_likely_copy(written: Code, code: Code) -> Bool {
+  claim every place in 0..long_size {
+    if is_swapped_at(written, code, place) and is_long(written) == is_long(code) { result }
+  }
+
   has_few_slips(written, code) or has_lost_zeros(written, code)
 }
 
