@@ -112,6 +112,11 @@ names, so where two weighings that have names share a paid code, both get CHECK 
 who was paid. The same goes for any payment with no name whose row has changed.
 
 ## What's proved
+These proofs start from the rows and the entries as they were read, and end at which answer is
+chosen and which payments are added. They know a collector only by name. They don't cover a `#`
+that's typed in place of a character, since the digits after it are read as a ticket. What's left
+may then be repaired to somebody else's code (bug 1 in REVIEWS.md).
+
 Codes, short and long:
 - Case, hyphens and spaces make no difference to a code. O is read as 0, and I and L as 1.
 - Every code decodes to the day, plastic, weight and serial that it was made from, and no other
@@ -120,12 +125,14 @@ Codes, short and long:
   the code of a listed or paid voucher never gets a different code paid. So in a long code, it never
   gets another weighing paid.
 - A damaged code is paid only if it's a likely copy of that weighing's code, and couldn't be a copy
-  of any other that's listed or paid. Which copies count as likely or possible is only tested,
-  except that one swap is always likely, one wrong or missing character is always possible, and a
-  copy of another length is likely just when it has lost leading zeros and nothing else.
+  of any other that's listed or paid.
+- One swap always makes a likely copy, and one wrong or missing character always makes a possible
+  one. A copy of another length is likely just when it has lost leading zeros and nothing else.
+  Which other copies are likely or possible is only tested.
 - A listed or paid code that has lost any one character never gets a different code paid.
 - A listed or paid code that has lost leading zeros gets its whole code's answer, unless it has
-  become a valid code, or could be a copy of another that's listed or paid.
+  become a valid code, or could be a copy of another that's listed or paid. Its own row's short
+  code counts as another.
 - A character is asked about only if no code has it in that place, or a voucher that the code may be
   has another there. The choices are just the listed or paid vouchers that it may be, and no two of
   them have the same characters in the places that are asked about.
@@ -134,17 +141,17 @@ Payments, for any list, and so however it's been edited:
 - Only a weighing on the list is paid, and its payment has its ticket, name, code, value and serial.
 - No serial is paid twice, by either code.
 - If every payment has a serial, a listed row's long code is paid unless its own serial has been.
-- While each payment is the one record of an unchanged row, as it is if the list is only added to,
-  a long code, or a short one with its ticket, gets PAY the first time, and ALREADY PAID with its
-  own payment after that. That holds in any order, with or without names.
+- A listed long code, or a short one with its ticket, gets PAY the first time, and ALREADY PAID with
+  its own payment after that, in any order and with or without names. This needs every paid row to
+  be on the list unchanged, with just one payment, as it is if the list is only added to.
 - A value is the weight times the price, to the nearest kobo. A list has each day's ticket once, and
   each serial once.
 
 Payments of a short code, counting every payment. The first four hold for a long code too, counting
 just the payments that have no serial, and with its serial in place of a named ticket:
 - No code is paid more often than the list has it at the time.
-- No name is paid for a code more often than the list has that name with that code. This takes a
-  file in which no name has a day's ticket twice, and short codes always keep it that way.
+- No name is paid for a code more often than the list has that name with that code. This needs the
+  payments not to have one name twice on a day's ticket, which paying a short code never causes.
 - A paid code is paid again only if the clerk names a ticket, and the list still has another
   weighing with the paid name and code. If the payment has no name, its row has to be unchanged. A
   paid ticket is paid again only to another name, and only if the list still has the paid name and
@@ -169,17 +176,16 @@ Answers:
   code's serial.
 - "ASK whose it is" is said only if the entry doesn't single out one weighing. It offers just the
   unclaimed weighings with that code, and there's at least one.
-- A repaired code's answer ends with the code that it was read as if it's PAY, and otherwise with
-  the warning that it's damaged.
+- After a repair, PAY ends with the repaired code, and any other answer ends with the warning that
+  the code is damaged.
 - Apart from a dry run, no answer is printed until the file of payments has been updated.
-
-These proofs start from the rows and the entries as they were read, and end at which answer is
-chosen and which payments are added. They know a collector only by name.
 
 ## What's tested, or checked as it runs
 - That the new decoder accepts the same short codes as the C one, with the same fields, is tested.
   It's also checked on every code that's entered, and a difference stops the run before anything is
   paid.
+- The short codes that `codes` prints come from the C module. That they're the same as the ones in
+  the proofs is tested.
 - That a long code is laid out as described above is tested against a model.
 - Repairs are tested against a model that tries every slip, on the C decoder if the code is short.
   So are codes with zeros or another character left out, among rivals that they could also be.
@@ -192,5 +198,6 @@ chosen and which payments are added. They know a collector only by name.
 
 Two mistakes can happen to make another valid code, which is then taken as written, as the old
 decoder would take it. They can also make a likely copy of another code, which is then repaired to
-that one. Either way somebody else's weighing may be paid, as it may when four lost zeros leave a
-valid short code. So check the name on each PAY line.
+that one. Even one mistake can do that, in a voucher that's neither listed nor paid, such as an
+unpaid one from another day. In each case somebody else's weighing may be paid, as it may when four
+lost zeros leave a valid short code. So check the name on each PAY line.
