@@ -733,3 +733,43 @@ test "two codes that are the same without their zeros aren't repaired" with scen
     expect_answers("list.csv", ["2G4-5-01A-C-76: {ask_again}", "2G4-5-1A-C7-6: {ask_again}"])
   })
 }
+
+// Without its last two characters, Amina's code is Tunde's with two zeros lost.
+test "a # in place of a character is asked about, and isn't the start of a ticket" with scenarios {
+  entries = "'2G4-1-1E0-0012-#7' 2G4-1-1E0-0012-37 '2g411eooo12#7' '2G4-1-1E-001-02#2' "
+    + "'2G4-5-0FM-#2' '2G4-5-FM-52#5'"
+  stdout = """
+    2G4-1-1E0-0012-#7: ASK about character 12, in the check digits: is it 3 (2G4-1-1E0-0012-37)?
+    2G4-1-1E0-0012-37: PAY ₦2,208.00 to #1 Amina for 14.72 kg PET on 2027-01-08
+    2g411eooo12#7: ASK about character 12, in the check digits: is it 3 (2G4-1-1E0-0012-37)?
+    2G4-1-1E-001-02: PAY ₦69.00 to #2 Tunde for 0.46 kg PET on 2027-01-08 (repaired to 2G4-1-01E-0001-02)
+    2G4-5-0FM-#2: ASK about character 8, in the check digits: is it 5 (2G4-5-0FM-52)?
+    2G4-5-FM-52: PAY ₦600.00 to #5 Musa for 5.00 kg PP on 2027-01-08 (repaired to 2G4-5-0FM-52)
+
+    """
+  at_kiosk(() => {
+    write_file("list.csv", with_serials([
+      "2027-01-08,1,Amina,PET,14.72,150.00,34",
+      "2027-01-08,2,Tunde,PET,0.46,150.00,1",
+      "2027-01-08,4,Bisi,PP,5.00,120.00,",
+      "2027-01-08,5,Musa,PP,5.00,120.00,",
+    ]))
+    expect run_command("pay list.csv paid.csv {entries}") == CommandResult { exit_code: 1, stdout }
+  })
+}
+
+test "a valid code and a ticket are taken as written, though they fit a long code" with scenarios {
+  stdout = """
+    2G4-5-0FM-52: PAY ₦600.00 to #159 Musa for 5.00 kg PP on 2027-01-08
+    2G4-5-0FM-5231-59: PAY ₦600.00 to #4 Bisi for 5.00 kg PP on 2027-01-08
+
+    """
+  at_kiosk(() => {
+    write_file("list.csv", with_serials([
+      "2027-01-08,4,Bisi,PP,5.00,120.00,165985",
+      "2027-01-08,159,Musa,PP,5.00,120.00,",
+    ]))
+    expect run_command("pay list.csv paid.csv '2G4-5-0FM-52#159' 2G4-5-0FM-5231-59")
+      == CommandResult { stdout }
+  })
+}
