@@ -24,6 +24,9 @@ pub type Outcome =
   | no_fit
   | wrong_length
 
+// How a line was read, and what the clerk is to do about it.
+pub data Answer { entry: Entry, outcome: Outcome }
+
 // Reads CODE or CODE#TICKET. Any other '#' is just a bad character in the code.
 pub fn Entry.parse(line: Str) -> Entry {
   if line.cut('#') is (code, some(digits))
@@ -50,34 +53,39 @@ pub fn Entry.label_for(self, weighing: Weighing) -> Label {
   if is_copy { weighing.label() } else { Label { voucher: weighing.voucher } }
 }
 
-// Decides the entries in order, and adds a payment for each one that's to be paid.
-pub fn settle(entries: [Entry], list: [Weighing], edit payments: List<Payment>) -> List<Outcome> {
-  claim result.size == entries.size
-  claim payments == old payments + result.filter_map(outcome => outcome.payment())
-  claim if pays_each_once(old payments) and not entries.any(entry => is_long_entry(entry, list)) {
+// Answers the typed lines in order, and adds a payment for each one that's to be paid.
+pub fn settle(lines: [Text], list: [Weighing], edit payments: List<Payment>) -> List<Answer> {
+  claim result.size == lines.size
+  claim payments == old payments + result.filter_map(answer => answer.outcome.payment())
+  claim if pays_each_once(old payments)
+      and not result.any(answer => is_long_entry(answer.entry, list)) {
     pays_each_once(payments)
   }
 
   claim if pays_each_serial_once(old payments) { pays_each_serial_once(payments) }
   claim if is_in_step(list, old payments) { is_in_step(list, payments) }
 
-  // Each entry is decided with all the payments that came before it.
-  claim every at, outcome in result {
-    earlier = (old payments).size + result[..at].count(before => before is :pay(_))
-    outcome == decide(entries[at], list, payments[..earlier])
+  // Each line is answered with all the payments that came before it.
+  claim every at, answer in result {
+    earlier = (old payments).size + result[..at].count(before => before.outcome is :pay(_))
+    answer.entry == Entry.parse(lines[at])
+      and answer.outcome == decide(answer.entry, list, payments[..earlier])
   }
 
-  var outcomes = List<Outcome>()
-  for done, entry in entries {
-    invariant outcomes.size == done
-    invariant payments.size == (old payments).size + outcomes.count(before => before is :pay(_))
+  var answers = List<Answer>()
+  for done, line in lines {
+    invariant answers.size == done
+    invariant payments.size
+      == (old payments).size + answers.count(before => before.outcome is :pay(_))
+    invariant if is_in_step(list, old payments) { is_in_step(list, payments) }
 
+    entry = Entry.parse(line)
     outcome = decide(entry, list, payments)
     if outcome.payment() is some(payment) { payments.push(payment) }
-    outcomes.push(outcome)
+    answers.push(Answer { entry, outcome })
   }
 
-  outcomes
+  answers
 }
 
 spec fn pays_each_once(payments: [Payment]) -> Bool {

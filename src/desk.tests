@@ -15,7 +15,7 @@ fn paid(ticket: Ticket, voucher: Voucher) -> Payment {
 }
 
 fn hand_in(lines: [Text], list: [Weighing], take payments: List<Payment> = []) -> List<Outcome> {
-  settle(lines.map(line => Entry.parse(line)), list, edit payments)
+  settle(lines, list, edit payments).map(answer => answer.outcome)
 }
 
 expect Entry.parse("\t2G4-1-172-11 # 7 ") == Entry { spelling: "2G4-1-172-11", ticket: 7 }
@@ -243,11 +243,11 @@ test "a copy with one mistake never takes another's money, and everyone is paid 
     own = list[Int(who) % 3]
     code = encode(own.label())
     copies = if is_blotted { blotted_copies(code) } else { likely_copies(code, slips: 1) }
-    entry = Entry.parse(codes.show(copies[Int(pick) % copies.size]))
-    if settle([entry], list, edit payments) is [:pay(weighing)] { expect weighing == own }
+    line = codes.show(copies[Int(pick) % copies.size])
+    if settle([line], list, edit payments)[0].outcome is :pay(weighing) { expect weighing == own }
   }
 
-  _ = settle(list.map(own => Entry.parse(short_code(own.voucher))), list, edit payments)
+  _ = settle(list.map(own => short_code(own.voucher)), list, edit payments)
   expect payments.sorted_by(payment => payment.ticket)
     == [paid(1, sack), paid(2, heavier), paid(3, lighter)]
 }

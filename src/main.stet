@@ -2,7 +2,7 @@ import cli
 import io
 import system
 import ./codes { encode, show }
-import ./desk { Entry, Outcome }
+import ./desk { Answer, Entry }
 import ./ledger
 import ./legacy { Fields, Legacy }
 import ./report
@@ -52,21 +52,19 @@ fn code_of(weighing: Weighing) -> Text {
   Legacy.make(Fields.of(weighing.voucher)) else panic("a Voucher has the C module's ranges")
 }
 
-fn read_entries(arguments: [Text]) -> List<Entry> {
-  if not arguments.is_empty() { return arguments.map(argument => Entry.parse(argument)) }
+fn read_lines(arguments: [Text]) -> List<Text> {
+  if not arguments.is_empty() { return arguments }
 
   input = io.read_stdin() catch e { fail Failure.bad_file(e.unquoted()) }
   text = input.utf8_lossy()
-  text.trim_prefix("\u{feff}")
-    .lines()
-    .filter(line => not line.is_blank())
-    .map(line => Entry.parse(line))
+  text.trim_prefix("\u{feff}").lines().filter(line => not line.is_blank()).map(line => copy line)
 }
 
 // Nothing can be proved about C, so the two decoders are compared on every entry. The old one has
 // to refuse a long code.
-fn check_against_old_decoder(entries: [Entry]) {
-  for entry in entries {
+fn check_against_old_decoder(lines: [Text]) {
+  for line in lines {
+    entry = Entry.parse(line)
     if Legacy.decode(entry.spelling) != Fields.of_short(entry.exact_label()) {
       panic("the old and the new decoder disagree")
     }
@@ -74,10 +72,10 @@ fn check_against_old_decoder(entries: [Entry]) {
 }
 
 // Other runs wait from the read to the save, so two of them can't both pay a voucher.
-fn record(entries: [Entry], list: [Weighing], file: cli.File) -> List<Outcome> {
+fn record(lines: [Text], list: [Weighing], file: cli.File) -> List<Answer> {
   claim if succeeds { io.update returned _ }
 
-  var outcomes = List<Outcome>()
+  var answers = List<Answer>()
   io.update(file.path(), contents => {
     // If this made a new file, a mistyped name would let every voucher be paid again.
     bytes =
@@ -85,51 +83,51 @@ fn record(entries: [Entry], list: [Weighing], file: cli.File) -> List<Outcome> {
     text = bytes.utf8() else fail bad_file(file, "it isn't UTF-8")
     var payments = ledger.parse(text) catch e { fail bad_file(file, e.message) }
     earlier = payments.size
-    outcomes = desk.settle(entries, list, edit payments)
+    answers = desk.settle(lines, list, edit payments)
     ledger.append(text, payments[earlier..]).into_bytes()
   }) catch io.Error(e) {
     // A save can fail after the new file has taken the old one's place.
-    if outcomes.any(is_payment) { fail Failure.unfinished(e.unquoted()) }
+    if answers.any(is_payment) { fail Failure.unfinished(e.unquoted()) }
     fail Failure.bad_file(e.unquoted())
   }
 
-  outcomes
+  answers
 }
 
-fn preview(entries: [Entry], list: [Weighing], file: cli.File) -> List<Outcome> {
+fn preview(lines: [Text], list: [Weighing], file: cli.File) -> List<Answer> {
   text = read_text(file)
   var payments = ledger.parse(text) catch e { fail bad_file(file, e.message) }
-  desk.settle(entries, list, edit payments)
+  desk.settle(lines, list, edit payments)
 }
 
-fn pay(entries: [Entry], list: [Weighing], file: cli.File, is_dry_run: Bool) -> u8 {
+fn pay(lines: [Text], list: [Weighing], file: cli.File, is_dry_run: Bool) -> u8 {
   claim before record(_, _, _) { check_against_old_decoder returned _ }
   claim before io.write_stdout(_) { is_dry_run or record returned _ }
   claim never uses Console except [io.write_stdout]
   claim if is_dry_run { io.update never called }
 
-  check_against_old_decoder(entries)
-  outcomes = if is_dry_run { preview(entries, list, file) } else { record(entries, list, file) }
+  check_against_old_decoder(lines)
+  answers = if is_dry_run { preview(lines, list, file) } else { record(lines, list, file) }
 
   prefix = if is_dry_run { "(dry run) " } else { "" }
   var output = ""
-  for at, outcome in outcomes { output.add("{prefix}{report.line(entries[at], outcome)}\n") }
+  for answer in answers { output.add("{prefix}{report.line(answer)}\n") }
   io.write_stdout(output) catch e {
-    if not is_dry_run and outcomes.any(is_payment) { fail Failure.unfinished(e.unquoted()) }
+    if not is_dry_run and answers.any(is_payment) { fail Failure.unfinished(e.unquoted()) }
     fail Failure.lost_output(e.unquoted())
   }
 
-  if outcomes.all(is_payment) { 0 } else { 1 }
+  if answers.all(is_payment) { 0 } else { 1 }
 }
 
-fn is_payment(outcome: Outcome) -> Bool { outcome is :pay(_) }
+fn is_payment(answer: Answer) -> Bool { answer.outcome is :pay(_) }
 
 fn run(command: Command) -> u8 {
   match command {
     :codes(list_file) => print_codes(read_list(list_file))
     :pay(list_file, payments_file, arguments, options) => {
-      entries = read_entries(arguments)
-      pay(entries, read_list(list_file), payments_file, options.dry_run)
+      lines = read_lines(arguments)
+      pay(lines, read_list(list_file), payments_file, options.dry_run)
     }
   }
 }

@@ -53,7 +53,7 @@ test "a payment is remembered by later runs" with scenarios {
   })
 }
 
-const answers: List<(Text, Text)> = [
+const sample_answers: List<(Text, Text)> = [
   (
     "2G4-2-90H-B7",
     "PAY ₦610.00 to #2 Tunde for 3.05 kg HDPE on 2027-01-08 (repaired to 2G4-2-09H-87)",
@@ -77,8 +77,8 @@ test "each line of input gets its answer" with scenarios {
     2027-01-08,4,Bisi,PP,5,120
     2027-01-08,5,Musa,PP,5,120
     """
-  input = "\u{feff}" + answers.map(((code, _)) => code).join("\r\n\n")
-  stdout = answers.map(((code, answer)) => "{code}: {answer}\n").join("")
+  input = "\u{feff}" + sample_answers.map(((code, _)) => code).join("\r\n\n")
+  stdout = sample_answers.map(((code, answer)) => "{code}: {answer}\n").join("")
   at_kiosk(() => {
     write_file("list.csv", "{list}\n{more_rows}")
     expect run_command("pay list.csv paid.csv", input) == CommandResult { exit_code: 1, stdout }
@@ -427,8 +427,8 @@ test "a payment stays on record if its line is lost" with scenarios {
 test "it stops if the old decoder reads a code differently" {
   sim.allow_panics(1)
   Legacy.decode.answer_next(Fields { day: 2564, resin: 1, weight: 1251 })
-  entry = Entry.parse(each("2G4-1-172-11", "damaged"))
-  expect tasks.isolated(() => check_against_old_decoder([entry])) fails tasks.StopReport { .. }
+  line = each("2G4-1-172-11", "damaged")
+  expect tasks.isolated(() => check_against_old_decoder([line])) fails tasks.StopReport { .. }
 }
 
 fn with_serials(rows: [Text]) -> Text {

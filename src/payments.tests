@@ -1,7 +1,7 @@
 // These tests edit the list between runs. They know which weighing each row really is, which the
 // program has to work out.
 import ./codes
-import ./desk { Entry, Outcome }
+import ./desk { Outcome }
 import ./ledger
 
 const sack = Voucher { day: 2564, plastic: :pet, weight: 1250 }
@@ -56,11 +56,11 @@ fn Kiosk.list(self) -> List<Weighing> {
 fn Kiosk.hand_in(edit self, id: Id, is_short: Bool = false) -> Outcome {
   var recorded = ledger.parse(@file), label = @rows[id].label()
   if is_short { label.serial = none }
-  entry = Entry { spelling: codes.show(codes.encode(label)), ticket: @rows[id].ticket }
+  line = "{codes.show(codes.encode(label))}#{@rows[id].ticket}"
   earlier = recorded.size
-  outcomes = desk.settle([entry], @list(), edit recorded)
+  answers = desk.settle([line], @list(), edit recorded)
   @file = ledger.append(@file, recorded[earlier..])
-  outcomes[0]
+  answers[0].outcome
 }
 
 test "however the list is renumbered, each weighing is paid once and told the truth" (

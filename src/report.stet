@@ -2,7 +2,7 @@
 
 import printf
 import ./codes { Code, Place, encode, long_size, short_size, show }
-import ./desk { Entry, Outcome }
+import ./desk { Answer, Entry, Outcome }
 import ./payments { Payment }
 import ./readings { Question }
 import ./vouchers { Label }
@@ -10,8 +10,8 @@ import ./weighings { Naira, Weighing }
 
 const damage_note = " (the code is damaged, so this is only its likely reading)"
 
-pub fn line(entry: Entry, outcome: Outcome) -> Text {
-  printf.replace_control_chars("{entry.spelling}: {advice(entry, outcome)}")
+pub fn line(answer: Answer) -> Text {
+  printf.replace_control_chars("{answer.entry.spelling}: {advice(answer.entry, answer.outcome)}")
 }
 
 pub fn code_line(code: Str, weighing: Weighing) -> Text {

@@ -61,6 +61,6 @@ fn files_for(label: Label, history: History) -> (List<Weighing>, List<Payment>) 
 }
 
 fn advice_for(code: Code, list: [Weighing], take payments: List<Payment>) -> Text {
-  entry = Entry.parse(show(code))
-  advice(entry, desk.settle([entry], list, edit payments)[0])
+  answers = desk.settle([show(code)], list, edit payments)
+  advice(answers[0].entry, answers[0].outcome)
 }
