@@ -290,6 +290,21 @@ fn decide(entry: Entry, list: [Weighing], payments: [Payment]) -> Outcome {
   }
 }
 
+// One wrong character in a listed or paid code, even a '#', never gets another code paid, unless it
+// leaves a valid code and a ticket.
+pub proof fn one_typo_is_harmless(line: Str, own: Label, list: [Weighing], payments: [Payment]) {
+  require is_known(own, list, payments)
+  require codes.read(line.trim()) is some(typed)
+    and any at in 0..codes.size_of(encode(own)) { codes.is_wrong_at(typed, encode(own), at) }
+
+  claim if Entry.parse(line) returns entry {
+    if decide(entry, list, payments) returns :pay(weighing) {
+      is_code_for(own, weighing.voucher, weighing.serial)
+        or (entry.exact_label() is not none and entry.ticket is not none)
+    }
+  }
+}
+
 // A listed or paid code that has lost zeros gets its whole code's answer, unless it has become a
 // valid code, or may be a copy of another that's listed or paid.
 pub proof fn lost_zeros_change_nothing(

@@ -64,3 +64,32 @@ fn advice_for(code: Code, list: [Weighing], take payments: List<Payment>) -> Tex
   answers = desk.settle([show(code)], list, edit payments)
   advice(answers[0].entry, answers[0].outcome)
 }
+
+test "a # in any place of a listed or paid code gets the line that a ? does" (
+  drawn: Label,
+  zeros: u8,
+  history: History,
+  has_hyphens: Bool,
+) {
+  label = pen.with_zeros(drawn, zeros)
+  (list, payments) = files_for(label, history)
+  for own in [label, Label { voucher: label.voucher }] {
+    code = show(encode(own)).replace("-", if has_hyphens { "-" } else { "" })
+    for at in 0..code.size {
+      if code[at] == '-' { continue }
+      (before, after) = (code[..at], code[at + 1..])
+      expected = if codes.decode(pen.code_of(before)) is not none and after.to_u64() is not none {
+        // A valid code and a ticket. With this zero, they're too long to be anything else.
+        line_for("{before}#0{after}", list, payments)
+      } else {
+        "{before}#{line_for("{before}?{after}", list, payments)[at + 1..]}"
+      }
+
+      expect line_for("{before}#{after}", list, payments) == expected
+    }
+  }
+}
+
+fn line_for(typed: Str, list: [Weighing], take payments: List<Payment>) -> Text {
+  line(desk.settle([typed], list, edit payments)[0])
+}
