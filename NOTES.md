@@ -32,8 +32,8 @@ exceptions to 3 and 7.
     else on its row is edited.
 11. If every payment has a serial, a listed row's long code is paid the first time, whatever has
     happened to other rows.
-12. One wrong character, or one swap of neighbors, in a listed or paid long code never gets another
-    weighing paid.
+12. One wrong character in a listed or paid code, even a `#`, never gets another weighing paid,
+    unless it leaves a valid code and a ticket. Nor does one swap of neighbors in a long code.
 13. A code whose zeros are put back gets the answer that its whole code would get, and the line says
     that it was damaged or repaired.
 14. A listed or paid code that has lost any one character never gets a different code paid.
@@ -69,6 +69,8 @@ The owner has decided these:
   3. If the serial's row has another day, plastic or weight, CHANGED, and nothing is paid.
   4. If a payment with no serial holds that row up, ALREADY PAID or CHECK, as for a short code.
   5. PAY. Payments with other serials never hold it up, even with its name and ticket.
+- If a whole entry is a listed or paid code with `#` in place of one character, it's answered as it
+  would be with `?` there. But a valid code followed by a ticket is taken as written.
 - A damaged code of 13 characters is compared with the long codes of the rows and payments that have
   serials. One of 9 is compared with the short codes of them all, and with long codes that may have
   lost zeros.

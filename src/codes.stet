@@ -135,6 +135,18 @@ pub fn decode(code: Code) -> Label? {
   if encode(label) == code { label } else { none }
 }
 
+// The valid codes that can be made by changing at most one character. Trying them all is much
+// quicker than comparing `written` with a year's codes.
+pub fn corrections(written: Code) -> List<Label> {
+  claim every label: Label { result.has(label) == is_within_one(written, encode(label)) }
+
+  places.flat_map(place => alphabet.bytes.filter_map(character => {
+    var corrected = written
+    corrected[place] = character
+    decode(corrected)
+  }))
+}
+
 // A quick way to rule out most days, since it's the day's last character that changes daily.
 pub fn may_have_day(written: Code, day: Day) -> Bool { written[2] == symbol(day % 32) }
 
@@ -152,6 +164,10 @@ pub spec fn has_one_mistake(written: Code, code: Code) -> Bool {
   written != code and is_long(written) == is_long(code) and any at in 0..long_size {
     is_wrong_at(written, code, at) or is_swapped_at(written, code, at)
   }
+}
+
+pub spec fn is_within_one(written: Code, code: Code) -> Bool {
+  any at in 0..size_of(code) { is_wrong_at(written, code, at) }
 }
 
 pub spec fn is_wrong_at(written: Code, code: Code, at: Int) -> Bool {

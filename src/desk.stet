@@ -38,6 +38,31 @@ pub fn Entry.parse(line: Str) -> Entry {
   Entry { spelling: line.trim(), ticket: none }
 }
 
+// A '#' that stands for one character of a listed or paid code doesn't start a ticket, unless it
+// follows a valid code.
+fn read_entry(line: Str, list: [Weighing], payments: [Payment]) -> Entry {
+  parsed = Entry.parse(line)
+  if parsed.ticket is not none
+      and parsed.exact_label() is none
+      and codes.read(line.trim()) is some(whole)
+      and is_typo_of_known_code(whole, list, payments) {
+    return Entry { spelling: line.trim(), ticket: none }
+  }
+
+  parsed
+}
+
+fn is_typo_of_known_code(written: Code, list: [Weighing], payments: [Payment]) -> Bool {
+  claim result == any own: Label {
+    is_known(own, list, payments) and codes.is_within_one(written, encode(own))
+  }
+
+  codes.corrections(written).any(
+    label => list.any(row => label.fits(row.voucher, row.serial))
+      or payments.any(paid => label.fits(paid.voucher, paid.serial))
+  )
+}
+
 // Returns none if the code is damaged.
 pub fn Entry.exact_label(self) -> Label? { decode(try codes.read(@spelling)) }
 
@@ -68,7 +93,7 @@ pub fn settle(lines: [Text], list: [Weighing], edit payments: List<Payment>) -> 
   // Each line is answered with all the payments that came before it.
   claim every at, answer in result {
     earlier = (old payments).size + result[..at].count(before => before.outcome is :pay(_))
-    answer.entry == Entry.parse(lines[at])
+    answer.entry == read_entry(lines[at], list, payments[..earlier])
       and answer.outcome == decide(answer.entry, list, payments[..earlier])
   }
 
@@ -79,7 +104,7 @@ pub fn settle(lines: [Text], list: [Weighing], edit payments: List<Payment>) -> 
       == (old payments).size + answers.count(before => before.outcome is :pay(_))
     invariant if is_in_step(list, old payments) { is_in_step(list, payments) }
 
-    entry = Entry.parse(line)
+    entry = read_entry(line, list, payments)
     outcome = decide(entry, list, payments)
     if outcome.payment() is some(payment) { payments.push(payment) }
     answers.push(Answer { entry, outcome })
@@ -294,10 +319,9 @@ fn decide(entry: Entry, list: [Weighing], payments: [Payment]) -> Outcome {
 // leaves a valid code and a ticket.
 pub proof fn one_typo_is_harmless(line: Str, own: Label, list: [Weighing], payments: [Payment]) {
   require is_known(own, list, payments)
-  require codes.read(line.trim()) is some(typed)
-    and any at in 0..codes.size_of(encode(own)) { codes.is_wrong_at(typed, encode(own), at) }
+  require codes.read(line.trim()) is some(typed) and codes.is_within_one(typed, encode(own))
 
-  claim if Entry.parse(line) returns entry {
+  claim if read_entry(line, list, payments) returns entry {
     if decide(entry, list, payments) returns :pay(weighing) {
       is_code_for(own, weighing.voucher, weighing.serial)
         or (entry.exact_label() is not none and entry.ticket is not none)

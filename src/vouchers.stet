@@ -30,6 +30,11 @@ pub Voucher is Shown {
 // What a code says. A long code has a serial, and a short one doesn't.
 pub data Label { voucher: Voucher, serial: Serial? = none }
 
+// Whether this is the short code or the long one of a row or a payment that has these fields.
+pub fn Label.fits(self, voucher: Voucher, serial: Serial?) -> Bool {
+  self == Label { voucher } or self == Label { voucher, serial }
+}
+
 pub table BadField | message: Str {
   date             | "the date has to be from 2020-01-01 to 2109-09-18"
   plastic          | "the plastic has to be PET, HDPE, PVC, LDPE, PP, PS or OTHER"
