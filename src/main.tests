@@ -589,6 +589,7 @@ test "a damaged long code is repaired or asked about, as a short one is" with sc
 
 const only_likely = "(the code is damaged, so this is only its likely reading)"
 const ask_again = "ASK for the whole code again: it should have 9 or 13 characters"
+const may_be_long = "ASK for the whole code again: it may be a long code with characters missing"
 
 test "lost zeros are put back, and the voucher is still paid once" with scenarios {
   stdout = """
@@ -771,5 +772,24 @@ test "a valid code and a ticket are taken as written, though they fit a long cod
     ]))
     expect run_command("pay list.csv paid.csv '2G4-5-0FM-52#159' 2G4-5-0FM-5231-59")
       == CommandResult { stdout }
+  })
+}
+
+test "nine characters that may be a long code aren't told to be nine" with scenarios {
+  at_kiosk(() => {
+    write_file("list.csv", with_serials([
+      "2027-01-08,1,Amina,PET,0.06,150.00,13",
+      "2027-01-08,2,Tunde,PET,18.50,150.00,8",
+      "2027-01-08,5,Musa,PP,5.00,120.00,1005",
+      "2027-01-08,6,Ada,PET,0.90,150.00,577",
+    ]))
+    expect_answers("list.csv", [
+      "2G4-1-006-D-7: {may_be_long}",
+      "2G4-1-1ST-8-4: {may_be_long}",
+      "2G4-1-1ST-8: {ask_again}",
+      "2G4-5-FM-ZD-8: PAY ₦600.00 to #5 Musa for 5.00 kg PP on 2027-01-08 "
+        + "(repaired to 2G4-5-0FM-00ZD-08)",
+      "2G4-1-2T-J1-4: NOT LISTED: there's no weighing of 28.98 kg PET on 2027-01-08",
+    ])
   })
 }
