@@ -267,6 +267,11 @@ fn decide(entry: Entry, list: [Weighing], payments: [Payment]) -> Outcome {
       true
     }
 
+  // Nobody is told that a code should have 9 or 13 characters when it has.
+  claim if result is :wrong_length and codes.read(entry.spelling) is some(written) {
+    codes.size_of(written) != 9 and codes.size_of(written) != 13
+  }
+
   // A repair never gets either of the two answers that don't say that the code was damaged.
   claim if entry.exact_label() is none and has_distinct_serials(list) {
     result is not :not_listed(_) | :changed(_)
