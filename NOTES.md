@@ -1,13 +1,7 @@
 # Notes
 
 ## Open questions
-- **What if a long code loses four zeros, and so has nine characters, as a short code does?** It's
-  usually repaired, as 2G4-5-FM-ZD-8 is. There are two exceptions for now.
-  - If what's left happens to be a valid short code, it's taken as written, since rule 1 outranks
-    the repair. It gets NOT LISTED, or if that short code is listed or paid, that code's answer,
-    which may be PAY for another weighing.
-  - If it could also be a copy of another listed or paid code, neither is paid, by rule 2. No one
-    character would settle it, so it gets "it should have 9 or 13 characters", although it has 9.
+There are none.
 
 ## Rules that must always hold
 The owner's decisions on two slips, on serial numbers and on missing names, below, give the accepted
@@ -79,7 +73,10 @@ The owner has decided these:
   as it would after the whole code.
 - Nothing else of the wrong length is repaired, and the clerk asks for the whole code again. That
   includes a code that could also be a different listed or paid one, with either its leading zeros
-  or any one character left out.
+  or any one character left out. If it has nine characters, the clerk is told that it may be a long
+  code with characters missing, and never that it should have 9 or 13.
+- Four lost zeros that leave a valid short code are taken as written. That gets NOT LISTED, or if the
+  short code is listed or paid, its answer, which may be PAY for another weighing.
 - A short code counts every row and payment, with or without serials. But a row whose serial has
   been paid is refused as its long code is, and a row with a serial gets CHECK in place of ALREADY
   PAID for a payment with another serial.

@@ -23,6 +23,7 @@ pub type Outcome =
   | ask_character(Question)
   | no_fit
   | wrong_length
+  | may_be_long
 
 // How a line was read, and what the clerk is to do about it.
 pub data Answer { entry: Entry, outcome: Outcome }
@@ -272,6 +273,9 @@ fn decide(entry: Entry, list: [Weighing], payments: [Payment]) -> Outcome {
     codes.size_of(written) != 9 and codes.size_of(written) != 13
   }
 
+  claim (result is :may_be_long)
+    == (codes.read(entry.spelling) is some(written) and may_be_long(written, list, payments))
+
   // A repair never gets either of the two answers that don't say that the code was damaged.
   claim if entry.exact_label() is none and has_distinct_serials(list) {
     result is not :not_listed(_) | :changed(_)
@@ -287,7 +291,7 @@ fn decide(entry: Entry, list: [Weighing], payments: [Payment]) -> Outcome {
   }
 
   // Every other answer that isn't about the handwriting is for the code's one reading.
-  claim result is :wrong_length | :no_fit | :ask_character(_)
+  claim result is :wrong_length | :may_be_long | :no_fit | :ask_character(_)
     or any label: Label { is_read_as(entry, label, list, payments) }
 
   claim every label: Label {
@@ -317,6 +321,7 @@ fn decide(entry: Entry, list: [Weighing], payments: [Payment]) -> Outcome {
     :in_doubt(question) => :ask_character(question)
     :no_fit => :no_fit
     :wrong_length => :wrong_length
+    :may_be_long => :may_be_long
   }
 }
 
@@ -363,6 +368,7 @@ pub proof fn lost_zeros_change_nothing(
 
 fn identify(written: Code, list: [Weighing], payments: [Payment]) -> Reading {
   claim (result is :wrong_length) == is_wrong_length(written, list, payments)
+  claim (result is :may_be_long) == may_be_long(written, list, payments)
   claim if result is :exact(label) | :repaired(label) { is_reading(written, label, list, payments) }
 
   claim every label: Label {
@@ -436,12 +442,19 @@ spec fn is_reading(written: Code, label: Label, list: [Weighing], payments: [Pay
     and (decode(written) is not none or is_known(label, list, payments))
 }
 
-// It has no one reading, and has the wrong length for any code, or for one that it may be.
+// It has no one reading, and has the wrong length for any code.
 spec fn is_wrong_length(written: Code, list: [Weighing], payments: [Payment]) -> Bool {
   (every label: Label { not is_reading(written, label, list, payments) })
-    and (not codes.has_right_size(written) or any label: Label {
+    and not codes.has_right_size(written)
+}
+
+// It has no one reading, and has a short code's length, but may be what's left of a long one.
+spec fn may_be_long(written: Code, list: [Weighing], payments: [Payment]) -> Bool {
+  (every label: Label { not is_reading(written, label, list, payments) })
+    and codes.has_right_size(written)
+    and any label: Label {
       is_known(label, list, payments) and readings.may_be_cut_from(written, label)
-    })
+    }
 }
 
 spec fn is_fair(question: Question, written: Code, list: [Weighing], payments: [Payment]) -> Bool {
@@ -580,7 +593,7 @@ spec fn is_doubtful(paid: Payment, list: [Weighing], payments: [Payment]) -> Boo
 fn redeem_long(voucher: Voucher, serial: Serial, list: [Weighing], payments: [Payment]) -> Outcome {
   spec is_paid = payments.any(paid => paid.serial == serial)
   spec counted = without_serials(payments)
-  claim result is not :wrong_length | :no_fit | :ask_character(_) | :ask_whose(_)
+  claim result is not :wrong_length | :may_be_long | :no_fit | :ask_character(_) | :ask_whose(_)
 
   // A paid serial is shown its payment. That's in doubt just if its row has lost the payment's
   // name.
@@ -649,7 +662,7 @@ fn redeem_long(voucher: Voucher, serial: Serial, list: [Weighing], payments: [Pa
 }
 
 fn redeem(voucher: Voucher, ticket: Ticket?, list: [Weighing], payments: [Payment]) -> Outcome {
-  claim result is not :wrong_length | :no_fit | :ask_character(_) | :changed(_)
+  claim result is not :wrong_length | :may_be_long | :no_fit | :ask_character(_) | :changed(_)
   claim (result is :not_listed(_)) == not is_known(Label { voucher }, list, payments)
   claim if result is :not_listed(missing) { missing == Label { voucher } }
 

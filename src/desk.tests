@@ -339,7 +339,7 @@ test "a code with characters left out is answered as the pen's model says" (
     if restored.keys() is [whole] and fits.size == 1 {
       expect answer == hand_in(["{codes.show(encode(whole))}{ticket}"], list, payments)
     } else {
-      expect answer == [:wrong_length]
+      expect answer == [if codes.size_of(written) == 9 { :may_be_long } else { :wrong_length }]
     }
   }
 }

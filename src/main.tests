@@ -699,7 +699,7 @@ test "a long code that's down to nine characters is repaired, and paid once" wit
   })
 }
 
-// These two are the open question in NOTES.md. Musa's code is 2G4-5-0FM-00A8-02.
+// The owner has decided this. See NOTES.md. Musa's code is 2G4-5-0FM-00A8-02.
 test "nine characters that make a valid short code are taken as written" with scenarios {
   musa = "2027-01-08,5,Musa,PP,5.00,120,328"
   at_kiosk(() => {
@@ -719,9 +719,9 @@ test "nine characters that may be a long code or a damaged short one pay neither
   at_kiosk(() => {
     write_file("list.csv", with_serials(["2027-01-08,5,Musa,PP,5.00,120,1", obi]))
     expect_answers("list.csv", [
-      "2G4-5-FM-1-13: {ask_again}",
+      "2G4-5-FM-1-13: {may_be_long}",
       "2G4-5-0FM-0001-13: PAY ₦600.00 to #5 Musa for 5.00 kg PP on 2027-01-08",
-      "2G4-5-FM-1-13#6: {ask_again}",
+      "2G4-5-FM-1-13#6: {may_be_long}",
     ])
   })
 }
@@ -731,7 +731,7 @@ test "two codes that are the same without their zeros aren't repaired" with scen
   rows: List<Text> = ["2027-01-08,1,Ada,PP,0.42,100,12", "2027-01-08,2,Obi,PP,0.42,100,391"]
   at_kiosk(() => {
     write_file("list.csv", with_serials(rows))
-    expect_answers("list.csv", ["2G4-5-01A-C-76: {ask_again}", "2G4-5-1A-C7-6: {ask_again}"])
+    expect_answers("list.csv", ["2G4-5-01A-C-76: {ask_again}", "2G4-5-1A-C7-6: {may_be_long}"])
   })
 }
 

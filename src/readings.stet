@@ -4,7 +4,13 @@ import ./codes { Code, Place, decode, encode, is_long, long_size }
 import ./slips { is_likely_copy, is_possible_copy }
 import ./vouchers { Label }
 
-pub type Reading = exact(Label) | repaired(Label) | in_doubt(Question) | no_fit | wrong_length
+pub type Reading =
+  | exact(Label)
+  | repaired(Label)
+  | in_doubt(Question)
+  | no_fit
+  | wrong_length
+  | may_be_long
 
 // The characters to ask about, and the labels that the code may be, if there are any. One
 // character is enough unless there are three choices or more.
@@ -46,9 +52,10 @@ pub fn interpret(written: Code, known: [Label]) -> Reading {
   }
 
   claim (result is :wrong_length)
-    == (result is not :exact(_) | :repaired(_)
-      and (not codes.has_right_size(written)
-        or any label in known { may_be_cut_from(written, label) }))
+    == (result is not :exact(_) | :repaired(_) and not codes.has_right_size(written))
+  claim (result is :may_be_long)
+    == (result is not :exact(_) | :repaired(_) | :wrong_length
+      and any label in known { may_be_cut_from(written, label) })
 
   if decode(written) is some(label) { return :exact(label) }
 
@@ -57,10 +64,8 @@ pub fn interpret(written: Code, known: [Label]) -> Reading {
 
   // A question goes by a character's place, which isn't known if some may be missing. Nine
   // characters may be a long code that has lost four zeros.
-  if not codes.has_right_size(written)
-      or choices.any(label => is_long(encode(label)) != is_long(written)) {
-    return :wrong_length
-  }
+  if not codes.has_right_size(written) { return :wrong_length }
+  if choices.any(label => is_long(encode(label)) != is_long(written)) { return :may_be_long }
 
   prove if choices.size > 1 { encode(choices[0]) != encode(choices[1]) } by {
     codes.every_code_decodes(choices[1])

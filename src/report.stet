@@ -34,7 +34,7 @@ fn advice(entry: Entry, outcome: Outcome) -> Text {
   verdict(outcome, is_long) + match outcome {
     :pay(weighing) => repair_note(entry.label_for(weighing))
     :already_paid(_) | :may_be_paid(_) | :ask_whose(_) => damage_note
-    :not_listed(_) | :changed(_) | :ask_character(_) | :no_fit | :wrong_length => ""
+    :not_listed(_) | :changed(_) | :ask_character(_) | :no_fit | :wrong_length | :may_be_long => ""
   }
 }
 
@@ -54,6 +54,7 @@ fn verdict(outcome: Outcome, is_long: Bool) -> Text {
     :no_fit => "ASK for the whole code again: no weighing fits it"
     :wrong_length =>
       "ASK for the whole code again: it should have {short_size} or {long_size} characters"
+    :may_be_long => "ASK for the whole code again: it may be a long code with characters missing"
   }
 }
 

@@ -31,10 +31,12 @@ test "a code that has lost zeros gets its whole code's line, and a warning" (
   }
 
   for written in copies_without_zeros(code).filter(written => codes.decode(written) is none) {
-    expected = if code != short and slips.is_possible_copy(written, short) {
-      "ASK for the whole code again: it should have 9 or 13 characters"
-    } else {
+    expected = if code == short or not slips.is_possible_copy(written, short) {
       "{clean} ({warning})"
+    } else if codes.size_of(written) == 9 {
+      "ASK for the whole code again: it may be a long code with characters missing"
+    } else {
+      "ASK for the whole code again: it should have 9 or 13 characters"
     }
 
     expect advice_for(written, list, payments) == expected
