@@ -793,3 +793,35 @@ test "nine characters that may be a long code aren't told to be nine" with scena
     ])
   })
 }
+
+// Without its serial, Amina's code is a likely copy of Tunde's short one, 2G4-1-11E-66.
+test "a long code that's copied without its serial isn't repaired" with scenarios {
+  at_kiosk(() => {
+    write_file("list.csv", with_serials([
+      "2027-01-08,1,Amina,PET,18.70,150.00,340",
+      "2027-01-08,2,Tunde,PET,10.70,150.00,570",
+    ]))
+    expect_answers("list.csv", [
+      "2G4-1-1TE-06: {may_be_long}",
+      "2G4-1-1TE-06#2: {may_be_long}",
+      "2G4-1-1TE-AM-06: PAY ₦2,805.00 to #1 Amina for 18.70 kg PET on 2027-01-08 "
+        + "(repaired to 2G4-1-1TE-00AM-06)",
+      "2G4-1-11F-66: PAY ₦1,605.00 to #2 Tunde for 10.70 kg PET on 2027-01-08 "
+        + "(repaired to 2G4-1-11E-66)",
+    ])
+
+    // Hers is paid, and no longer listed.
+    write_file(
+      "list.csv",
+      "date,ticket,collector,plastic,kg,naira_per_kg\n2027-01-08,2,Tunde,PET,10.70,150.00\n",
+    )
+    write_file(
+      "paid.csv",
+      "date,ticket,plastic,kg,naira,collector,serial\n2027-01-08,1,PET,18.70,2805.00,Amina,340\n",
+    )
+    expect_answers("list.csv", [
+      "2g411te06: {may_be_long}",
+      "2G4-1-11E-66: PAY ₦1,605.00 to #2 Tunde for 10.70 kg PET on 2027-01-08",
+    ])
+  })
+}
