@@ -191,6 +191,13 @@ pub spec fn lacks_one_character(written: Code, code: Code) -> Bool {
   }
 }
 
+// It's a long code's first seven characters and its last two.
+pub spec fn lacks_serial(written: Code, code: Code) -> Bool {
+  is_long(code) and every at in 0..long_size {
+    written[at] == padded(code, if at < 7 { at } else { at + 4 })
+  }
+}
+
 pub spec fn padded(code: Code, at: Int) -> u8 {
   if 0 <= at < long_size { code[at] } else { ' ' }
 }

@@ -248,6 +248,16 @@ fn decide(entry: Entry, list: [Weighing], payments: [Payment]) -> Outcome {
     }
   }
 
+  // A listed or paid long code without its serial is never repaired.
+  claim every own: Label {
+    if is_known(own, list, payments)
+        and codes.read(entry.spelling) is some(written)
+        and codes.lacks_serial(written, encode(own))
+        and decode(written) is none {
+      result is :may_be_long
+    }
+  }
+
   // A short code with one reading is paid if just one weighing has it, that weighing's code, ticket
   // and serial are all unpaid, and the list still has whatever else its collector was paid for that
   // day.

@@ -343,3 +343,25 @@ test "a code with characters left out is answered as the pen's model says" (
     }
   }
 }
+
+test "a long code without its serial is asked for again, whatever else it looks like" (
+  voucher: Voucher,
+  serial: Serial,
+  zeros: u8,
+  is_paid: Bool,
+) {
+  label = pen.with_zeros(Label { voucher, serial }, zeros)
+  own = Weighing { ..row(0, label.voucher), serial: label.serial }
+  written = pen.copy_without_serial(encode(label)) else panic("it's a long code")
+  lines = ["", "#0", "#1"].map(ticket => "{codes.show(written)}{ticket}")
+  for other in rivals_of(written).filter(other => other != label) {
+    rival = Weighing { ..row(1, other.voucher), collector: "Tunde", serial: other.serial }
+    answers = if is_paid {
+      hand_in(lines, [rival], [Payment.of(own)])
+    } else {
+      hand_in(lines, [own, rival])
+    }
+
+    expect answers.all(answer => (answer is :may_be_long) == (decode(written) is none))
+  }
+}

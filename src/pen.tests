@@ -92,6 +92,13 @@ pub fn clipped_copies(code: Code) -> List<Code> {
   List.filled_by(size_of(code), at => code_of("{text[..at]}{text[at + 1..]}"))
 }
 
+// The copy of a long code that has its serial left out. A short code has none.
+pub fn copy_without_serial(code: Code) -> Code? {
+  text = codes.show(code)
+  [day, plastic, weight, _, check] = text.split('-').list() else return none
+  code_of("{day}{plastic}{weight}{check}")
+}
+
 // Drawn numbers are mostly large, so this shortens the weight and the serial by some characters.
 pub fn with_zeros(label: Label, pick: u8) -> Label {
   (weight_shift, serial_shift) = (5 * (Int(pick) % 3), 5 * (Int(pick) % 4))
