@@ -31,6 +31,7 @@ exceptions to 3 and 7.
 13. A code whose zeros are put back gets the answer that its whole code would get, and the line says
     that it was damaged or repaired.
 14. A listed or paid code that has lost any one character never gets a different code paid.
+15. A listed or paid long code without its serial is never repaired.
 
 ## Other rules
 The owner has decided these:
@@ -67,7 +68,9 @@ The owner has decided these:
   would be with `?` there. But a valid code followed by a ticket is taken as written.
 - A damaged code of 13 characters is compared with the long codes of the rows and payments that have
   serials. One of 9 is compared with the short codes of them all, and with long codes that may have
-  lost zeros.
+  lost zeros or their serial.
+- A listed or paid long code with just its serial left out gets "it may be a long code with
+  characters missing", with or without a ticket, unless what's left is a valid code.
 - A listed or paid code that has lost one or more of the zeros at the front of its weight, serial or
   check digits, and has no other slip, is a likely copy of the whole code. A ticket after it works
   as it would after the whole code.

@@ -432,7 +432,7 @@ fn long_candidate(written: Code, voucher: Voucher, serial: Serial?) -> Label? {
     slips.only_long_codes_change_kind(written, label)
   }
 
-  // One that's this short has lost only zeros, and most of a year's needn't be worked out.
+  // One that's this short still has its day, and most of a year's needn't be worked out.
   if not is_long(written) and not codes.may_have_day(written, voucher.day) { return none }
   candidate(written, Label { voucher, serial: try serial })
 }

@@ -92,7 +92,8 @@ spec fn Lost.and_at(self, code: Code, at: Int) -> Lost {
   Lost { ..self, check: min(@check + 1, 3) }
 }
 
-// Only a long code that has lost zeros can look like the other kind, and it still has its day.
+// Only a long code that has lost zeros or its serial can look like the other kind, and it still has
+// its day.
 pub proof fn only_long_codes_change_kind(written: Code, label: Label) {
   claim if is_possible_copy(written, encode(label))
       and is_long(written) != (label.serial is not none) {

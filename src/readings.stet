@@ -63,7 +63,7 @@ pub fn interpret(written: Code, known: [Label]) -> Reading {
   if choices is [only] and is_likely_copy(written, encode(only)) { return :repaired(only) }
 
   // A question goes by a character's place, which isn't known if some may be missing. Nine
-  // characters may be a long code that has lost four zeros.
+  // characters may be a long code that has lost four zeros, or its serial.
   if not codes.has_right_size(written) { return :wrong_length }
   if choices.any(label => is_long(encode(label)) != is_long(written)) { return :may_be_long }
 

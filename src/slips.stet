@@ -72,13 +72,16 @@ fn has_few_slips(written: Code, code: Code) -> Bool {
   true
 }
 
-// This also allows any one character to be wrong or missing. That's too weak for a repair, but it
-// casts doubt on a repair to some other code, and a wrong one is worth a question.
+// This also allows any one character to be wrong or missing, or the serial to be left out. That's
+// too weak for a repair, but it casts doubt on a repair to some other code, and a wrong character
+// is worth a question.
 pub fn is_possible_copy(written: Code, code: Code) -> Bool {
   claim if has_one_mistake(written, code) or codes.lacks_one_character(written, code) { result }
+  claim if codes.lacks_serial(written, code) { result }
 
   (is_long(written) == is_long(code) and wrong_characters(written, code) <= 1)
     or has_lost_a_character(written, code)
+    or has_lost_serial(written, code)
     or is_likely_copy(written, code)
 }
 
@@ -132,6 +135,15 @@ fn has_lost_a_character(written: Code, code: Code) -> Bool {
   }
 
   kept < long_size and written[kept] == ' '
+}
+
+fn has_lost_serial(written: Code, code: Code) -> Bool {
+  claim result == codes.lacks_serial(written, code)
+
+  is_long(code)
+    and written[9..] == "    ".bytes
+    and written[..7] == code[..7]
+    and written[7..9] == code[11..]
 }
 
 fn wrong_characters(written: Code, code: Code) -> Int {
