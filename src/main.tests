@@ -825,3 +825,25 @@ test "a long code that's copied without its serial isn't repaired" with scenario
     ])
   })
 }
+
+test "two ditto marks don't hide a row of either file" with scenarios {
+  payments = """
+    date,ticket,plastic,kg,naira,collector,note
+    2027-01-08,1,PET,12.50,1875.00,Amina,cash
+    2027-01-08,2,HDPE,3.05,610.00,Tunde,"
+    2027-01-08,3,PET,10.56,1584.00,Ngozi,"
+
+    """
+  problem = "line 3: a cell has a line break, perhaps from a ditto mark"
+  three_rows = "{list}\n2027-01-08,3,Ngozi,PET,10.56,150.00\n"
+  at_kiosk(() => {
+    write_file("list.csv", three_rows)
+    write_file("paid.csv", payments)
+    expect run_command("pay list.csv paid.csv {each("", "--dry-run")} 2G4-1-110-11")
+      == refusal("paid.csv: {problem}")
+    expect read_file("paid.csv") == payments
+
+    write_file("list.csv", three_rows.replace("Tunde", "\"").replace("Ngozi", "\""))
+    expect run_command("codes list.csv") == refusal("list.csv: {problem}")
+  })
+}
