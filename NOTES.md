@@ -56,6 +56,8 @@ The owner has decided these:
   paid in place of the other, or be paid again if its weight was corrected too.
 - A serial is blank, or a whole number from 1 to 1048575, perhaps with leading zeros. Anything else
   is a bad row in either file, and so is a serial that the list has twice, even on different days.
+- Either file is refused if any cell holds a line break, even a heading. The error gives the line
+  where that row starts.
 - A payment records its row's serial. The payments gain that column, last, with the first serial.
 - A valid long code gets the first of these answers that applies, and a ticket after it is ignored.
   1. If its serial has been paid, ALREADY PAID with that payment. But it's CHECK if the payment has

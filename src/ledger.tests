@@ -5,13 +5,16 @@ const header = "date,ticket,plastic,kg,naira,collector\n"
 expect append("", [payment]) == "{header}2027-01-08,7,PET,12.50,1875.00,Amina\n"
 
 test "payments read back as they were added" (first: List<Payment>, second: List<Payment>) {
-  // A name comes from the list, whose cells are trimmed.
-  (earlier, later) = (first.map(with_name_trimmed), second.map(with_name_trimmed))
+  // A name comes from the list, whose cells are trimmed and have no line breaks.
+  (earlier, later) = (first.map(with_name_as_listed), second.map(with_name_as_listed))
   expect parse(append(append("", earlier), later)) == earlier + later
 }
 
-fn with_name_trimmed(paid: Payment) -> Payment {
-  Payment { ..paid, collector: sheets.trimmed(paid.collector) }
+fn with_name_as_listed(paid: Payment) -> Payment {
+  Payment {
+    ..paid,
+    collector: sheets.trimmed(paid.collector.replace("\n", " ").replace("\r", " ")),
+  }
 }
 
 test "a file that was edited in a spreadsheet keeps its form" {

@@ -11,6 +11,10 @@ pub fn each_row<Row: csv.Csv + Owned>(
   may_lack: [Str] = [],
   visit: fn(Row, Int) fails BadField | BadSheet,
 ) {
+  if row_with_line_break(text) is some(line) {
+    fail BadSheet { message: "line {line}: a cell has a line break, perhaps from a ditto mark" }
+  }
+
   var reader = reader_for<Row>(text) catch e { fail BadSheet { message: "{e}" } }
   required = csv.column_names<Row>().filter(name => not may_lack.has(name))
   if required.first_where(name => not reader.names.has(name)) is some(missing) {
@@ -26,6 +30,21 @@ pub fn each_row<Row: csv.Csv + Owned>(
       fail BadSheet { message: "line {reader.line}: {field.message}" }
     }
   }
+}
+
+// Returns the line where the first such row starts. All that's between two ditto marks is read as
+// one cell, which hides rows. This reader allows any number of cells, since the marks may be in
+// different columns. Other faults are left for each_row to report.
+fn row_with_line_break(text: Str) -> Int? {
+  // Only a quoted cell can have one, so most files needn't be read twice.
+  if not text.has('"') { return none }
+
+  var reader = csv.reader(text, ',')
+  while (reader.next() catch _ { return none }) {
+    if reader.row.any(cell => cell.has('\n') or cell.has('\r')) { return reader.line }
+  }
+
+  none
 }
 
 // Spaces around one of Row's headings are dropped. Other columns keep the names that they have.
