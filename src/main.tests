@@ -847,3 +847,21 @@ test "two ditto marks don't hide a row of either file" with scenarios {
     expect run_command("codes list.csv") == refusal("list.csv: {problem}")
   })
 }
+
+test "a nameless payment that has only a weighing's ticket gets CHECK" with scenarios {
+  at_kiosk(() => {
+    write_file("list.csv", with_serials([
+      "2027-01-08,1,Tunde,HDPE,3.05,200.00,",
+      "2027-01-08,2,,PP,5.00,120.00,1004",
+      "2027-01-08,3,Ngozi,PET,10.56,150.00,",
+    ]))
+    write_payments(["1,PET,12.50,1875.00,", "2,PET,0.34,51.00,", "3,PET,10.56,1584.00,"])
+    check = "CHECK the list: this may be the"
+    expect_answers("list.csv", [
+      "2G4-2-09H-87: {check} ₦1,875.00 paid to #1 for 12.50 kg PET on 2027-01-08",
+      "2G4-5-0FM-00ZC-11: {check} ₦51.00 paid to #2 for 0.34 kg PET on 2027-01-08",
+      "2G4-5-0FM-52: {check} ₦51.00 paid to #2 for 0.34 kg PET on 2027-01-08",
+      "2G4-1-110-11: ALREADY PAID ₦1,584.00 to #3 for 10.56 kg PET on 2027-01-08",
+    ])
+  })
+}
