@@ -227,6 +227,14 @@ fn decide(entry: Entry, list: [Weighing], payments: [Payment]) -> Outcome {
     if result is :pay(weighing) and pays_each_once(counted) { one_is_left(weighing, list, counted) }
   }
 
+  // ALREADY PAID is never said because of a ticket alone. The payment has the code's day, plastic
+  // and weight, or its serial, or else the serial or the name of a row that has this code.
+  claim every label: Label {
+    if result is :already_paid(paid) and is_read_as(entry, label, list, payments) {
+      is_linked(paid, label, list)
+    }
+  }
+
   // What's paid is the code's one reading, which is the one that a repair shows.
   claim if result is :pay(weighing) {
     is_read_as(entry, entry.label_for(weighing), list, payments)
@@ -513,6 +521,15 @@ proof fn one_mistake_is_harmless(
   } by {
     if codes.has_one_mistake(written, encode(own)) { codes.one_mistake_is_caught(written, own) }
   }
+}
+
+spec fn is_linked(paid: Payment, label: Label, list: [Weighing]) -> Bool {
+  paid.voucher == label.voucher
+    or (label.serial is not none and paid.serial == label.serial)
+    or any row in list {
+      is_code_for(label, row.voucher, row.serial)
+        and (has_serial_of(paid, row) or has_name_of(paid, row))
+    }
 }
 
 spec fn is_untouched(weighing: Weighing, list: [Weighing], payments: [Payment]) -> Bool {

@@ -89,10 +89,12 @@ pub spec fn is_own(paid: Payment, weighing: Weighing, list: [Weighing]) -> Bool 
     and (paid.collector.size == 0 or paid.collector == weighing.collector)
 }
 
-// The payment has this weighing's code or ticket, and wasn't made to somebody else. Any other row
-// that has the payment's code is told apart by its name, or by this row being unchanged.
+// The payment has this weighing's code, or both its ticket and its name, and wasn't made to
+// somebody else. Any other row that has the payment's code is told apart by its name, or by this
+// row being unchanged.
 pub spec fn belongs_to(paid: Payment, weighing: Weighing, list: [Weighing]) -> Bool {
-  (paid.voucher == weighing.voucher or has_ticket_of(paid, weighing))
+  (paid.voucher == weighing.voucher
+      or (has_ticket_of(paid, weighing) and has_name_of(paid, weighing)))
     and (paid.collector.size == 0 or paid.collector == weighing.collector)
     and every other in list {
       if other != weighing and other.voucher == paid.voucher {
