@@ -1,7 +1,9 @@
 # Notes
 
 ## Open questions
-There are none.
+- **Should a paid collector be shown their own payment, if their row takes the ticket of an earlier
+  nameless one?** For now they get CHECK with the nameless payment, since the owner asked for CHECK
+  wherever such a payment gave ALREADY PAID. Nothing is paid either way.
 
 ## Rules that must always hold
 The owner's decisions on two slips, on serial numbers and on missing names, below, give the accepted
@@ -17,7 +19,8 @@ exceptions to 3 and 7.
 5. When the clerk is told to ask about a character, that character really is in doubt, and no answer
    stands for two codes.
 6. The clerk is never told to pay until the payment has been recorded.
-7. ALREADY PAID is never said of a listed weighing because of a payment to somebody else.
+7. ALREADY PAID is never said of a listed weighing because of a payment to somebody else, or because
+   of a ticket alone.
 8. On a list that's only ever added to, every weighing can be paid exactly once, in any order, with
    or without names.
 9. However the list is edited, no code is paid more often than the list has it. A long code counts
@@ -49,6 +52,8 @@ The owner has decided these:
   holds up no other weighing. If there's no such row, no weighing with its code or ticket is paid.
   If equal weighings are renumbered so that another nameless one takes the paid ticket, nothing in
   the files can show it.
+- A payment with no name gives ALREADY PAID only to a weighing with its serial, or its day, plastic
+  and weight. One that has just its ticket gets CHECK, showing that payment, by either code.
 - Without a serial, a paid weighing is recognized by its collector's name with its code or ticket,
   and a doubtful weighing isn't paid. That can't follow a paid row whose date changes, or whose
   name, code and ticket all do, which is paid as a new weighing. Nor can it tell apart two rows that
@@ -111,8 +116,9 @@ owner's rules on serials come first.
   and nor is any that has its name on that day.
 - If a collector has two weighings with one code, the second is paid only while the list has a row
   with the first payment's ticket, name, code and value.
-- The answer is ALREADY PAID if a payment fits that weighing alone, has its code or ticket, and
-  doesn't name somebody else. Any other weighing that a payment may have been for gets CHECK.
+- The answer is ALREADY PAID if the first payment that fits that weighing alone has its code and
+  doesn't name somebody else, or has its ticket and its name. Any other weighing that a payment may
+  have been for gets CHECK.
 - A paid code that isn't on the list gets ALREADY PAID. If a ticket is named, it's that ticket's
   payment that's shown, and if there's none the answer is CHECK.
 - `pay` reads all of its input before it answers, and skips blank lines.

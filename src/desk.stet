@@ -898,7 +898,9 @@ fn hold_up(weighing: Weighing, list: [Weighing], payments: [Payment]) -> Outcome
     return :already_paid(own)
   }
 
-  if suspects.first_where(paid => paid.is_surely_for(weighing, list)) is some(paid) {
+  if suspects.first_where(paid => paid.fits_only(weighing, list)) is some(paid) {
+    // A ticket alone isn't enough, since the paid row may have been removed and its ticket reused.
+    if paid.collector.is_empty() and paid.voucher != weighing.voucher { return :may_be_paid(paid) }
     return :already_paid(paid)
   }
 

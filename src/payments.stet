@@ -59,8 +59,11 @@ pub fn Payment.is_just_like(self, row: Weighing) -> Bool {
   row.ticket == @ticket and Payment { ..Payment.of(row), serial: @serial } == self
 }
 
-pub fn Payment.is_surely_for(self, weighing: Weighing, list: [Weighing]) -> Bool {
-  claim if result and list.has(weighing) { belongs_to(self, weighing, list) }
+// Of the rows that are listed now, it can only have been for this one.
+pub fn Payment.fits_only(self, weighing: Weighing, list: [Weighing]) -> Bool {
+  claim if result and list.has(weighing) and (@voucher == weighing.voucher or @collector.size > 0) {
+    belongs_to(self, weighing, list)
+  }
 
   // A payment is never in doubt while its row is as it was.
   claim if has_distinct_tickets(list) and is_unchanged(self, list) and list.has(weighing) {
