@@ -2,8 +2,8 @@
 
 import ./codes { Code, decode, encode, is_long }
 import ./payments {
-  Payment, belongs_to, has_name_of, has_serial_of, has_ticket_of, is_as_paid, is_cleared, is_own,
-  is_record_of, is_still_listed, is_unchanged,
+  Payment, belongs_to, has_name_of, has_serial_of, has_ticket_of, is_all_on, is_as_paid, is_cleared,
+  is_own, is_record_of, is_still_listed, is_unchanged,
 }
 import ./readings { Question, Reading }
 import ./slips { is_likely_copy, is_possible_copy }
@@ -683,9 +683,10 @@ fn redeem_long(voucher: Voucher, serial: Serial, list: [Weighing], payments: [Pa
   weighing = listed else return :not_listed(Label { voucher, serial })
   if weighing.voucher != voucher { return :changed(weighing) }
 
-  // Other days make no difference, and there may be years of them to copy.
+  // Other days make no difference, and there may be years of them.
+  rows = list.filter(row => row.voucher.day == voucher.day)
   unnumbered = payments.filter(paid => paid.voucher.day == voucher.day and paid.serial is none)
-  hold_up(weighing, list, unnumbered) else :pay(weighing)
+  hold_up(weighing, rows, unnumbered) else :pay(weighing)
 }
 
 fn redeem(voucher: Voucher, ticket: Ticket?, list: [Weighing], payments: [Payment]) -> Outcome {
@@ -770,15 +771,24 @@ fn redeem(voucher: Voucher, ticket: Ticket?, list: [Weighing], payments: [Paymen
       }
   }
 
+  rows = list.filter(row => row.voucher.day == voucher.day)
+  equals = rows.filter(row => row.voucher == voucher)
+
   // This may be an earlier day's code, which several collectors had.
-  if not list.any(row => row.voucher == voucher) {
+  if equals.is_empty() {
     earlier = payments.filter(paid => paid.voucher == voucher)
     first = earlier.first() else return :not_listed(Label { voucher })
     own = earlier.first_where(paid => ticket is none or ticket == paid.ticket)
     return :already_paid(own else return :may_be_paid(first))
   }
 
-  meant = list.filter(row => row.voucher == voucher and (ticket is none or ticket == row.ticket))
+  // There may be years of payments, so they're gone through only once, however many rows are equal.
+  serials = Set.of(equals.filter_map(row => row.serial))
+  related = payments.filter(
+    paid => paid.voucher.day == voucher.day or (paid.serial is some(serial) and serials.has(serial))
+  )
+
+  meant = equals.filter(row => ticket is none or ticket == row.ticket)
 
   // A day's ticket is on one row, so naming it leaves just that row.
   prove every row in list {
@@ -787,15 +797,16 @@ fn redeem(voucher: Voucher, ticket: Ticket?, list: [Weighing], payments: [Paymen
     }
   }
 
-  if meant is [chosen] { return refusal(chosen, list, payments) else :pay(chosen) }
+  if meant is [chosen] { return refusal(chosen, rows, related) else :pay(chosen) }
 
-  unclaimed = list.filter(row => row.voucher == voucher and refusal(row, list, payments) is none)
-  if unclaimed.is_empty() { refuse_all(voucher, list, payments) } else { :ask_whose(unclaimed) }
+  unclaimed = equals.filter(row => refusal(row, rows, related) is none)
+  if unclaimed.is_empty() { refuse_all(voucher, rows, related) } else { :ask_whose(unclaimed) }
 }
 
 // The collector may hold any weighing that has this code, so one that's in doubt decides the
 // answer.
 fn refuse_all(voucher: Voucher, list: [Weighing], payments: [Payment]) -> Outcome {
+  proved require is_all_on(voucher.day, list)
   claim any row in list {
     row.voucher == voucher and refusal(row, list, payments) == result
   }
@@ -813,7 +824,7 @@ fn refuse_all(voucher: Voucher, list: [Weighing], payments: [Payment]) -> Outcom
 
 // Returns none if the weighing is unclaimed.
 fn refusal(weighing: Weighing, list: [Weighing], payments: [Payment]) -> Outcome? {
-  proved require list.has(weighing)
+  proved require list.has(weighing), is_all_on(weighing.voucher.day, list)
   claim (result is none) == is_unclaimed(weighing, list, payments)
   claim result is none | some(:already_paid(_)) | some(:may_be_paid(_))
   claim if result is some(:already_paid(paid)) {
@@ -865,7 +876,7 @@ fn refuse_paid_serial(paid: Payment, row: Weighing) -> Outcome {
 
 // Goes by names, codes and tickets, and not by serials. Returns none if nothing holds it up.
 fn hold_up(weighing: Weighing, list: [Weighing], payments: [Payment]) -> Outcome? {
-  proved require list.has(weighing)
+  proved require list.has(weighing), is_all_on(weighing.voucher.day, list)
   claim (result is none) == is_free(weighing, list, payments)
   claim result is none | some(:already_paid(_)) | some(:may_be_paid(_))
   claim if result is some(:already_paid(paid)) {
@@ -888,9 +899,7 @@ fn hold_up(weighing: Weighing, list: [Weighing], payments: [Payment]) -> Outcome
       and is_doubtful(paid, list, payments)
   }
 
-  // There may be years of payments, so they're gone through only once.
-  that_day = payments.filter(paid => paid.voucher.day == weighing.voucher.day)
-  suspects = that_day.filter(paid => paid.may_be_for(weighing, list))
+  suspects = payments.filter(paid => paid.may_be_for(weighing, list))
 
   // Any other payment with no name may have gone to somebody else, so the row's own comes first.
   if weighing.collector.is_empty()
@@ -908,8 +917,7 @@ fn hold_up(weighing: Weighing, list: [Weighing], payments: [Payment]) -> Outcome
 
   // One row is enough to find all of its collector's payments for a code, though they may have had
   // another that's been renamed or removed. So the payments are counted too.
-  same_code = that_day.filter(paid => paid.voucher == weighing.voucher)
-  prove same_code.size == payments.count(paid => paid.voucher == weighing.voucher)
+  same_code = payments.filter(paid => paid.voucher == weighing.voucher)
   if same_code.size < list.count(row => row.voucher == weighing.voucher) { return none }
   if same_code.first_where(paid => not paid.has_row_in(list)) is some(paid) {
     return :may_be_paid(paid)

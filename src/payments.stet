@@ -28,7 +28,7 @@ pub fn Payment.of(weighing: Weighing) -> Payment {
 // it. If the row can't be found, it may have lost both, so the name is enough for doubt too.
 // A payment that has no name is found only if its row is unchanged.
 pub fn Payment.may_be_for(self, weighing: Weighing, list: [Weighing]) -> Bool {
-  proved require is_all_on(@voucher.day, list)
+  proved require is_all_on(weighing.voucher.day, list)
   claim result == not is_cleared(weighing, self, list)
 
   if weighing.voucher.day != @voucher.day { return false }
