@@ -140,11 +140,47 @@ pub fn decode(code: Code) -> Label? {
 pub fn corrections(written: Code) -> List<Label> {
   claim every label: Label { result.has(label) == is_within_one(written, encode(label)) }
 
-  places.flat_map(place => alphabet.bytes.filter_map(character => {
+  var labels = List<Label>()
+  for place in 0..long_size {
+    invariant every label: Label {
+      labels.has(label) == any at in 0..place {
+        at < size_of(encode(label)) and is_wrong_at(written, encode(label), at)
+      }
+    }
+
+    labels += corrections_at(written, place)
+  }
+
+  labels
+}
+
+fn corrections_at(written: Code, place: Place) -> List<Label> {
+  claim every label: Label {
+    result.has(label)
+      == (place < size_of(encode(label)) and is_wrong_at(written, encode(label), place))
+  } by {
+    codes_spell_digits(label)
+  }
+
+  var labels = List<Label>()
+  for value in 0..alphabet.size {
+    invariant every label: Label {
+      labels.has(label)
+        == (is_wrong_at(written, encode(label), place)
+          and digit(encode(label)[place]) is some(right)
+          and right < value)
+    }
+
     var corrected = written
-    corrected[place] = character
-    decode(corrected)
-  }))
+    corrected[place] = symbol(value)
+    prove every label: Label { (decode(corrected) == label) == (encode(label) == corrected) } by {
+      every_code_decodes(label)
+    }
+
+    if decode(corrected) is some(label) { labels.push(label) }
+  }
+
+  labels
 }
 
 // A quick way to rule out most days, since it's the day's last character that changes daily.

@@ -1,13 +1,15 @@
 // Decides whether to pay each voucher that's handed in.
 
+part one_day
+
 import ./codes { Code, decode, encode, is_long }
 import ./payments {
-  Payment, belongs_to, has_name_of, has_serial_of, has_ticket_of, is_all_on, is_as_paid, is_cleared,
-  is_own, is_record_of, is_still_listed, is_unchanged,
+  Payment, belongs_to, has_name_of, has_serial_of, has_ticket_of, is_as_paid, is_cleared, is_own,
+  is_record_of, is_still_listed, is_unchanged,
 }
 import ./readings { Question, Reading }
 import ./slips { is_likely_copy, is_possible_copy }
-import ./vouchers { Label, Serial, Voucher }
+import ./vouchers { Day, Label, Serial, Voucher }
 import ./weighings { Ticket, Weighing, has_distinct_serials, has_distinct_tickets }
 
 // What the clerk typed. The ticket only chooses among weighings that have the same short code.
@@ -42,6 +44,13 @@ pub fn Entry.parse(line: Str) -> Entry {
 // A '#' that stands for one character of a listed or paid code doesn't start a ticket, unless it
 // follows a valid code.
 fn read_entry(line: Str, list: [Weighing], payments: [Payment]) -> Entry {
+  claim result
+    == if Entry.parse(line).exact_label() is none and has_typo(line, list, payments) {
+      Entry { spelling: line.trim(), ticket: none }
+    } else {
+      Entry.parse(line)
+    }
+
   parsed = Entry.parse(line)
   if parsed.ticket is not none
       and parsed.exact_label() is none
@@ -51,6 +60,12 @@ fn read_entry(line: Str, list: [Weighing], payments: [Payment]) -> Entry {
   }
 
   parsed
+}
+
+spec fn has_typo(line: Str, list: [Weighing], payments: [Payment]) -> Bool {
+  codes.read(line.trim()) is some(whole) and any own: Label {
+    is_known(own, list, payments) and codes.is_within_one(whole, encode(own))
+  }
 }
 
 fn is_typo_of_known_code(written: Code, list: [Weighing], payments: [Payment]) -> Bool {
@@ -104,6 +119,12 @@ pub fn settle(lines: [Text], list: [Weighing], edit payments: List<Payment>) -> 
     invariant payments.size
       == (old payments).size + answers.count(before => before.outcome is :pay(_))
     invariant if is_in_step(list, old payments) { is_in_step(list, payments) }
+    invariant every at, answer in answers {
+      earlier = (old payments).size + answers[..at].count(before => before.outcome is :pay(_))
+      earlier <= payments.size
+        and answer.entry == read_entry(lines[at], list, payments[..earlier])
+        and answer.outcome == decide(answer.entry, list, payments[..earlier])
+    }
 
     entry = read_entry(line, list, payments)
     outcome = decide(entry, list, payments)
@@ -264,6 +285,10 @@ fn decide(entry: Entry, list: [Weighing], payments: [Payment]) -> Outcome {
         and decode(written) is none {
       result is :may_be_long
     }
+  } by {
+    if codes.read(entry.spelling) is some(written) {
+      lost_serial_is_noticed(written, list, payments)
+    }
   }
 
   // A short code with one reading is paid if just one weighing has it, that weighing's code, ticket
@@ -354,6 +379,13 @@ pub proof fn one_typo_is_harmless(line: Str, own: Label, list: [Weighing], payme
       is_code_for(own, weighing.voucher, weighing.serial)
         or (entry.exact_label() is not none and entry.ticket is not none)
     }
+  }
+
+  prove has_typo(line, list, payments)
+
+  codes.every_code_decodes(own)
+  if codes.read(line.trim()) is some(typed) {
+    prove typed == encode(own) or is_one_off(typed, encode(own))
   }
 }
 
@@ -523,6 +555,19 @@ proof fn one_mistake_is_harmless(
   }
 }
 
+proof fn lost_serial_is_noticed(written: Code, list: [Weighing], payments: [Payment]) {
+  claim every own: Label {
+    if is_known(own, list, payments)
+        and codes.lacks_serial(written, encode(own))
+        and decode(written) is none {
+      may_be_long(written, list, payments)
+    }
+  } by {
+    slips.lost_serial_is_only_possible(written, own)
+    prove may_be(written, own, list, payments) and readings.may_be_cut_from(written, own)
+  }
+}
+
 spec fn is_linked(paid: Payment, label: Label, list: [Weighing]) -> Bool {
   paid.voucher == label.voucher
     or (label.serial is not none and paid.serial == label.serial)
@@ -686,6 +731,7 @@ fn redeem_long(voucher: Voucher, serial: Serial, list: [Weighing], payments: [Pa
   // Other days make no difference, and there may be years of them.
   rows = list.filter(row => row.voucher.day == voucher.day)
   unnumbered = payments.filter(paid => paid.voucher.day == voucher.day and paid.serial is none)
+  proof other_days_rows_change_nothing(voucher, list, rows)
   hold_up(weighing, rows, unnumbered) else :pay(weighing)
 }
 
@@ -693,6 +739,13 @@ fn redeem(voucher: Voucher, ticket: Ticket?, list: [Weighing], payments: [Paymen
   claim result is not :wrong_length | :may_be_long | :no_fit | :ask_character(_) | :changed(_)
   claim (result is :not_listed(_)) == not is_known(Label { voucher }, list, payments)
   claim if result is :not_listed(missing) { missing == Label { voucher } }
+  claim if result is :pay(row) {
+    list.has(row)
+      and row.voucher == voucher
+      and is_unclaimed(row, list, payments)
+      and (ticket == row.ticket
+        or (ticket is none and list.count(other => other.voucher == voucher) == 1))
+  }
 
   // An unclaimed weighing is paid if it's the only one with its code, or its ticket is named.
   claim every weighing in list {
@@ -771,24 +824,15 @@ fn redeem(voucher: Voucher, ticket: Ticket?, list: [Weighing], payments: [Paymen
       }
   }
 
-  rows = list.filter(row => row.voucher.day == voucher.day)
-  equals = rows.filter(row => row.voucher == voucher)
-
   // This may be an earlier day's code, which several collectors had.
-  if equals.is_empty() {
+  if not list.any(row => row.voucher == voucher) {
     earlier = payments.filter(paid => paid.voucher == voucher)
     first = earlier.first() else return :not_listed(Label { voucher })
     own = earlier.first_where(paid => ticket is none or ticket == paid.ticket)
     return :already_paid(own else return :may_be_paid(first))
   }
 
-  // There may be years of payments, so they're gone through only once, however many rows are equal.
-  serials = Set.of(equals.filter_map(row => row.serial))
-  related = payments.filter(
-    paid => paid.voucher.day == voucher.day or (paid.serial is some(serial) and serials.has(serial))
-  )
-
-  meant = equals.filter(row => ticket is none or ticket == row.ticket)
+  meant = list.filter(row => row.voucher == voucher and (ticket is none or ticket == row.ticket))
 
   // A day's ticket is on one row, so naming it leaves just that row.
   prove every row in list {
@@ -797,43 +841,120 @@ fn redeem(voucher: Voucher, ticket: Ticket?, list: [Weighing], payments: [Paymen
     }
   }
 
-  if meant is [chosen] { return refusal(chosen, rows, related) else :pay(chosen) }
-
-  unclaimed = equals.filter(row => refusal(row, rows, related) is none)
-  if unclaimed.is_empty() { refuse_all(voucher, rows, related) } else { :ask_whose(unclaimed) }
-}
-
-// The collector may hold any weighing that has this code, so one that's in doubt decides the
-// answer.
-fn refuse_all(voucher: Voucher, list: [Weighing], payments: [Payment]) -> Outcome {
-  proved require is_all_on(voucher.day, list)
-  claim any row in list {
-    row.voucher == voucher and refusal(row, list, payments) == result
+  if meant is [chosen] {
+    return standings(voucher, meant, list, payments)[0].refusal else :pay(chosen)
   }
 
-  claim every row in list {
-    if row.voucher == voucher and refusal(row, list, payments) is some(:may_be_paid(_)) {
-      result is :may_be_paid(_)
+  equals = standings(voucher, list.filter(row => row.voucher == voucher), list, payments)
+  prove every equal in equals {
+    list.has(equal.row)
+      and equal.row.voucher == voucher
+      and (equal.refusal is none) == is_unclaimed(equal.row, list, payments)
+  }
+
+  prove every row in list {
+    if row.voucher == voucher {
+      any equal in equals { equal.row == row }
     }
   }
 
-  refusals =
-    list.filter(row => row.voucher == voucher).filter_map(row => refusal(row, list, payments))
+  ask_or_refuse(equals)
+}
+
+// `refusal` is none if the row is unclaimed.
+data Standing { row: Weighing, refusal: Outcome? }
+
+// The collector may hold any of these weighings, so if none is unclaimed, one that's in doubt
+// decides the answer.
+fn ask_or_refuse(equals: [Standing]) -> Outcome {
+  claim if equals.any(equal => equal.refusal is none) {
+    result is :ask_whose(offered) and offered.size > 0 and every row: Weighing {
+      offered.has(row) == any equal in equals { equal.row == row and equal.refusal is none }
+    }
+  } else {
+    (any equal in equals { equal.refusal == result }) and every equal in equals {
+      if equal.refusal is some(:may_be_paid(_)) { result is :may_be_paid(_) }
+    }
+  }
+
+  unclaimed = equals.filter(equal => equal.refusal is none).map(equal => equal.row)
+  if not unclaimed.is_empty() { return :ask_whose(unclaimed) }
+
+  refusals = equals.filter_map(equal => equal.refusal)
   refusals.first_where(answer => answer is :may_be_paid(_)) else refusals[0]
+}
+
+// There may be years of rows and payments, so they're gone through only once, however many
+// weighings are equal.
+fn standings(
+  voucher: Voucher,
+  equals: [Weighing],
+  list: [Weighing],
+  payments: [Payment],
+) -> List<Standing> {
+  proved require every row in equals { list.has(row) and row.voucher == voucher }
+  claim result.size == equals.size
+  claim every at, standing in result {
+    standing.row == equals[at] and is_refusal(standing.refusal, standing.row, list, payments)
+  }
+
+  rows = list.filter(row => row.voucher.day == voucher.day)
+  related = related_payments(voucher, rows, payments)
+  var found = List<Standing>()
+  for done, row in equals {
+    invariant found.size == done
+    invariant every at, standing in found {
+      standing.row == equals[at] and is_refusal(standing.refusal, standing.row, list, payments)
+    }
+
+    answer = refusal(row, rows, related)
+    proof one_day_is_enough(answer, row, list, payments, rows, related)
+    found.push(Standing { row, refusal: answer })
+  }
+
+  found
+}
+
+// That day's payments, and any from other days that have the serial of a row with this code.
+fn related_payments(voucher: Voucher, rows: [Weighing], payments: [Payment]) -> List<Payment> {
+  claim result == payments.filter(paid => bears_on(paid, voucher, rows))
+
+  serials = Set.of(rows.filter(row => row.voucher == voucher).filter_map(row => row.serial))
+  prove every serial: Serial {
+    serials.has(serial) == any row in rows { row.voucher == voucher and row.serial == serial }
+  }
+
+  payments.filter(
+    paid => paid.voucher.day == voucher.day or (paid.serial is some(serial) and serials.has(serial))
+  )
+}
+
+// There's no refusal just if the weighing is unclaimed. ALREADY PAID shows its own payment, and
+// CHECK shows a doubtful one that holds it up.
+spec fn is_refusal(
+  answer: Outcome?,
+  weighing: Weighing,
+  list: [Weighing],
+  payments: [Payment],
+) -> Bool {
+  (answer is none) == is_unclaimed(weighing, list, payments) and match answer {
+    none => true
+    some(:already_paid(paid)) => payments.has(paid)
+      and is_own(paid, weighing, list)
+      and (is_record_of(paid, weighing) or not is_in_step(list, payments))
+    some(:may_be_paid(paid)) => payments.has(paid)
+      and (has_serial_of(paid, weighing)
+        or not is_cleared(weighing, paid, list)
+        or (paid.voucher == weighing.voucher and is_used_up(weighing.voucher, list, payments)))
+      and is_doubtful(paid, list, payments)
+    else => false
+  }
 }
 
 // Returns none if the weighing is unclaimed.
 fn refusal(weighing: Weighing, list: [Weighing], payments: [Payment]) -> Outcome? {
   proved require list.has(weighing), is_all_on(weighing.voucher.day, list)
-  claim (result is none) == is_unclaimed(weighing, list, payments)
-  claim result is none | some(:already_paid(_)) | some(:may_be_paid(_))
-  claim if result is some(:already_paid(paid)) {
-    payments.has(paid) and is_own(paid, weighing, list)
-  }
-
-  claim if result is some(:already_paid(paid)) and is_in_step(list, payments) {
-    is_record_of(paid, weighing)
-  }
+  claim is_refusal(result, weighing, list, payments)
 
   // A row whose serial has been paid is shown that payment, as its long code would be.
   claim if payments.any(paid => has_serial_of(paid, weighing)) {
@@ -844,14 +965,6 @@ fn refusal(weighing: Weighing, list: [Weighing], payments: [Payment]) -> Outcome
 
   // Serials make no difference to a row that has none.
   claim if weighing.serial is none { result == hold_up(weighing, list, payments) }
-
-  claim if result is some(:may_be_paid(paid)) {
-    payments.has(paid)
-      and (has_serial_of(paid, weighing)
-        or not is_cleared(weighing, paid, list)
-        or (paid.voucher == weighing.voucher and is_used_up(weighing.voucher, list, payments)))
-      and is_doubtful(paid, list, payments)
-  }
 
   if weighing.serial is none { return hold_up(weighing, list, payments) }
   if payments.first_where(paid => paid.serial == weighing.serial) is some(paid) {

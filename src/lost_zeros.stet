@@ -102,3 +102,18 @@ pub proof fn only_long_codes_change_kind(written: Code, label: Label) {
 
   codes_are_well_formed(label)
 }
+
+// A serial has a character that isn't 0, so losing it is never the same as losing zeros.
+pub proof fn lost_serial_is_only_possible(written: Code, label: Label) {
+  require codes.lacks_serial(written, encode(label))
+  claim is_possible_copy(written, encode(label)) and not is_likely_copy(written, encode(label))
+  claim size_of(written) == codes.short_size and not is_long(written)
+
+  codes_are_well_formed(label)
+  serial_is_not_zeros(written, encode(label))
+}
+
+proof fn serial_is_not_zeros(written: Code, code: Code) {
+  require codes.lacks_serial(written, code), is_well_formed(code)
+  claim not lacks_leading_zeros(written, code)
+}

@@ -1,6 +1,6 @@
 // What has been paid.
 
-import ./vouchers { Day, Serial, Voucher }
+import ./vouchers { Serial, Voucher }
 import ./weighings { Naira, Ticket, Weighing, has_distinct_tickets }
 
 // A weighing as it was listed when it was paid. `collector` is empty if the list gave no name, or
@@ -28,7 +28,6 @@ pub fn Payment.of(weighing: Weighing) -> Payment {
 // it. If the row can't be found, it may have lost both, so the name is enough for doubt too.
 // A payment that has no name is found only if its row is unchanged.
 pub fn Payment.may_be_for(self, weighing: Weighing, list: [Weighing]) -> Bool {
-  proved require is_all_on(weighing.voucher.day, list)
   claim result == not is_cleared(weighing, self, list)
 
   if weighing.voucher.day != @voucher.day { return false }
@@ -48,7 +47,6 @@ pub fn Payment.may_be_for(self, weighing: Weighing, list: [Weighing]) -> Bool {
 }
 
 pub fn Payment.has_row_in(self, list: [Weighing]) -> Bool {
-  proved require is_all_on(@voucher.day, list)
   claim result == is_unchanged(self, list)
 
   list.any(row => @is_just_like(row))
@@ -63,7 +61,6 @@ pub fn Payment.is_just_like(self, row: Weighing) -> Bool {
 
 // Of the rows that are listed now, it can only have been for this one.
 pub fn Payment.fits_only(self, weighing: Weighing, list: [Weighing]) -> Bool {
-  proved require is_all_on(@voucher.day, list)
   claim if result and list.has(weighing) and (@voucher == weighing.voucher or @collector.size > 0) {
     belongs_to(self, weighing, list)
   }
@@ -77,12 +74,6 @@ pub fn Payment.fits_only(self, weighing: Weighing, list: [Weighing]) -> Bool {
   (weighing.ticket == @ticket or weighing.voucher == @voucher)
     and (@collector.is_empty() or @collector == weighing.collector)
     and list.all(row => @may_be_for(row, list) == (row == weighing))
-}
-
-// The searches above are made for each of a day's payments, and for each equal weighing. So they
-// take just that day's rows, as a year's would keep the clerk waiting for minutes.
-pub spec fn is_all_on(day: Day, list: [Weighing]) -> Bool {
-  every row in list { row.voucher.day == day }
 }
 
 // The payment was for some other weighing, as far as can be told without serials.
