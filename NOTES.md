@@ -7,7 +7,7 @@
 
 ## Rules that must always hold
 The owner's decisions on two slips, on serial numbers and on missing names, below, give the accepted
-exceptions to 3 and 7.
+exceptions to 3 and 7. The limits in README.md give those for damaged files and other edits.
 
 1. A code that the old decoder accepts gives exactly the same day, plastic and weight, and is never
    repaired into another voucher.
@@ -100,6 +100,8 @@ owner's rules on serials come first.
   across a hyphen.
 - A code with any other single wrong character is only a possible copy. It's asked about and never
   repaired, and it prevents a repair to a different voucher.
+- An entry that could be a code with a `#` for one character, or else a long code without its serial
+  and then a ticket, gets the question about that character.
 - Hyphens don't say where zeros were lost. A row's short and long codes count as different readings.
 - A ticket after a code only chooses among weighings that have that code. It never settles a repair.
 - A list may cover several days, and a voucher doesn't expire. Each ticket appears once a day.

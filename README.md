@@ -19,7 +19,8 @@ beside the program.
 
 `pay` takes codes as arguments, or else one from each line of input, and adds what it pays to a file
 of payments. Make that file once, and keep using it, since a copy or a hard link won't get later
-payments. Type `?` for a character that you can't read. `--dry-run` records nothing.
+payments. Type `?` for a character that you can't read. A `#` in place of one character of a listed
+or paid code is answered in the same way. `--dry-run` records nothing.
 
     $ touch tmp/paid.csv
     $ tmp/voucher pay example/weighings.csv tmp/paid.csv 2G4-2-90H-B7 2g42o9h87 2G4-1-112-11 2G4-5-0FM-52
@@ -87,6 +88,11 @@ taken as written, so it gets NOT LISTED, or the answer for whoever has that shor
 has five groups, type the zeros yourself: the weight has three characters, the serial four and the
 check two.
 
+A listed or paid long code that's copied without its serial has nine characters too, and is never
+repaired. Unless they're a valid code, they get this answer, as do four lost zeros that are in doubt:
+
+    2G5-1-172-54: ASK for the whole code again: it may be a long code with characters missing
+
 ## Editing the list
 Each payment records its collector, so the list can be renumbered between runs. If an edit leaves it
 unclear which weighing a payment was for, none that it could have been is paid, and the answer is:
@@ -109,13 +115,36 @@ it: that one gets ALREADY PAID, and the one that was paid can be paid again.
 
 An older file of payments gains a `collector` column at its next payment. Its old rows have no
 names, so where two weighings that have names share a paid code, both get CHECK until you fill in
-who was paid. The same goes for any payment with no name whose row has changed.
+who was paid. The same goes for any payment with no name whose row has changed. A weighing that has
+only such a payment's ticket gets CHECK too.
+
+## Limits
+The owner has accepted these, as well as the ones above. Several can get somebody else's weighing
+paid, so check the name on each PAY line.
+
+Codes:
+- A valid code followed by a ticket is taken as written. So a `#` for a long code's tenth character
+  can pay another weighing, as when 2G4-5-0FM-5231-59 is entered as `2G4-5-0FM-52#159`.
+- Two mistakes, four lost zeros or a lost serial can leave another valid code, which is taken as
+  written. If it's a long one with another row's serial, CHANGED shows that row's code, which pays.
+- Two mistakes, or lost zeros and one more, can make a likely copy of another code, and be repaired
+  to it. So can just one, in a voucher that's neither listed nor paid, such as another day's.
+- Four lost zeros can be refused as too like the row's own short code. That short code, with the one
+  wrong digit, is then asked for again in place of a question about the digit.
+- An unlisted long code that has lost four zeros is asked about as if it were a short one.
+
+Files:
+- Either file is refused if any cell holds a line break, even a note that's meant to have one. Two
+  ditto marks (`"`) typed in a text editor make such a cell. The error gives the row's first line.
+- A paid row with no name or serial is paid again if its weight is corrected and it's renumbered.
+- A heading of `Serial`, with a capital, is ignored. In the list, long codes then get NOT LISTED. In
+  the payments, a serial can be paid again once its row is edited.
+- A file that's cut inside its last number is accepted. A cut price pays too little, and a payment
+  whose serial is cut can be made again.
 
 ## What's proved
 These proofs start from the rows and the entries as they were read, and end at which answer is
-chosen and which payments are added. They know a collector only by name. They don't cover a `#`
-that's typed in place of a character, since the digits after it are read as a ticket. What's left
-may then be repaired to somebody else's code (bug 1 in REVIEWS.md).
+chosen and which payments are added. They know a collector only by name.
 
 Codes, short and long:
 - Case, hyphens and spaces make no difference to a code. O is read as 0, and I and L as 1.
@@ -124,6 +153,11 @@ Codes, short and long:
 - The check digits catch any one wrong character, and any two swapped neighbors. One such mistake in
   the code of a listed or paid voucher never gets a different code paid. So in a long code, it never
   gets another weighing paid.
+- That holds for an entry whose one wrong character is a `#` too, unless it's read as a valid code
+  and a ticket.
+- A listed or paid long code without its serial is never repaired. Unless it's a valid code, it's
+  told that it may be a long one.
+- No code of 9 or 13 characters, apart from its ticket, is told that it should have 9 or 13.
 - A damaged code is paid only if it's a likely copy of that weighing's code, and couldn't be a copy
   of any other that's listed or paid.
 - One swap always makes a likely copy, and one wrong or missing character always makes a possible
@@ -167,9 +201,11 @@ Answers:
   answer is CHANGED just when its row has another day, plastic or weight. Otherwise it's PAY, unless
   payments with no serial hold the row up.
 - A short code gets ALREADY PAID only if each listed weighing that it could mean has a payment which
-  names nobody else. That has the weighing's serial, or if either has none, its code or ticket. The
-  payment that's shown is on record. If the code isn't listed, it's a payment for that code, and for
-  the ticket if one is named.
+  names nobody else. That has the weighing's serial, or if either has none, its code or else both
+  its ticket and its name. The payment that's shown is on record. If the code isn't listed, it's a
+  payment for that code, and for the ticket if one is named.
+- ALREADY PAID is never said because of a ticket alone, by either code. The payment that's shown has
+  the code's day, plastic and weight, or its serial, or the serial or name of a row with that code.
 - CHECK is said only of a payment whose row is no longer as it was paid. If the file has some name's
   ticket twice on one day, it may also be said of a code that's been paid as often as it's listed.
 - NOT LISTED is said just when a code is valid, and neither file has that short code, or that long
@@ -189,15 +225,12 @@ Answers:
 - That a long code is laid out as described above is tested against a model.
 - Repairs are tested against a model that tries every slip, on the C decoder if the code is short.
   So are codes with zeros or another character left out, among rivals that they could also be.
+- That a `#` gets the answer for a `?` is tested in every place of drawn codes.
+- That no quote can hide a row is tested on drawn files.
+- That a day of equal weighings is answered in seconds on a year's files is tested by test/equal.sh.
 - Random edits to the list between runs are tested against a model that knows which weighing each
   row really is.
 - That a dry run gives the answers of a real one is tested on drawn entries.
 - Also only tested: splitting what was typed into codes and tickets, reading the cells of both
   files, writing the payments, the rest of the answers' wording, runs at the same time, and crashes,
   power cuts and a full disk.
-
-Two mistakes can happen to make another valid code, which is then taken as written, as the old
-decoder would take it. They can also make a likely copy of another code, which is then repaired to
-that one. Even one mistake can do that, in a voucher that's neither listed nor paid, such as an
-unpaid one from another day. In each case somebody else's weighing may be paid, as it may when four
-lost zeros leave a valid short code. So check the name on each PAY line.
