@@ -85,8 +85,8 @@ The owner has decided these:
   includes a code that could also be a different listed or paid one, with either its leading zeros
   or any one character left out. If it has nine characters, the clerk is told that it may be a long
   code with characters missing, and never that it should have 9 or 13.
-- Four lost zeros that leave a valid short code are taken as written. That gets NOT LISTED, or if the
-  short code is listed or paid, its answer, which may be PAY for another weighing.
+- Four lost zeros that leave a valid short code are taken as written. That gets NOT LISTED, or if
+  the short code is listed or paid, its answer, which may be PAY for another weighing.
 - A short code counts every row and payment, with or without serials. But a row whose serial has
   been paid is refused as its long code is, and a row with a serial gets CHECK in place of ALREADY
   PAID for a payment with another serial.

@@ -89,7 +89,7 @@ has five groups, type the zeros yourself: the weight has three characters, the s
 check two.
 
 A listed or paid long code that's copied without its serial has nine characters too, and is never
-repaired. Unless they're a valid code, they get this answer, as do four lost zeros that are in doubt:
+repaired. Unless they're a valid code, they get this answer, as do four lost zeros in doubt:
 
     2G5-1-172-54: ASK for the whole code again: it may be a long code with characters missing
 

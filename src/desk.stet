@@ -862,10 +862,10 @@ fn redeem(voucher: Voucher, ticket: Ticket?, list: [Weighing], payments: [Paymen
 }
 
 // `refusal` is none if the row is unclaimed.
-data Standing { row: Weighing, refusal: Outcome? }
+data Standing { row: Weighing, refusal: Outcome?, has_reused_ticket: Bool }
 
 // The collector may hold any of these weighings, so if none is unclaimed, one that's in doubt
-// decides the answer.
+// decides the answer. A reused ticket is the slightest doubt, so any other is shown before it.
 fn ask_or_refuse(equals: [Standing]) -> Outcome {
   claim if equals.any(equal => equal.refusal is none) {
     result is :ask_whose(offered) and offered.size > 0 and every row: Weighing {
@@ -879,6 +879,12 @@ fn ask_or_refuse(equals: [Standing]) -> Outcome {
 
   unclaimed = equals.filter(equal => equal.refusal is none).map(equal => equal.row)
   if not unclaimed.is_empty() { return :ask_whose(unclaimed) }
+
+  for equal in equals {
+    if equal.refusal is some(:may_be_paid(paid)) and not equal.has_reused_ticket {
+      return :may_be_paid(paid)
+    }
+  }
 
   refusals = equals.filter_map(equal => equal.refusal)
   refusals.first_where(answer => answer is :may_be_paid(_)) else refusals[0]
@@ -909,7 +915,11 @@ fn standings(
 
     answer = refusal(row, rows, related)
     proof one_day_is_enough(answer, row, list, payments, rows, related)
-    found.push(Standing { row, refusal: answer })
+    has_reused_ticket = answer is some(:may_be_paid(paid))
+      and paid.has_only_ticket_of(row)
+      and (paid.serial is none or row.serial is none)
+      and paid.fits_only(row, rows)
+    found.push(Standing { row, refusal: answer, has_reused_ticket })
   }
 
   found
@@ -1022,7 +1032,7 @@ fn hold_up(weighing: Weighing, list: [Weighing], payments: [Payment]) -> Outcome
 
   if suspects.first_where(paid => paid.fits_only(weighing, list)) is some(paid) {
     // A ticket alone isn't enough, since the paid row may have been removed and its ticket reused.
-    if paid.collector.is_empty() and paid.voucher != weighing.voucher { return :may_be_paid(paid) }
+    if paid.has_only_ticket_of(weighing) { return :may_be_paid(paid) }
     return :already_paid(paid)
   }
 

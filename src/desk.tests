@@ -153,6 +153,16 @@ test "a code isn't called paid while one of its weighings is in doubt" {
     == [:may_be_paid(paid(2, heavier))]
 }
 
+test "a reused ticket is shown only if none of the equal weighings is in other doubt" {
+  list = [row(1, sack), row(2, sack)]
+  (nameless, other) = (
+    Payment { ..paid(1, heavier), collector: "" },
+    Payment { ..paid(2, lighter), collector: "Tunde" },
+  )
+  expect hand_in(["2G4-1-172-11"], list, [nameless, other]) == [:may_be_paid(other)]
+  expect hand_in(["2G4-1-172-11"], list, [nameless, paid(2, sack)]) == [:may_be_paid(nameless)]
+}
+
 fn numbered(ticket: Ticket, collector: Str, serial: Int?) -> Weighing {
   Weighing { ..row(ticket, sack), collector, serial: serial.map(number => vouchers.Serial(number)) }
 }

@@ -59,6 +59,10 @@ pub fn Payment.is_just_like(self, row: Weighing) -> Bool {
   row.ticket == @ticket and Payment { ..Payment.of(row), serial: @serial } == self
 }
 
+pub fn Payment.has_only_ticket_of(self, row: Weighing) -> Bool {
+  @ticket == row.ticket and @collector.is_empty() and @voucher != row.voucher
+}
+
 // Of the rows that are listed now, it can only have been for this one.
 pub fn Payment.fits_only(self, weighing: Weighing, list: [Weighing]) -> Bool {
   claim if result and list.has(weighing) and (@voucher == weighing.voucher or @collector.size > 0) {
