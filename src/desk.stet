@@ -564,7 +564,6 @@ proof fn lost_serial_is_noticed(written: Code, list: [Weighing], payments: [Paym
     }
   } by {
     slips.lost_serial_is_only_possible(written, own)
-    prove may_be(written, own, list, payments) and readings.may_be_cut_from(written, own)
   }
 }
 
@@ -930,9 +929,6 @@ fn related_payments(voucher: Voucher, rows: [Weighing], payments: [Payment]) -> 
   claim result == payments.filter(paid => bears_on(paid, voucher, rows))
 
   serials = Set.of(rows.filter(row => row.voucher == voucher).filter_map(row => row.serial))
-  prove every serial: Serial {
-    serials.has(serial) == any row in rows { row.voucher == voucher and row.serial == serial }
-  }
 
   payments.filter(
     paid => paid.voucher.day == voucher.day or (paid.serial is some(serial) and serials.has(serial))

@@ -110,10 +110,4 @@ pub proof fn lost_serial_is_only_possible(written: Code, label: Label) {
   claim size_of(written) == codes.short_size and not is_long(written)
 
   codes_are_well_formed(label)
-  serial_is_not_zeros(written, encode(label))
-}
-
-proof fn serial_is_not_zeros(written: Code, code: Code) {
-  require codes.lacks_serial(written, code), is_well_formed(code)
-  claim not lacks_leading_zeros(written, code)
 }

@@ -57,12 +57,6 @@ proof fn other_payments_change_nothing(
       paid.voucher.day == voucher.day
     }
   }
-
-  prove every other: Voucher {
-    if other.day == voucher.day {
-      is_used_up(other, rows, related) == is_used_up(other, list, payments)
-    }
-  }
 }
 
 proof fn one_day_is_enough(
@@ -78,6 +72,5 @@ proof fn one_day_is_enough(
   require rows.has(weighing), is_refusal(answer, weighing, rows, related)
   claim is_refusal(answer, weighing, list, payments)
 
-  other_days_rows_change_nothing(weighing.voucher, list, rows)
   other_payments_change_nothing(weighing.voucher, list, payments, rows, related)
 }
