@@ -1,10 +1,5 @@
 # Notes
 
-## Open questions
-- **Should a paid collector be shown their own payment, if their row takes the ticket of an earlier
-  nameless one?** For now they get CHECK with the nameless payment, since the owner asked for CHECK
-  wherever such a payment gave ALREADY PAID. Nothing is paid either way.
-
 ## Rules that must always hold
 The owner's decisions on two slips, on serial numbers and on missing names, below, give the accepted
 exceptions to 3 and 7. The limits in README.md give those for damaged files and other edits.
@@ -54,6 +49,9 @@ The owner has decided these:
   the files can show it.
 - A payment with no name gives ALREADY PAID only to a weighing with its serial, or its day, plastic
   and weight. One that has just its ticket gets CHECK, showing that payment, by either code.
+- Where a paid row takes the ticket of a nameless payment for another code, whichever payment is
+  first in the file decides. That's CHECK if it's the nameless one, and ALREADY PAID if it's the
+  row's own.
 - Without a serial, a paid weighing is recognized by its collector's name with its code or ticket,
   and a doubtful weighing isn't paid. That can't follow a paid row whose date changes, or whose
   name, code and ticket all do, which is paid as a new weighing. Nor can it tell apart two rows that

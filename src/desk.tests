@@ -108,7 +108,7 @@ test "a payment with no name belongs to the row that's just like it" {
     == [:pay(unnamed), :pay(row(2, sack))]
 }
 
-// This is the open question in NOTES.md.
+// The owner has decided this. See NOTES.md.
 test "a paid row that takes a nameless payment's ticket is shown whichever came first" {
   (nameless, own) = (Payment { ..paid(1, heavier), collector: "" }, paid(2, sack))
   expect hand_in(["2G4-1-172-11"], [row(1, sack)], [nameless, own]) == [:may_be_paid(nameless)]
