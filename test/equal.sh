@@ -3,11 +3,7 @@
 # code. Each run takes a second or two, and would take minutes if its work on each of a day's rows
 # or payments grew with the year.
 set -eu
-
-expect_lines() {
-  count=$(grep -c -- "$2" "$3") || true
-  [ "$count" = "$1" ] || { echo "expected $1 lines with '$2' in $3, but found $count"; exit 1; }
-}
+. "$(dirname "$0")/helpers.sh"
 
 pay() {
   timeout 30 "$PROGRAM" pay "$@" || [ $? = 1 ] || { echo "pay $* failed, or took 30 s" >&2; exit 1; }

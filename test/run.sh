@@ -1,11 +1,7 @@
 #!/bin/sh
 # Runs the built program, $PROGRAM, through a busy day at a kiosk with five years of payments.
 set -eu
-
-expect_lines() {
-  count=$(grep -c -- "$2" "$3") || true
-  [ "$count" = "$1" ] || { echo "expected $1 lines with '$2' in $3, but found $count"; exit 1; }
-}
+. "$(dirname "$0")/helpers.sh"
 
 awk 'BEGIN {
   print "date,ticket,plastic,kg,naira"

@@ -1,11 +1,7 @@
 #!/bin/sh
 # Runs the built program, $PROGRAM, on a year's list of 110,000 rows that all have serials.
 set -eu
-
-expect_lines() {
-  count=$(grep -c -- "$2" "$3") || true
-  [ "$count" = "$1" ] || { echo "expected $1 lines with '$2' in $3, but found $count"; exit 1; }
-}
+. "$(dirname "$0")/helpers.sh"
 
 # Each day has ten weighings with each short code. All but the last 100 have been paid.
 awk 'BEGIN {
