@@ -9,12 +9,8 @@ const list = """
   2027-01-08,2,Tunde,HDPE,3.05,200
   """
 
-fn at_kiosk(scene: fn()) {
+pub fn at_kiosk(scene: fn()) {
   scenarios.run(main, autostart: false, files: [("list.csv", list), ("paid.csv", "")], scene)
-}
-
-fn refusal(message: Str) -> CommandResult {
-  CommandResult { exit_code: 2, stderr: "voucher: {message}\n" }
 }
 
 test "codes prints a code for each weighing" with scenarios {
@@ -25,14 +21,6 @@ test "codes prints a code for each weighing" with scenarios {
 
       """
     expect run_command("codes list.csv") == CommandResult { stdout }
-  })
-}
-
-test "a list that's missing or damaged is refused" with scenarios {
-  at_kiosk(() => {
-    expect run_command("codes other.csv") == refusal("other.csv: no such file or folder")
-    write_file("other.csv", "date\n")
-    expect run_command("codes other.csv") == refusal("other.csv: there's no column named ticket")
   })
 }
 
@@ -342,40 +330,6 @@ test "a dry run gives the answers that a real run then does" (runs: [List<Typed>
   })
 }
 
-test "nothing is paid without the file of payments" with scenarios {
-  at_kiosk(() => {
-    expect run_command("pay list.csv piad.csv 2G4-1-172-11")
-      == refusal("piad.csv: no such file. Before the first payment, make an empty one")
-    expect run_command("pay list.csv list.csv 2G4-1-172-11")
-      == refusal("list.csv: there's no column named naira")
-    expect read_file("piad.csv") is none and read_file("list.csv") == list
-  })
-}
-
-test "a damaged file of payments stops the run, and is left as it is" with scenarios {
-  (row, problem) = each(
-    (concat(["2027-01-07,1,PP,0,180,Ada"]), "line 2: the weight has to be from 0.01 to 327.67 kg"),
-    (concat(["2027-01-07,1,PP,2,180,Ad", [0xe9]]), "it isn't UTF-8"),
-  )
-  damaged = concat(["date,ticket,plastic,kg,naira,collector\n", row])
-  at_kiosk(() => {
-    write_file("paid.csv", damaged)
-    expect run_command("pay list.csv paid.csv 2G4-1-172-11") == refusal("paid.csv: {problem}")
-    preview = run_command("pay list.csv paid.csv --dry-run 2G4-1-172-11")
-    expect preview.exit_code == 2 and preview.stdout == ""
-    expect scenarios.read_file_bytes("paid.csv") == damaged
-  })
-}
-
-test "a heading that's there twice is refused before it spoils the file" with scenarios {
-  header = "date,ticket,plastic,kg,naira,collector, collector\n"
-  at_kiosk(() => {
-    write_file("paid.csv", header)
-    expect run_command("pay list.csv paid.csv 2G4-1-172-11").exit_code == 2
-    expect read_file("paid.csv") == header
-  })
-}
-
 test "two clerks at once act as if one went first" with scenarios {
   second = each("zg4-1-172-11", "2G4-2-09H-87", "--dry-run 2G4-1-172-11")
   at_kiosk(
@@ -436,18 +390,6 @@ fn with_serials(rows: [Text]) -> Text {
 }
 
 const amina = "2027-01-08,1,Amina,PET,12.50,150.00,1001"
-
-test "a serial that's listed twice or out of range stops the run" with scenarios {
-  at_kiosk(() => {
-    write_file("list.csv", with_serials([amina, "2027-01-09,2,Tunde,HDPE,3.05,200.00,1001"]))
-    expect run_command("pay list.csv paid.csv 2G4-1-172-00Z9-65")
-      == refusal("list.csv: line 3: serial 1001 is listed twice")
-    write_file("list.csv", with_serials([amina, "2027-01-08,3,Ngozi,PET,10.56,150.00,1048576"]))
-    expect run_command("codes list.csv") == refusal(
-      "list.csv: line 3: the serial has to be blank, or a whole number from 1 to 1048575"
-    )
-  })
-}
 
 test "a payment records its row's serial" with scenarios {
   at_kiosk(() => {
@@ -823,28 +765,6 @@ test "a long code that's copied without its serial isn't repaired" with scenario
       "2g411te06: {may_be_long}",
       "2G4-1-11E-66: PAY ₦1,605.00 to #2 Tunde for 10.70 kg PET on 2027-01-08",
     ])
-  })
-}
-
-test "two ditto marks don't hide a row of either file" with scenarios {
-  payments = """
-    date,ticket,plastic,kg,naira,collector,note
-    2027-01-08,1,PET,12.50,1875.00,Amina,cash
-    2027-01-08,2,HDPE,3.05,610.00,Tunde,"
-    2027-01-08,3,PET,10.56,1584.00,Ngozi,"
-
-    """
-  problem = "line 3: a cell has a line break, perhaps from a ditto mark"
-  three_rows = "{list}\n2027-01-08,3,Ngozi,PET,10.56,150.00\n"
-  at_kiosk(() => {
-    write_file("list.csv", three_rows)
-    write_file("paid.csv", payments)
-    expect run_command("pay list.csv paid.csv {each("", "--dry-run")} 2G4-1-110-11")
-      == refusal("paid.csv: {problem}")
-    expect read_file("paid.csv") == payments
-
-    write_file("list.csv", three_rows.replace("Tunde", "\"").replace("Ngozi", "\""))
-    expect run_command("codes list.csv") == refusal("list.csv: {problem}")
   })
 }
 

@@ -1,0 +1,52 @@
+// The helpers for the tests in this folder, which run the real main, and the real C module, on a
+// simulated machine.
+import server/scenarios { CommandResult, run_command, write_file }
+
+pub const amina = "2027-01-08,1,Amina,PET,12.50,150"  // 2G4-1-172-11
+pub const tunde = "2027-01-08,2,Tunde,HDPE,3.05,200"  // 2G4-2-09H-87
+
+pub fn list_text(rows: [Text]) -> Text {
+  with_headings("date,ticket,collector,plastic,kg,naira_per_kg,serial", rows)
+}
+
+// There are only as many headings as the first row has cells, so the last columns can be left out.
+fn with_headings(headings: Str, rows: [Text]) -> Text {
+  used = headings.split(',').list()[..rows[0].split(',').count()].join(",")
+  "{used}\n{rows.join("\n")}\n"
+}
+
+pub fn write_list(rows: [Text]) { write_file("list.csv", list_text(rows)) }
+
+pub fn write_payments(rows: [Text]) {
+  write_file("paid.csv", with_headings("date,ticket,plastic,kg,naira,collector,serial", rows))
+}
+
+// Checks all that one run of `pay` prints, and its exit code. Each line is an entry, ": " and its
+// answer. A ticket is written in brackets, as in "2G4-5-0FM-52[#5]", since it's typed but isn't
+// printed. The entries are tried both as arguments and as lines of input.
+pub fn expect_answers(lines: [Text], is_dry_run: Bool = false) {
+  (option, prefix) = if is_dry_run { ("--dry-run", "(dry run) ") } else { ("", "") }
+  var arguments = "", input = "", stdout = "", exit_code = 0
+  for line in lines {
+    (entry, some(answer)) = line.cut_text(": ") else panic("each entry needs its answer")
+    typed = entry.replace("[", "").replace("]", "")
+    arguments.add(" '{typed}'")
+    input.add("{typed}\n")
+    stdout.add("{prefix}{entry.cut('[').0}: {answer}\n")
+    if not answer.starts_with("PAY ") { exit_code = 1 }
+  }
+
+  command = "pay {option} list.csv paid.csv"
+  ran = if each(true, false) {
+    run_command(command + arguments)
+  } else {
+    run_command(command, input)
+  }
+
+  expect ran == CommandResult { exit_code, stdout }
+}
+
+// Checks that the command stops because of a bad file, and prints no answers.
+pub fn expect_error(command: Str, message: Str) {
+  expect run_command(command) == CommandResult { exit_code: 2, stderr: "voucher: {message}\n" }
+}
