@@ -24,23 +24,6 @@ test "codes prints a code for each weighing" with scenarios {
   })
 }
 
-test "a payment is remembered by later runs" with scenarios {
-  at_kiosk(() => {
-    expect run_command("pay list.csv paid.csv 2G4-1-172-11") == CommandResult {
-      stdout: "2G4-1-172-11: PAY ₦1,875.00 to #1 Amina for 12.50 kg PET on 2027-01-08\n",
-    }
-
-    expect run_command("pay list.csv paid.csv 'zg4 l i72 11'") == CommandResult {
-      exit_code: 1,
-      stdout: "zg4 l i72 11: ALREADY PAID ₦1,875.00 to #1 Amina for 12.50 kg PET on 2027-01-08 "
-        + "(the code is damaged, so this is only its likely reading)\n",
-    }
-
-    expect read_file("paid.csv")
-      == "date,ticket,plastic,kg,naira,collector\n2027-01-08,1,PET,12.50,1875.00,Amina\n"
-  })
-}
-
 const sample_answers: List<(Text, Text)> = [
   (
     "2G4-2-90H-B7",
@@ -330,54 +313,6 @@ test "a dry run gives the answers that a real run then does" (runs: [List<Typed>
   })
 }
 
-test "two clerks at once act as if one went first" with scenarios {
-  second = each("zg4-1-172-11", "2G4-2-09H-87", "--dry-run 2G4-1-172-11")
-  at_kiosk(
-    () => scenarios.check_concurrent(
-      "pay list.csv paid.csv 2G4-1-172-11",
-      "pay list.csv paid.csv {second}",
-    )
-  )
-}
-
-test "whatever fails, all of a run's payments are recorded or none is" with scenarios {
-  at_kiosk(() => scenarios.check_all_or_nothing("pay list.csv paid.csv 2G4-1-172-11 2G4-2-09H-87"))
-}
-
-test "an older file gains its column and the payment together, or neither" with scenarios {
-  older = "date,ticket,plastic,kg,naira\n2027-01-08,2,HDPE,3.05,610\n"
-  scenarios.run(main, autostart: false, files: [("list.csv", list), ("paid.csv", older)], () => {
-    if each(false, true) { write_file("list.csv", with_serials([amina])) }
-    scenarios.check_all_or_nothing("pay list.csv paid.csv 2G4-1-172-11")
-  })
-}
-
-test "a payment survives a power cut, even if the run refused another code" with scenarios {
-  at_kiosk(() => {
-    expect run_command("pay list.csv paid.csv 2G4-1-172-11 2G4-1").exit_code == 1
-    scenarios.power_loss()
-    expect answer_to("2G4-1-172-11").starts_with("ALREADY PAID ")
-  })
-}
-
-test "the clerk isn't told to pay if the payment can't be saved" with scenarios {
-  at_kiosk(() => {
-    scenarios.main_host().edit_disk((edit disk) => disk.free_bytes = 0)
-    ran = run_command("pay list.csv paid.csv 2G4-1-172-11")
-    expect ran.exit_code == 3 and ran.stdout == "" and ran.stderr.contains("may be on record")
-    expect read_file("paid.csv") == ""
-  })
-}
-
-test "a payment stays on record if its line is lost" with scenarios {
-  at_kiosk(() => {
-    process = scenarios.start_command("pay list.csv paid.csv 2G4-1-172-11")
-    process.close_output()
-    expect process.wait_for_exit(1m) == 3
-    expect run_command("pay list.csv paid.csv 2G4-1-172-11").stdout.contains("ALREADY PAID")
-  })
-}
-
 test "it stops if the old decoder reads a code differently" {
   sim.allow_panics(1)
   Legacy.decode.answer_next(Fields { day: 2564, resin: 1, weight: 1251 })
@@ -390,15 +325,6 @@ fn with_serials(rows: [Text]) -> Text {
 }
 
 const amina = "2027-01-08,1,Amina,PET,12.50,150.00,1001"
-
-test "a payment records its row's serial" with scenarios {
-  at_kiosk(() => {
-    write_file("list.csv", with_serials([amina]))
-    expect answer_to("2G4-1-172-11").starts_with("PAY ")
-    expect read_file("paid.csv")
-      == "date,ticket,plastic,kg,naira,collector,serial\n2027-01-08,1,PET,12.50,1875.00,Amina,1001\n"
-  })
-}
 
 const numbered_rows: List<Text> = [
   amina,
@@ -493,17 +419,6 @@ test "a payment with no serial holds up a long code" with scenarios {
       "2G4-1-110-ZZZZ-46: PAY ₦1,584.00 to #3 Ngozi for 10.56 kg PET on 2027-01-08",
       "2G4-1-110-ZZZZ-46: ALREADY PAID ₦1,584.00 to #3 Ngozi for 10.56 kg PET on 2027-01-08",
     ])
-  })
-}
-
-test "two clerks at once pay a serial once, by either of its codes" with scenarios {
-  second = each("2G4-1-172-11", "2g4ii72ooz965", "2G4-2-09H-87")
-  at_kiosk(() => {
-    write_file("list.csv", with_serials(numbered_rows))
-    scenarios.check_concurrent(
-      "pay list.csv paid.csv 2G4-1-172-00Z9-65",
-      "pay list.csv paid.csv {second}",
-    )
   })
 }
 

@@ -5,6 +5,20 @@ import server/scenarios { CommandResult, run_command, write_file }
 pub const amina = "2027-01-08,1,Amina,PET,12.50,150"  // 2G4-1-172-11
 pub const tunde = "2027-01-08,2,Tunde,HDPE,3.05,200"  // 2G4-2-09H-87
 
+pub const numbered_rows: List<Text> = [
+  "2027-01-08,1,Amina,PET,12.50,150.00,1001",     // 2G4-1-172-00Z9-65
+  "2027-01-08,2,Tunde,HDPE,3.05,200.00,",         // 2G4-2-09H-87
+  "2027-01-08,3,Ngozi,PET,10.56,150.00,1048575",  // 2G4-1-110-ZZZZ-46
+  "2027-01-08,4,Bisi,PP,5.00,120.00,1004",        // 2G4-5-0FM-00ZC-11
+  "2027-01-08,5,Musa,PP,5.00,120.00,1005",        // 2G4-5-0FM-00ZD-08
+]
+
+pub const only_likely = "(the code is damaged, so this is only its likely reading)"
+pub const ask_again = "ASK for the whole code again: it should have 9 or 13 characters"
+
+pub const may_be_long =
+  "ASK for the whole code again: it may be a long code with characters missing"
+
 pub fn list_text(rows: [Text]) -> Text {
   with_headings("date,ticket,collector,plastic,kg,naira_per_kg,serial", rows)
 }
