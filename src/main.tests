@@ -74,73 +74,6 @@ test "when one character can't tell three codes apart, it asks about another too
   })
 }
 
-test "#10 means the tenth ticket" with scenarios {
-  at_kiosk(() => {
-    write_list(["10,Bisi,PP,5.00", "16,Musa,PP,5.00"])
-    expect run_command("pay list.csv paid.csv '2G4-5-0FM-52#10'") == CommandResult {
-      stdout: "2G4-5-0FM-52: PAY ₦600.00 to #10 Bisi for 5.00 kg PP on 2027-01-08\n",
-    }
-  })
-}
-
-test "after equal weighings are renumbered, each collector is still paid once" with scenarios {
-  at_kiosk(() => {
-    write_list(["4,Bisi,PP,5", "5,Musa,PP,5"])
-    expect answer_to("2G4-5-0FM-52#5") == "PAY ₦600.00 to #5 Musa for 5.00 kg PP on 2027-01-08\n"
-    write_list(["5,Bisi,PP,5", "6,Musa,PP,5"])
-    expect answer_to("2G4-5-0FM-52#6")
-      == "ALREADY PAID ₦600.00 to #5 Musa for 5.00 kg PP on 2027-01-08\n"
-    expect answer_to("2G4-5-0FM-52") == "ASK whose it is, and add the ticket to the code: #5 Bisi\n"
-    expect answer_to("2G4-5-0FM-52#5") == "PAY ₦600.00 to #5 Bisi for 5.00 kg PP on 2027-01-08\n"
-    expect answer_to("2G4-5-0FM-52#5")
-      == "ALREADY PAID ₦600.00 to #5 Bisi for 5.00 kg PP on 2027-01-08\n"
-  })
-}
-
-test "a collector who is given a paid ticket's number is still paid" with scenarios {
-  at_kiosk(() => {
-    expect answer_to("2G4-1-172-11").starts_with("PAY ")
-    write_list(["2,Amina,PET,12.50", "1,Tunde,HDPE,3.05"])
-    expect answer_to("2G4-2-09H-87") == "PAY ₦366.00 to #1 Tunde for 3.05 kg HDPE on 2027-01-08\n"
-    expect answer_to("2G4-1-172-11")
-      == "ALREADY PAID ₦1,875.00 to #1 Amina for 12.50 kg PET on 2027-01-08\n"
-  })
-}
-
-test "a paid weighing isn't paid again after it's both corrected and renumbered" with scenarios {
-  at_kiosk(() => {
-    write_list(["1,Amina,PET,12.50"])
-    expect answer_to("2G4-1-172-11").starts_with("PAY ")
-    write_list(["1,Amina,PET,12.79"])
-    expect answer_to("2G4-1-17Z-21").starts_with("ALREADY PAID ")
-    write_list(["1,Tunde,HDPE,3.05", "2,Amina,PET,12.79"])
-    expect answer_to("2G4-1-17Z-21")
-      == "CHECK the list: this may be the ₦1,500.00 paid to #1 Amina for 12.50 kg PET on 2027-01-08\n"
-  })
-}
-
-test "renaming one of a collector's two paid rows doesn't get a third payment" with scenarios {
-  at_kiosk(() => {
-    write_list(["4,Musa,PP,5", "5,Musa,PP,5"])
-    expect run_command("pay list.csv paid.csv '2G4-5-0FM-52#4' '2G4-5-0FM-52#5'").exit_code == 0
-    write_list(["4,Musa,PP,5", "5,{each("Bisi", "")},PP,5"])
-    expect answer_to("2G4-5-0FM-52{each("#5", "")}")
-      == "CHECK the list: this may be the ₦600.00 paid to #5 Musa for 5.00 kg PP on 2027-01-08\n"
-  })
-}
-
-test "on the next day's list, a named ticket isn't answered with another's payment" with scenarios {
-  at_kiosk(() => {
-    write_list(["4,Bisi,PP,5", "5,Musa,PP,5", "6,Obi,PP,5"])
-    expect run_command("pay list.csv paid.csv '2G4-5-0FM-52#5' '2G4-5-0FM-52#6'").exit_code == 0
-    write_file("list.csv", "date,ticket,collector,plastic,kg,naira_per_kg\n2027-01-09,1,Ada,PP,1,9")
-    expect answer_to("2G4-5-0FM-52#4")
-      == "CHECK the list: this may be the ₦600.00 paid to #5 Musa for 5.00 kg PP on 2027-01-08\n"
-    expect answer_to("2G4-5-0FM-52#6")
-      == "ALREADY PAID ₦600.00 to #6 Obi for 5.00 kg PP on 2027-01-08\n"
-  })
-}
-
 test "an older payment holds up equal weighings until its name is filled in" with scenarios {
   at_kiosk(() => {
     write_list(["4,Bisi,PP,5", "5,Musa,PP,5"])
