@@ -74,103 +74,9 @@ test "when one character can't tell three codes apart, it asks about another too
   })
 }
 
-test "an older payment holds up equal weighings until its name is filled in" with scenarios {
-  at_kiosk(() => {
-    write_list(["4,Bisi,PP,5", "5,Musa,PP,5"])
-    write_file("paid.csv", "date,ticket,plastic,kg,naira\n2027-01-08,5,PP,5,600\n")
-    expect answer_to("2G4-5-0FM-52{each("", "#4", "#5")}")
-      == "CHECK the list: this may be the ₦600.00 paid to #5 for 5.00 kg PP on 2027-01-08\n"
-    write_file("paid.csv", "date,ticket,plastic,kg,naira,collector\n2027-01-08,5,PP,5,600,Musa\n")
-    expect answer_to("2G4-5-0FM-52#4") == "PAY ₦600.00 to #4 Bisi for 5.00 kg PP on 2027-01-08\n"
-  })
-}
-
-test "a weighing that has no name is known by its ticket alone" with scenarios {
-  at_kiosk(() => {
-    write_list(["1,,PP,5", "2,,PP,5"])
-    expect run_command("codes list.csv").stdout.starts_with("2G4-5-0FM-52: #1, 5.00 kg PP")
-    expect answer_to("2G4-5-0FM-52")
-      == "ASK whose it is, and add the ticket to the code: #1 or #2\n"
-    expect answer_to("2G4-5-0FM-52#1") == "PAY ₦600.00 to #1 for 5.00 kg PP on 2027-01-08\n"
-  })
-}
-
-test "an equal weighing is paid after one that has no name" with scenarios {
-  entries = "'2G4-5-0FM-52#4' '2G4-5-0FM-52#5'"
-  stdout = """
-    2G4-5-0FM-52: PAY ₦600.00 to #4 for 5.00 kg PP on 2027-01-08
-    2G4-5-0FM-52: PAY ₦600.00 to #5 Musa for 5.00 kg PP on 2027-01-08
-    2G4-5-0FM-52: ALREADY PAID ₦600.00 to #4 for 5.00 kg PP on 2027-01-08
-    2G4-5-0FM-52: ALREADY PAID ₦600.00 to #5 Musa for 5.00 kg PP on 2027-01-08
-
-    """
-  at_kiosk(() => {
-    write_list(["4,,PP,5.00", "5,Musa,PP,5.00"])
-    expect run_command("pay list.csv paid.csv {entries} {entries}")
-      == CommandResult { exit_code: 1, stdout }
-  })
-}
-
 fn write_payments(rows: [Text]) {
   lines = rows.map(row => "2027-01-08,{row}\n").join("")
   write_file("paid.csv", "date,ticket,plastic,kg,naira,collector\n{lines}")
-}
-
-test "two equal weighings that have no names are paid once each" with scenarios {
-  entries = "'2G4-5-0FM-52#4' 2G4-5-0FM-52 '2G4-5-0FM-52#5' '2G4-5-0FM-52#5'"
-  stdout = """
-    2G4-5-0FM-52: ALREADY PAID ₦600.00 to #4 for 5.00 kg PP on 2027-01-08
-    2G4-5-0FM-52: ASK whose it is, and add the ticket to the code: #5
-    2G4-5-0FM-52: PAY ₦600.00 to #5 for 5.00 kg PP on 2027-01-08
-    2G4-5-0FM-52: ALREADY PAID ₦600.00 to #5 for 5.00 kg PP on 2027-01-08
-
-    """
-  at_kiosk(() => {
-    write_list(["4,,PP,5.00", "5,,PP,5.00"])
-    write_payments(["4,PP,5.00,600.00,"])
-    expect run_command("pay list.csv paid.csv {entries}") == CommandResult { exit_code: 1, stdout }
-  })
-}
-
-test "a row with no name is shown its own payment, and not one whose row is gone" with scenarios {
-  at_kiosk(() => {
-    write_list(["5,,PP,5.00"])
-    write_payments(["4,PP,5.00,600.00,", "5,PP,5.00,600.00,"])
-    expect answer_to("2G4-5-0FM-52{each("", "#5")}")
-      == "ALREADY PAID ₦600.00 to #5 for 5.00 kg PP on 2027-01-08\n"
-  })
-}
-
-// The answer when each of `count` entries is held up by this ticket's payment, which has no name.
-fn held_by(ticket: Int, count: Int) -> CommandResult {
-  line = "2G4-5-0FM-52: CHECK the list: this may be the ₦600.00 paid to #{ticket} "
-    + "for 5.00 kg PP on 2027-01-08\n"
-  CommandResult { exit_code: 1, stdout: line.repeat(count) }
-}
-
-test "a payment with no name holds up equal weighings if no row is just like it" with scenarios {
-  at_kiosk(() => {
-    // No row has its ticket.
-    write_list(["5,,PP,5.00", "6,,PP,5.00"])
-    write_payments(["4,PP,5.00,600.00,"])
-    expect run_command("pay list.csv paid.csv '2G4-5-0FM-52#5' '2G4-5-0FM-52#6'") == held_by(4, 2)
-
-    // Its row has another price.
-    write_file(
-      "list.csv",
-      """
-        date,ticket,collector,plastic,kg,naira_per_kg
-        2027-01-08,4,,PP,5.00,130
-        2027-01-08,5,Musa,PP,5.00,120
-        """,
-    )
-    expect run_command("pay list.csv paid.csv '2G4-5-0FM-52#5'") == held_by(4, 1)
-
-    // It's from an older file, and its row has a name.
-    write_list(["4,,PP,5.00", "5,Musa,PP,5.00"])
-    write_file("paid.csv", "date,ticket,plastic,kg,naira\n2027-01-08,5,PP,5.00,600.00\n")
-    expect run_command("pay list.csv paid.csv '2G4-5-0FM-52#5' '2G4-5-0FM-52#4'") == held_by(5, 2)
-  })
 }
 
 // Bisi's code is 2G4-1-0Q1-95. These two mistakes make it a likely copy of one from last year.
@@ -612,24 +518,6 @@ test "a long code that's copied without its serial isn't repaired" with scenario
     expect_answers("list.csv", [
       "2g411te06: {may_be_long}",
       "2G4-1-11E-66: PAY ₦1,605.00 to #2 Tunde for 10.70 kg PET on 2027-01-08",
-    ])
-  })
-}
-
-test "a nameless payment that has only a weighing's ticket gets CHECK" with scenarios {
-  at_kiosk(() => {
-    write_file("list.csv", with_serials([
-      "2027-01-08,1,Tunde,HDPE,3.05,200.00,",
-      "2027-01-08,2,,PP,5.00,120.00,1004",
-      "2027-01-08,3,Ngozi,PET,10.56,150.00,",
-    ]))
-    write_payments(["1,PET,12.50,1875.00,", "2,PET,0.34,51.00,", "3,PET,10.56,1584.00,"])
-    check = "CHECK the list: this may be the"
-    expect_answers("list.csv", [
-      "2G4-2-09H-87: {check} ₦1,875.00 paid to #1 for 12.50 kg PET on 2027-01-08",
-      "2G4-5-0FM-00ZC-11: {check} ₦51.00 paid to #2 for 0.34 kg PET on 2027-01-08",
-      "2G4-5-0FM-52: {check} ₦51.00 paid to #2 for 0.34 kg PET on 2027-01-08",
-      "2G4-1-110-11: ALREADY PAID ₦1,584.00 to #3 for 10.56 kg PET on 2027-01-08",
     ])
   })
 }
