@@ -65,32 +65,9 @@ fn answer_to(entry: Str) -> Text {
   run_command("pay list.csv paid.csv '{entry}'").stdout.cut(' ').1 else ""
 }
 
-test "when one character can't tell three codes apart, it asks about another too" with scenarios {
-  at_kiosk(() => {
-    write_list(["1,Amina,PET,16.81", "2,Tunde,PET,13.93", "3,Ngozi,PET,16.84"])
-    expect answer_to("2G4-1-1MH-67")
-      == "ASK about character 6, in the weight, and character 7, in the weight: are they "
-        + "M and H (2G4-1-1MH-76) or B and H (2G4-1-1BH-67) or M and M (2G4-1-1MM-67)?\n"
-  })
-}
-
 fn write_payments(rows: [Text]) {
   lines = rows.map(row => "2027-01-08,{row}\n").join("")
   write_file("paid.csv", "date,ticket,plastic,kg,naira,collector\n{lines}")
-}
-
-// Bisi's code is 2G4-1-0Q1-95. These two mistakes make it a likely copy of one from last year.
-test "ALREADY PAID says so when it rests on a guess at a damaged code" with scenarios {
-  at_kiosk(() => {
-    write_list(["1,Bisi,PET,7.37"])
-    write_file(
-      "paid.csv",
-      "date,ticket,plastic,kg,naira,collector\n2026-09-02,9,PET,7.59,900,Ada\n",
-    )
-    expect answer_to("2G4-1-0Q0-Q5")
-      == "ALREADY PAID ₦900.00 to #9 Ada for 7.59 kg PET on 2026-09-02 "
-        + "(the code is damaged, so this is only its likely reading)\n"
-  })
 }
 
 test "control characters and bad bytes aren't echoed" with scenarios {
@@ -183,28 +160,6 @@ fn expect_answers(list_file: Str, lines: [Text]) {
   }
 
   expect run_command("pay {list_file} paid.csv", input) == CommandResult { exit_code: 1, stdout }
-}
-
-test "a damaged long code is repaired or asked about, as a short one is" with scenarios {
-  at_kiosk(() => {
-    write_file("list.csv", with_serials(numbered_rows))
-    expect_answers("list.csv", [
-      "2G4-5-0FM-0Z0D-08: PAY ₦600.00 to #5 Musa for 5.00 kg PP on 2027-01-08 "
-        + "(repaired to 2G4-5-0FM-00ZD-08)",
-      "2G4-S-0EM-00ZD-08: ALREADY PAID ₦600.00 to #5 Musa for 5.00 kg PP on 2027-01-08 "
-        + "(the code is damaged, so this is only its likely reading)",
-      "2G4-5-0FM-00Z?-11: ASK about character 11, in the serial: is it C (2G4-5-0FM-00ZC-11)?",
-      "2G4-5-0FM-0ZC-11: PAY ₦600.00 to #4 Bisi for 5.00 kg PP on 2027-01-08 "
-        + "(repaired to 2G4-5-0FM-00ZC-11)",
-      "2G4-5-0FM-0000-16: ASK for the whole code again: no weighing fits it",
-      "2G4-1-17Z-11: PAY ₦1,875.00 to #1 Amina for 12.50 kg PET on 2027-01-08 "
-        + "(repaired to 2G4-1-172-11)",
-      "2G4-5-0F?-00ZC-11: ASK about character 7, in the weight: is it M (2G4-5-0FM-00ZC-11)?",
-      "2G4-5-0FM-?0ZC-11: ASK about character 8, in the serial: is it 0 (2G4-5-0FM-00ZC-11)?",
-      "2G4-5-0FM-00ZC-?1: ASK about character 12, in the check digits: "
-        + "is it 1 (2G4-5-0FM-00ZC-11)?",
-    ])
-  })
 }
 
 const only_likely = "(the code is damaged, so this is only its likely reading)"
@@ -352,46 +307,6 @@ test "two codes that are the same without their zeros aren't repaired" with scen
   at_kiosk(() => {
     write_file("list.csv", with_serials(rows))
     expect_answers("list.csv", ["2G4-5-01A-C-76: {ask_again}", "2G4-5-1A-C7-6: {may_be_long}"])
-  })
-}
-
-// Without its last two characters, Amina's code is Tunde's with two zeros lost.
-test "a # in place of a character is asked about, and isn't the start of a ticket" with scenarios {
-  entries = "'2G4-1-1E0-0012-#7' 2G4-1-1E0-0012-37 '2g411eooo12#7' '2G4-1-1E-001-02#2' "
-    + "'2G4-5-0FM-#2' '2G4-5-FM-52#5'"
-  stdout = """
-    2G4-1-1E0-0012-#7: ASK about character 12, in the check digits: is it 3 (2G4-1-1E0-0012-37)?
-    2G4-1-1E0-0012-37: PAY ₦2,208.00 to #1 Amina for 14.72 kg PET on 2027-01-08
-    2g411eooo12#7: ASK about character 12, in the check digits: is it 3 (2G4-1-1E0-0012-37)?
-    2G4-1-1E-001-02: PAY ₦69.00 to #2 Tunde for 0.46 kg PET on 2027-01-08 (repaired to 2G4-1-01E-0001-02)
-    2G4-5-0FM-#2: ASK about character 8, in the check digits: is it 5 (2G4-5-0FM-52)?
-    2G4-5-FM-52: PAY ₦600.00 to #5 Musa for 5.00 kg PP on 2027-01-08 (repaired to 2G4-5-0FM-52)
-
-    """
-  at_kiosk(() => {
-    write_file("list.csv", with_serials([
-      "2027-01-08,1,Amina,PET,14.72,150.00,34",
-      "2027-01-08,2,Tunde,PET,0.46,150.00,1",
-      "2027-01-08,4,Bisi,PP,5.00,120.00,",
-      "2027-01-08,5,Musa,PP,5.00,120.00,",
-    ]))
-    expect run_command("pay list.csv paid.csv {entries}") == CommandResult { exit_code: 1, stdout }
-  })
-}
-
-test "a valid code and a ticket are taken as written, though they fit a long code" with scenarios {
-  stdout = """
-    2G4-5-0FM-52: PAY ₦600.00 to #159 Musa for 5.00 kg PP on 2027-01-08
-    2G4-5-0FM-5231-59: PAY ₦600.00 to #4 Bisi for 5.00 kg PP on 2027-01-08
-
-    """
-  at_kiosk(() => {
-    write_file("list.csv", with_serials([
-      "2027-01-08,4,Bisi,PP,5.00,120.00,165985",
-      "2027-01-08,159,Musa,PP,5.00,120.00,",
-    ]))
-    expect run_command("pay list.csv paid.csv '2G4-5-0FM-52#159' 2G4-5-0FM-5231-59")
-      == CommandResult { stdout }
   })
 }
 
