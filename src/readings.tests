@@ -113,7 +113,7 @@ test "for a long code, it matches trying every slip" (
   }
 }
 
-test "a code with a character missing or added is neither repaired nor asked about" {
+test "a code of the wrong length is asked for again, if it hasn't just lost leading zeros" {
   text = each("", "2G4-1-172-1", "2G4-1-17-11", "2U4-1-17-11", "2G4-1-172-110")
   expect reading(text, [sack]) == :wrong_length
 }

@@ -37,8 +37,9 @@ pub fn write_payments(rows: [Text]) {
 
 // Checks all that one run of `pay` prints, and its exit code. Each line is an entry, ": " and its
 // answer. A ticket is written in brackets, as in "2G4-5-0FM-52[#5]", since it's typed but isn't
-// printed. The entries are tried both as arguments and as lines of input.
-pub fn expect_answers(lines: [Text], is_dry_run: Bool = false) {
+// printed. The entries are tried both as arguments and as lines of input, unless the test gives
+// the exact input.
+pub fn expect_answers(lines: [Text], is_dry_run: Bool = false, exact_input: [u8]? = none) {
   (option, prefix) = if is_dry_run { ("--dry-run", "(dry run) ") } else { ("", "") }
   var arguments = "", input = "", stdout = "", exit_code = 0
   for line in lines {
@@ -51,10 +52,10 @@ pub fn expect_answers(lines: [Text], is_dry_run: Bool = false) {
   }
 
   command = "pay {option} list.csv paid.csv"
-  ran = if each(true, false) {
+  ran = if exact_input is none and each(true, false) {
     run_command(command + arguments)
   } else {
-    run_command(command, input)
+    run_command(command, exact_input else input.bytes)
   }
 
   expect ran == CommandResult { exit_code, stdout }
