@@ -23,17 +23,17 @@ Command is cli.Cli
 Pay is cli.Cli
 
 // After an `unfinished` run, payments may be on record that the clerk was never told to make.
-type Failure = bad_file(Text) | lost_output(Text) | unfinished(Text)
+type Failure = bad_input(Text) | lost_output(Text) | unfinished(Text)
 
-fn bad_file(file: cli.File, message: Str) -> Failure { :bad_file("{file.text()}: {message}") }
+fn fault_in(file: cli.File, message: Str) -> Failure { :bad_input("{file.text()}: {message}") }
 
 fn read_text(file: cli.File) -> Text {
-  io.read_text(file.path()) catch e { fail Failure.bad_file(e.unquoted()) }
+  io.read_text(file.path()) catch e { fail Failure.bad_input(e.unquoted()) }
 }
 
 fn read_list(file: cli.File) -> List<Weighing> {
   text = read_text(file)
-  weighings.parse(text) catch e { fail bad_file(file, e.message) }
+  weighings.parse(text) catch e { fail fault_in(file, e.message) }
 }
 
 fn print_codes(list: [Weighing]) -> u8 {
@@ -55,7 +55,7 @@ fn code_of(weighing: Weighing) -> Text {
 fn read_lines(arguments: [Text]) -> List<Text> {
   if not arguments.is_empty() { return arguments }
 
-  input = io.read_stdin() catch e { fail Failure.bad_file(e.unquoted()) }
+  input = io.read_stdin() catch e { fail Failure.bad_input(e.unquoted()) }
   text = input.utf8_lossy()
   text.trim_prefix("\u{feff}").lines().filter(line => not line.is_blank()).map(line => copy line)
 }
@@ -71,6 +71,12 @@ fn check_against_old_decoder(lines: [Text]) {
   }
 }
 
+// `text` is what the file of payments holds. Nothing is saved.
+fn answer_lines(lines: [Text], list: [Weighing], file: cli.File, text: Str) -> List<Answer> {
+  var payments = ledger.parse(text) catch e { fail fault_in(file, e.message) }
+  desk.settle(lines, list, edit payments)
+}
+
 // Other runs wait from the read to the save, so two of them can't both pay a voucher.
 fn record(lines: [Text], list: [Weighing], file: cli.File) -> List<Answer> {
   claim if succeeds { io.update returned _ }
@@ -79,25 +85,17 @@ fn record(lines: [Text], list: [Weighing], file: cli.File) -> List<Answer> {
   io.update(file.path(), contents => {
     // If this made a new file, a mistyped name would let every voucher be paid again.
     bytes =
-      contents else fail bad_file(file, "no such file. Before the first payment, make an empty one")
-    text = bytes.utf8() else fail bad_file(file, "it isn't UTF-8")
-    var payments = ledger.parse(text) catch e { fail bad_file(file, e.message) }
-    earlier = payments.size
-    answers = desk.settle(lines, list, edit payments)
-    ledger.append(text, payments[earlier..]).into_bytes()
+      contents else fail fault_in(file, "no such file. Before the first payment, make an empty one")
+    text = bytes.utf8() else fail fault_in(file, "it isn't UTF-8")
+    answers = answer_lines(lines, list, file, text)
+    ledger.append(text, answers.filter_map(answer => answer.outcome.payment())).into_bytes()
   }) catch io.Error(e) {
     // A save can fail after the new file has taken the old one's place.
     if answers.any(is_payment) { fail Failure.unfinished(e.unquoted()) }
-    fail Failure.bad_file(e.unquoted())
+    fail Failure.bad_input(e.unquoted())
   }
 
   answers
-}
-
-fn preview(lines: [Text], list: [Weighing], file: cli.File) -> List<Answer> {
-  text = read_text(file)
-  var payments = ledger.parse(text) catch e { fail bad_file(file, e.message) }
-  desk.settle(lines, list, edit payments)
 }
 
 fn pay(lines: [Text], list: [Weighing], file: cli.File, is_dry_run: Bool) -> u8 {
@@ -107,7 +105,11 @@ fn pay(lines: [Text], list: [Weighing], file: cli.File, is_dry_run: Bool) -> u8 
   claim if is_dry_run { io.update never called }
 
   check_against_old_decoder(lines)
-  answers = if is_dry_run { preview(lines, list, file) } else { record(lines, list, file) }
+  answers = if is_dry_run {
+    answer_lines(lines, list, file, read_text(file))
+  } else {
+    record(lines, list, file)
+  }
 
   prefix = if is_dry_run { "(dry run) " } else { "" }
   var output = ""
@@ -140,7 +142,7 @@ fn main() -> u8 {
   command = cli.read<Command>("voucher") catch e { return cli.report(e) }
   run(command) catch failure {
     match failure {
-      :bad_file(message) => report_error(2, message)
+      :bad_input(message) => report_error(2, message)
       :lost_output(message) => report_error(3, message)
       :unfinished(message) => report_error(
         3,
