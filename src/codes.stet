@@ -3,19 +3,16 @@
 
 part check_digits
 
+import ./layout {
+  Place, day_start, long_check_start, long_size, plastic_start, serial_start, short_check_start,
+  short_size, weight_end, weight_start,
+}
 import ./vouchers { Day, Label, Plastic, Serial, Voucher, Weight }
-
-pub const short_size = 9
-pub const long_size = 13
 
 // The characters of a code, which may be damaged or have some missing. All spellings of a code give
 // the same Code. It's padded with spaces, so that a year's codes can be compared without
 // allocating.
 pub type Code = [u8; long_size]
-
-pub type Place = Int where 0 <= it < long_size
-
-pub const places: [Place; long_size] = [0, 1, 2, 3, 4, 5, 6, 7, 8, 9, 10, 11, 12]
 
 type Digit = Int where 0 <= it < 32
 
@@ -80,8 +77,14 @@ fn standard_form(character: Char) -> u8 {
 }
 
 pub fn show(code: Code) -> Text {
-  rest = if is_long(code) { concat([code[7..11], "-", code[11..]]) } else { copy code[7..9] }
-  concat([code[..3], "-", code[3..4], "-", code[4..7], "-", rest]).utf8_lossy()
+  (day, plastic) = (code[day_start..plastic_start], code[plastic_start..weight_start])
+  rest = if is_long(code) {
+    concat([code[serial_start..long_check_start], "-", code[long_check_start..]])
+  } else {
+    copy code[short_check_start..short_size]
+  }
+
+  concat([day, "-", plastic, "-", code[weight_start..weight_end], "-", rest]).utf8_lossy()
 }
 
 pub fn encode(label: Label) -> Code {
@@ -89,28 +92,16 @@ pub fn encode(label: Label) -> Code {
   claim size_of(result) == if label.serial is none { short_size } else { long_size }
 
   (voucher, check) = (label.voucher, check_number(label))
-  var code: Code = [
-    symbol(voucher.day / 1024),
-    symbol(voucher.day / 32 % 32),
-    symbol(voucher.day % 32),
-    symbol(voucher.plastic.resin),
-    symbol(voucher.weight / 1024),
-    symbol(voucher.weight / 32 % 32),
-    symbol(voucher.weight % 32),
-    symbol(check / 10),
-    symbol(check % 10),
-    ' ',
-    ' ',
-    ' ',
-    ' ',
-  ]
-
+  var code: Code = [' '; long_size]
+  put_number(edit code, day_start, voucher.day)
+  code[plastic_start] = symbol(voucher.plastic.resin)
+  put_number(edit code, weight_start, voucher.weight)
   if label.serial is some(serial) {
-    (code[11], code[12]) = (code[7], code[8])
-    code[7] = symbol(serial / 32768)
-    code[8] = symbol(serial / 1024 % 32)
-    code[9] = symbol(serial / 32 % 32)
-    code[10] = symbol(serial % 32)
+    code[serial_start] = symbol(serial / 32768)
+    put_number(edit code, serial_start + 1, serial % 32768)
+    put_check(edit code, long_check_start, check)
+  } else {
+    put_check(edit code, short_check_start, check)
   }
 
   code
@@ -121,14 +112,14 @@ pub fn decode(code: Code) -> Label? {
   claim if result is some(label) { encode(label) == code }
 
   voucher = Voucher {
-    day: try number(code[0], code[1], code[2]),
-    plastic: try Plastic.of_resin(try digit(code[3])),
-    weight: try Weight.of(try number(code[4], code[5], code[6])),
+    day: try number_at(code, day_start),
+    plastic: try Plastic.of_resin(try digit(code[plastic_start])),
+    weight: try Weight.of(try number_at(code, weight_start)),
   }
 
   var label = Label { voucher }
   if is_long(code) {
-    serial = (try digit(code[7])) * 32768 + (try number(code[8], code[9], code[10]))
+    serial = (try digit(code[serial_start])) * 32768 + (try number_at(code, serial_start + 1))
     label.serial = try Serial.of(serial)
   }
 
@@ -184,7 +175,9 @@ fn corrections_at(written: Code, place: Place) -> List<Label> {
 }
 
 // A quick way to rule out most days, since it's the day's last character that changes daily.
-pub fn may_have_day(written: Code, day: Day) -> Bool { written[2] == symbol(day % 32) }
+pub fn may_have_day(written: Code, day: Day) -> Bool {
+  written[plastic_start - 1] == symbol(day % 32)
+}
 
 pub proof fn every_code_decodes(label: Label) { claim decode(encode(label)) == label }
 
@@ -248,7 +241,7 @@ pub fn can_appear(written: Code, place: Place) -> Bool {
 
   if place >= size_of(written) { return true }
   value = digit(written[place]) else return false
-  if place == 3 { return Plastic.of_resin(value) is not none }
+  if place == plastic_start { return Plastic.of_resin(value) is not none }
   place < size_of(written) - 2 or value < 10
 }
 
@@ -259,8 +252,20 @@ fn check_number(label: Label) -> Int {
   98 - packed * 100 % 97
 }
 
-fn number(high: u8, middle: u8, low: u8) -> Int? {
-  (try digit(high)) * 1024 + (try digit(middle)) * 32 + (try digit(low))
+// The day, the weight and the end of the serial are each three characters in base 32.
+inline fn number_at(code: Code, start: Place) -> Int? {
+  (try digit(code[start])) * 1024 + (try digit(code[start + 1])) * 32 + (try digit(code[start + 2]))
+}
+
+inline fn put_number(edit code: Code, start: Place, number: Int) {
+  code[start] = symbol(number / 1024)
+  code[start + 1] = symbol(number / 32 % 32)
+  code[start + 2] = symbol(number % 32)
+}
+
+inline fn put_check(edit code: Code, start: Place, check: Int) {
+  code[start] = symbol(check / 10)
+  code[start + 1] = symbol(check % 10)
 }
 
 fn symbol(value: Digit) -> u8 {

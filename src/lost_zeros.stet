@@ -107,7 +107,7 @@ pub proof fn only_long_codes_change_kind(written: Code, label: Label) {
 pub proof fn lost_serial_is_only_possible(written: Code, label: Label) {
   require codes.lacks_serial(written, encode(label))
   claim is_possible_copy(written, encode(label)) and not is_likely_copy(written, encode(label))
-  claim size_of(written) == codes.short_size and not is_long(written)
+  claim size_of(written) == short_size and not is_long(written)
 
   codes_are_well_formed(label)
 }

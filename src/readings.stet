@@ -1,6 +1,7 @@
 // Works out which label a written code stands for.
 
-import ./codes { Code, Place, decode, encode, is_long, long_size }
+import ./codes { Code, decode, encode, is_long }
+import ./layout { Place, long_size }
 import ./slips { is_likely_copy, is_possible_copy }
 import ./vouchers { Label }
 
@@ -149,7 +150,7 @@ fn place_to_ask(written: Code, choices: [Label]) -> Place? {
     if differ_at(choices, at) { is_in_doubt(written, at, choices) }
   }
 
-  codes.places
+  layout.places
     .filter(place => is_in_doubt(written, place, choices))
     .max_by(place => answer_count(choices, place))
 }

@@ -1,8 +1,9 @@
 // Words each outcome for the clerk.
 
 import printf
-import ./codes { Code, Place, encode, long_size, short_size, show }
+import ./codes { Code, encode, show }
 import ./desk { Answer, Entry, Outcome }
+import ./layout { Place, field_at, long_size, short_size }
 import ./payments { Payment }
 import ./readings { Question }
 import ./vouchers { Label }
@@ -66,7 +67,7 @@ fn with_serial(label: Label) -> Text {
 // same damaged code again.
 fn ask(question: Question, is_long: Bool) -> Text {
   places = question.places
-  characters = places.map(place => "character {place + 1}, in the {part(place, is_long)}")
+  characters = places.map(place => "character {place + 1}, in the {field_at(place, is_long).title}")
   opening = "ASK about {characters.join(", and ")}"
   if question.choices.is_empty() { return "{opening}: no code has that there" }
 
@@ -77,14 +78,6 @@ fn ask(question: Question, is_long: Bool) -> Text {
 fn answer(code: Code, places: [Place]) -> Text {
   characters = places.map(place => "{Char(code[place])}")
   "{characters.join(" and ")} ({show(code)})"
-}
-
-table part(place: Place, is_long: Bool) -> Str {
-  0..=2  | _    => "day"
-  3      | _    => "plastic"
-  4..=6  | _    => "weight"
-  7..=10 | true => "serial"
-  _      | _    => "check digits"
 }
 
 fn holder(weighing: Weighing) -> Text { payee(Payment.of(weighing)) }

@@ -3,14 +3,18 @@
 part lost_zeros
 
 import ./codes {
-  Code, encode, has_one_mistake, is_long, is_swapped_at, is_wrong_at, long_size, padded, size_of,
+  Code, encode, has_one_mistake, is_long, is_swapped_at, is_wrong_at, padded, size_of,
+}
+import ./layout {
+  long_check_start, long_size, serial_start, short_check_start, short_size, weight_end,
+  weight_start,
 }
 import ./vouchers { Label }
 
 const max_slips = 2
 
-// The places of the weight, of the serial or a short code's check digits, and of a long code's.
-const number_starts = [4, 7, 11]
+// Where leading zeros may be lost. A long code's serial starts where a short code's check does.
+const number_starts = [weight_start, serial_start, long_check_start]
 
 // A Code is in capitals, so B, G and Q also stand for b, g and q, which look like 6, 9 and 9.
 const lookalikes = [
@@ -141,9 +145,9 @@ fn has_lost_serial(written: Code, code: Code) -> Bool {
   claim result == codes.lacks_serial(written, code)
 
   is_long(code)
-    and written[9..] == "    ".bytes
-    and written[..7] == code[..7]
-    and written[7..9] == code[11..]
+    and written[short_size..] == "    ".bytes
+    and written[..weight_end] == code[..weight_end]
+    and written[short_check_start..short_size] == code[long_check_start..]
 }
 
 fn wrong_characters(written: Code, code: Code) -> Int {
