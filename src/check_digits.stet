@@ -109,7 +109,7 @@ proof fn swap_shows(a: Digits, b: Digits, at: Int, size: Int) {
 }
 
 proof fn no_mistake_at(a: Label, b: Label, at: Int) {
-  require 0 <= at < long_size, is_long(encode(a)) == is_long(encode(b))
+  require 0 <= at < long_size, exceeds_short_size(encode(a)) == exceeds_short_size(encode(b))
   require is_wrong_at(encode(a), encode(b), at) or is_swapped_at(encode(a), encode(b), at)
   claim encode(a) == encode(b)
 
@@ -129,7 +129,7 @@ proof fn no_mistake_at(a: Label, b: Label, at: Int) {
 proof fn valid_codes_are_apart(a: Label, b: Label) {
   claim not has_one_mistake(encode(a), encode(b))
 
-  if is_long(encode(a)) != is_long(encode(b)) { return }
+  if exceeds_short_size(encode(a)) != exceeds_short_size(encode(b)) { return }
   prove every at in 0..long_size {
     if is_wrong_at(encode(a), encode(b), at) or is_swapped_at(encode(a), encode(b), at) {
       encode(a) == encode(b)

@@ -18,7 +18,8 @@ type Digit = Int where 0 <= it < 32
 
 const alphabet = "0123456789ABCDEFGHJKMNPQRSTVWXYZ"
 
-pub fn is_long(code: Code) -> Bool { code[short_size] != ' ' }
+// It's true of a long code, and also of a damaged copy that has 10 to 12 characters.
+pub fn exceeds_short_size(code: Code) -> Bool { code[short_size] != ' ' }
 
 pub fn size_of(code: Code) -> Size { code.find_or_end(' ') }
 
@@ -78,7 +79,7 @@ fn standard_form(character: Char) -> u8 {
 
 pub fn show(code: Code) -> Text {
   (day, plastic) = (code[day_start..plastic_start], code[plastic_start..weight_start])
-  rest = if is_long(code) {
+  rest = if exceeds_short_size(code) {
     concat([code[serial_start..long_check_start], "-", code[long_check_start..]])
   } else {
     copy code[short_check_start..short_size]
@@ -88,7 +89,7 @@ pub fn show(code: Code) -> Text {
 }
 
 pub fn encode(label: Label) -> Code {
-  claim is_long(result) == (label.serial is not none)
+  claim exceeds_short_size(result) == (label.serial is not none)
   claim size_of(result) == if label.serial is none { short_size } else { long_size }
 
   (voucher, check) = (label.voucher, check_number(label))
@@ -118,7 +119,7 @@ pub fn decode(code: Code) -> Label? {
   }
 
   var label = Label { voucher }
-  if is_long(code) {
+  if exceeds_short_size(code) {
     serial = (try digit(code[serial_start])) * 32768 + (try number_at(code, serial_start + 1))
     label.serial = try Serial.of(serial)
   }
@@ -190,9 +191,11 @@ pub proof fn one_mistake_is_caught(written: Code, label: Label) {
 }
 
 pub spec fn has_one_mistake(written: Code, code: Code) -> Bool {
-  written != code and is_long(written) == is_long(code) and any at in 0..long_size {
-    is_wrong_at(written, code, at) or is_swapped_at(written, code, at)
-  }
+  written != code
+    and exceeds_short_size(written) == exceeds_short_size(code)
+    and any at in 0..long_size {
+      is_wrong_at(written, code, at) or is_swapped_at(written, code, at)
+    }
 }
 
 pub spec fn is_within_one(written: Code, code: Code) -> Bool {
@@ -222,7 +225,7 @@ pub spec fn lacks_one_character(written: Code, code: Code) -> Bool {
 
 // It's a long code's first seven characters and its last two.
 pub spec fn lacks_serial(written: Code, code: Code) -> Bool {
-  is_long(code) and every at in 0..long_size {
+  exceeds_short_size(code) and every at in 0..long_size {
     written[at] == padded(code, if at < 7 { at } else { at + 4 })
   }
 }

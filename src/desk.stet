@@ -2,7 +2,7 @@
 
 part one_day
 
-import ./codes { Code, decode, encode, is_long }
+import ./codes { Code, decode, encode, exceeds_short_size }
 import ./payments {
   Payment, belongs_to, has_name_of, has_serial_of, has_ticket_of, is_as_paid, is_cleared, is_own,
   is_record_of, is_still_listed, is_unchanged,
@@ -83,7 +83,7 @@ fn is_typo_of_known_code(written: Code, list: [Weighing], payments: [Payment]) -
 pub fn Entry.exact_label(self) -> Label? { decode(try codes.read(@spelling)) }
 
 pub fn Entry.has_long_code(self) -> Bool {
-  codes.read(@spelling) is some(written) and is_long(written)
+  codes.read(@spelling) is some(written) and exceeds_short_size(written)
 }
 
 // Which of the weighing's two codes this is, given that it has been read as one of them.
@@ -438,7 +438,7 @@ fn identify(written: Code, list: [Weighing], payments: [Payment]) -> Reading {
   // A long code can lose so many zeros that it's no longer than a short one.
   var known = list.filter_map(row => long_candidate(written, row.voucher, row.serial))
     + payments.filter_map(paid => long_candidate(written, paid.voucher, paid.serial))
-  if not is_long(written) {
+  if not exceeds_short_size(written) {
     known += list.filter_map(row => candidate(written, Label { voucher: row.voucher }))
       + payments.filter_map(paid => candidate(written, Label { voucher: paid.voucher }))
   }
@@ -473,7 +473,10 @@ fn long_candidate(written: Code, voucher: Voucher, serial: Serial?) -> Label? {
   }
 
   // One that's this short still has its day, and most of a year's needn't be worked out.
-  if not is_long(written) and not codes.may_have_day(written, voucher.day) { return none }
+  if not exceeds_short_size(written) and not codes.may_have_day(written, voucher.day) {
+    return none
+  }
+
   candidate(written, Label { voucher, serial: try serial })
 }
 

@@ -28,7 +28,7 @@ spec fn Lost.total(self) -> Int { @weight + @serial + @check }
 // The code has those zeros, and without them it has the first `size` characters of `written`.
 spec fn lacks(written: Code, code: Code, lost: Lost, size: Int) -> Bool {
   lost.weight <= zeros_at(code, 4)
-    and lost.serial <= (if is_long(code) { zeros_at(code, 7) } else { 0 })
+    and lost.serial <= (if exceeds_short_size(code) { zeros_at(code, 7) } else { 0 })
     and lost.check <= zeros_at(code, check_start(code))
     and every at in 0..long_size {
       at >= size or written[at] == padded(code, place_in(code, lost, at))
@@ -44,7 +44,7 @@ spec fn place_in(code: Code, lost: Lost, at: Int) -> Int {
 }
 
 spec fn check_start(code: Code) -> Int {
-  if is_long(code) { 11 } else { 7 }
+  if exceeds_short_size(code) { 11 } else { 7 }
 }
 
 spec fn zeros_at(code: Code, start: Int) -> Int {
@@ -62,7 +62,7 @@ spec fn is_well_formed(code: Code) -> Bool {
   (every at in 0..long_size { (code[at] == ' ') == (at >= check_start(code) + 2) })
     and zeros_at(code, 4) < 3
     and zeros_at(code, check_start(code)) < 2
-    and not (is_long(code) and zeros_at(code, 7) == 3 and code[10] == '0')
+    and not (exceeds_short_size(code) and zeros_at(code, 7) == 3 and code[10] == '0')
 }
 
 proof fn codes_are_well_formed(label: Label) { claim is_well_formed(encode(label)) }
@@ -96,7 +96,7 @@ spec fn Lost.and_at(self, code: Code, at: Int) -> Lost {
 // its day.
 pub proof fn only_long_codes_change_kind(written: Code, label: Label) {
   claim if is_possible_copy(written, encode(label))
-      and is_long(written) != (label.serial is not none) {
+      and exceeds_short_size(written) != (label.serial is not none) {
     label.serial is not none and codes.may_have_day(written, label.voucher.day)
   }
 
@@ -107,7 +107,7 @@ pub proof fn only_long_codes_change_kind(written: Code, label: Label) {
 pub proof fn lost_serial_is_only_possible(written: Code, label: Label) {
   require codes.lacks_serial(written, encode(label))
   claim is_possible_copy(written, encode(label)) and not is_likely_copy(written, encode(label))
-  claim size_of(written) == short_size and not is_long(written)
+  claim size_of(written) == short_size and not exceeds_short_size(written)
 
   codes_are_well_formed(label)
 }

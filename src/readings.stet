@@ -1,6 +1,6 @@
 // Works out which label a written code stands for.
 
-import ./codes { Code, decode, encode, is_long }
+import ./codes { Code, decode, encode, exceeds_short_size }
 import ./layout { Place, long_size }
 import ./slips { is_likely_copy, is_possible_copy }
 import ./vouchers { Label }
@@ -66,7 +66,9 @@ pub fn interpret(written: Code, known: [Label]) -> Reading {
   // A question goes by a character's place, which isn't known if some may be missing. Nine
   // characters may be a long code that has lost four zeros, or its serial.
   if not codes.has_right_size(written) { return :wrong_length }
-  if choices.any(label => is_long(encode(label)) != is_long(written)) { return :may_be_long }
+  if choices.any(label => exceeds_short_size(encode(label)) != exceeds_short_size(written)) {
+    return :may_be_long
+  }
 
   prove if choices.size > 1 { encode(choices[0]) != encode(choices[1]) } by {
     codes.every_code_decodes(choices[1])
@@ -78,7 +80,8 @@ pub fn interpret(written: Code, known: [Label]) -> Reading {
 }
 
 pub spec fn may_be_cut_from(written: Code, label: Label) -> Bool {
-  is_possible_copy(written, encode(label)) and is_long(encode(label)) != is_long(written)
+  is_possible_copy(written, encode(label))
+    and exceeds_short_size(encode(label)) != exceeds_short_size(written)
 }
 
 pub spec fn is_only_reading(label: Label, written: Code, known: [Label]) -> Bool {

@@ -3,7 +3,7 @@
 part lost_zeros
 
 import ./codes {
-  Code, encode, has_one_mistake, is_long, is_swapped_at, is_wrong_at, padded, size_of,
+  Code, encode, has_one_mistake, exceeds_short_size, is_swapped_at, is_wrong_at, padded, size_of,
 }
 import ./layout {
   long_check_start, long_size, serial_start, short_check_start, short_size, weight_end,
@@ -29,7 +29,10 @@ const lookalikes_of: List<AsciiSet> =
 // Lost zeros are likely only if there's no slip as well.
 pub fn is_likely_copy(written: Code, code: Code) -> Bool {
   claim every place in 0..long_size {
-    if is_swapped_at(written, code, place) and is_long(written) == is_long(code) { result }
+    if is_swapped_at(written, code, place)
+        and exceeds_short_size(written) == exceeds_short_size(code) {
+      result
+    }
   }
 
   has_few_slips(written, code) or has_lost_zeros(written, code)
@@ -38,16 +41,19 @@ pub fn is_likely_copy(written: Code, code: Code) -> Bool {
 // Whether `written` is `code` with at most two slips, in different places. A slip is a lookalike
 // character, or two neighbors that were swapped.
 fn has_few_slips(written: Code, code: Code) -> Bool {
-  claim if result { is_long(written) == is_long(code) }
+  claim if result { exceeds_short_size(written) == exceeds_short_size(code) }
   claim if result and is_padded(written) and is_well_formed(code) {
     every at in 0..long_size { (written[at] == ' ') == (code[at] == ' ') }
   }
 
   claim every place in 0..long_size {
-    if is_swapped_at(written, code, place) and is_long(written) == is_long(code) { result }
+    if is_swapped_at(written, code, place)
+        and exceeds_short_size(written) == exceeds_short_size(code) {
+      result
+    }
   }
 
-  if is_long(written) != is_long(code) { return false }
+  if exceeds_short_size(written) != exceeds_short_size(code) { return false }
 
   var at = 0, slips = 0
   while at < long_size {
@@ -83,7 +89,7 @@ pub fn is_possible_copy(written: Code, code: Code) -> Bool {
   claim if has_one_mistake(written, code) or codes.lacks_one_character(written, code) { result }
   claim if codes.lacks_serial(written, code) { result }
 
-  (is_long(written) == is_long(code) and wrong_characters(written, code) <= 1)
+  (exceeds_short_size(written) == exceeds_short_size(code) and wrong_characters(written, code) <= 1)
     or has_lost_a_character(written, code)
     or has_lost_serial(written, code)
     or is_likely_copy(written, code)
@@ -94,7 +100,9 @@ pub fn is_possible_copy(written: Code, code: Code) -> Bool {
 fn has_lost_zeros(written: Code, code: Code) -> Bool {
   claim if is_well_formed(code) { result == lacks_leading_zeros(written, code) }
   claim if result { written[2] == code[2] }
-  claim if result and is_well_formed(code) { is_long(code) or not is_long(written) }
+  claim if result and is_well_formed(code) {
+    exceeds_short_size(code) or not exceeds_short_size(written)
+  }
 
   var kept = 0, is_leading_zero = false
   spec var found = Lost { weight: 0, serial: 0, check: 0 }
@@ -131,7 +139,9 @@ fn has_lost_zeros(written: Code, code: Code) -> Bool {
 
 fn has_lost_a_character(written: Code, code: Code) -> Bool {
   claim if codes.lacks_one_character(written, code) { result }
-  claim if result and is_well_formed(code) { is_long(written) == is_long(code) }
+  claim if result and is_well_formed(code) {
+    exceeds_short_size(written) == exceeds_short_size(code)
+  }
 
   var kept = 0
   for at in 0..long_size {
@@ -144,7 +154,7 @@ fn has_lost_a_character(written: Code, code: Code) -> Bool {
 fn has_lost_serial(written: Code, code: Code) -> Bool {
   claim result == codes.lacks_serial(written, code)
 
-  is_long(code)
+  exceeds_short_size(code)
     and written[short_size..] == "    ".bytes
     and written[..weight_end] == code[..weight_end]
     and written[short_check_start..short_size] == code[long_check_start..]
