@@ -91,23 +91,3 @@ spec fn Lost.and_at(self, code: Code, at: Int) -> Lost {
   if at < check_start(code) { return Lost { ..self, serial: min(@serial + 1, 3) } }
   Lost { ..self, check: min(@check + 1, 3) }
 }
-
-// Only a long code that has lost zeros or its serial can look like the other kind, and it still has
-// its day.
-pub proof fn only_long_codes_change_kind(written: Code, label: Label) {
-  claim if is_possible_copy(written, encode(label))
-      and exceeds_short_size(written) != (label.serial is not none) {
-    label.serial is not none and codes.may_have_day(written, label.voucher.day)
-  }
-
-  codes_are_well_formed(label)
-}
-
-// A serial has a character that isn't 0, so losing it is never the same as losing zeros.
-pub proof fn lost_serial_is_only_possible(written: Code, label: Label) {
-  require codes.lacks_serial(written, encode(label))
-  claim is_possible_copy(written, encode(label)) and not is_likely_copy(written, encode(label))
-  claim size_of(written) == short_size and not exceeds_short_size(written)
-
-  codes_are_well_formed(label)
-}

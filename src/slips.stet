@@ -1,6 +1,6 @@
 // The slips that a pen makes when a code is copied.
 
-part lost_zeros
+part lost_serial, lost_zeros
 
 import ./codes {
   Code, encode, has_one_mistake, exceeds_short_size, is_swapped_at, is_wrong_at, padded, size_of,
@@ -95,6 +95,17 @@ pub fn is_possible_copy(written: Code, code: Code) -> Bool {
     or is_likely_copy(written, code)
 }
 
+// Only a long code that has lost zeros or its serial can look like the other kind, and it still has
+// its day.
+pub proof fn only_long_codes_change_kind(written: Code, label: Label) {
+  claim if is_possible_copy(written, encode(label))
+      and exceeds_short_size(written) != (label.serial is not none) {
+    label.serial is not none and codes.may_have_day(written, label.voucher.day)
+  }
+
+  codes_are_well_formed(label)
+}
+
 // Whether `written` is `code` without one or more of the zeros at the front of its weight, serial
 // and check digits.
 fn has_lost_zeros(written: Code, code: Code) -> Bool {
@@ -149,15 +160,6 @@ fn has_lost_a_character(written: Code, code: Code) -> Bool {
   }
 
   kept < long_size and written[kept] == ' '
-}
-
-fn has_lost_serial(written: Code, code: Code) -> Bool {
-  claim result == codes.lacks_serial(written, code)
-
-  exceeds_short_size(code)
-    and written[short_size..] == "    ".bytes
-    and written[..weight_end] == code[..weight_end]
-    and written[short_check_start..short_size] == code[long_check_start..]
 }
 
 fn wrong_characters(written: Code, code: Code) -> Int {
