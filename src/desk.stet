@@ -27,6 +27,25 @@ pub type Outcome =
   | wrong_length
   | may_be_long
 
+// Why a listed weighing isn't paid. Each case holds the payment that the clerk is shown.
+pub type Refusal =
+  | own_payment(Payment)
+  // It may have been for this weighing, but the files can't settle that.
+  | doubtful_payment(Payment)
+  // It has no name and another code, so its row may have been removed and its ticket used again.
+  | reused_ticket(Payment)
+
+fn answer_for(weighing: Weighing, refusal: Refusal?) -> Outcome {
+  refuse(refusal else return :pay(weighing))
+}
+
+fn refuse(refusal: Refusal) -> Outcome {
+  match refusal {
+    :own_payment(paid) => :already_paid(paid)
+    :doubtful_payment(paid) | :reused_ticket(paid) => :may_be_paid(paid)
+  }
+}
+
 // How a line was read, and what the clerk is to do about it.
 pub data Answer { entry: Entry, outcome: Outcome }
 
@@ -724,7 +743,7 @@ fn redeem_long(voucher: Voucher, serial: Serial, list: [Weighing], payments: [Pa
 
   listed = list.first_where(row => row.serial == serial)
   if payments.first_where(paid => paid.serial == serial) is some(paid) {
-    return refuse_paid_serial(paid, listed else return :already_paid(paid))
+    return refuse(refusal_for_paid_serial(paid, listed else return :already_paid(paid)))
   }
 
   weighing = listed else return :not_listed(Label { voucher, serial })
@@ -734,7 +753,7 @@ fn redeem_long(voucher: Voucher, serial: Serial, list: [Weighing], payments: [Pa
   rows = list.filter(row => row.voucher.day == voucher.day)
   unnumbered = payments.filter(paid => paid.voucher.day == voucher.day and paid.serial is none)
   proof other_days_rows_change_nothing(voucher, list, rows)
-  hold_up(weighing, rows, unnumbered) else :pay(weighing)
+  answer_for(weighing, hold_up(weighing, rows, unnumbered))
 }
 
 fn redeem(voucher: Voucher, ticket: Ticket?, list: [Weighing], payments: [Payment]) -> Outcome {
@@ -844,7 +863,7 @@ fn redeem(voucher: Voucher, ticket: Ticket?, list: [Weighing], payments: [Paymen
   }
 
   if meant is [chosen] {
-    return standings(voucher, meant, list, payments)[0].refusal else :pay(chosen)
+    return answer_for(chosen, standings(voucher, meant, list, payments)[0].refusal)
   }
 
   equals = standings(voucher, list.filter(row => row.voucher == voucher), list, payments)
@@ -864,32 +883,35 @@ fn redeem(voucher: Voucher, ticket: Ticket?, list: [Weighing], payments: [Paymen
 }
 
 // `refusal` is none if the row is unclaimed.
-data Standing { row: Weighing, refusal: Outcome?, has_reused_ticket: Bool }
+data Standing { row: Weighing, refusal: Refusal? }
 
-// The collector may hold any of these weighings, so if none is unclaimed, one that's in doubt
-// decides the answer. A reused ticket is the slightest doubt, so any other is shown before it.
 fn ask_or_refuse(equals: [Standing]) -> Outcome {
   claim if equals.any(equal => equal.refusal is none) {
     result is :ask_whose(offered) and offered.size > 0 and every row: Weighing {
       offered.has(row) == any equal in equals { equal.row == row and equal.refusal is none }
     }
   } else {
-    (any equal in equals { equal.refusal == result }) and every equal in equals {
-      if equal.refusal is some(:may_be_paid(_)) { result is :may_be_paid(_) }
-    }
+    (any equal in equals { equal.refusal is some(refusal) and refuse(refusal) == result })
+      and every equal in equals {
+        if equal.refusal is not some(:own_payment(_)) { result is :may_be_paid(_) }
+      }
   }
 
   unclaimed = equals.filter(equal => equal.refusal is none).map(equal => equal.row)
   if not unclaimed.is_empty() { return :ask_whose(unclaimed) }
+  refuse(most_doubtful(equals.filter_map(equal => equal.refusal)))
+}
 
-  for equal in equals {
-    if equal.refusal is some(:may_be_paid(paid)) and not equal.has_reused_ticket {
-      return :may_be_paid(paid)
-    }
-  }
+// The collector may hold any of several equal weighings, so one that's in doubt decides the answer.
+// A reused ticket is the slightest doubt, so any other is shown before it.
+fn most_doubtful(refusals: [Refusal]) -> Refusal {
+  require refusals.size > 0
+  claim refusals.has(result)
+  claim (result is :own_payment(_)) == refusals.all(refusal => refusal is :own_payment(_))
 
-  refusals = equals.filter_map(equal => equal.refusal)
-  refusals.first_where(answer => answer is :may_be_paid(_)) else refusals[0]
+  refusals.first_where(refusal => refusal is :doubtful_payment(_))
+    else refusals.first_where(refusal => refusal is :reused_ticket(_))
+    else refusals[0]
 }
 
 // There may be years of rows and payments, so they're gone through only once, however many
@@ -917,11 +939,7 @@ fn standings(
 
     answer = refusal(row, rows, related)
     proof one_day_is_enough(answer, row, list, payments, rows, related)
-    has_reused_ticket = answer is some(:may_be_paid(paid))
-      and paid.has_only_ticket_of(row)
-      and (paid.serial is none or row.serial is none)
-      and paid.fits_only(row, rows)
-    found.push(Standing { row, refusal: answer, has_reused_ticket })
+    found.push(Standing { row, refusal: answer })
   }
 
   found
@@ -941,35 +959,34 @@ fn related_payments(voucher: Voucher, rows: [Weighing], payments: [Payment]) -> 
 // There's no refusal just if the weighing is unclaimed. ALREADY PAID shows its own payment, and
 // CHECK shows a doubtful one that holds it up.
 spec fn is_refusal(
-  answer: Outcome?,
+  answer: Refusal?,
   weighing: Weighing,
   list: [Weighing],
   payments: [Payment],
 ) -> Bool {
   (answer is none) == is_unclaimed(weighing, list, payments) and match answer {
     none => true
-    some(:already_paid(paid)) => payments.has(paid)
+    some(:own_payment(paid)) => payments.has(paid)
       and is_own(paid, weighing, list)
       and (is_record_of(paid, weighing) or not is_in_step(list, payments))
-    some(:may_be_paid(paid)) => payments.has(paid)
+    some(:doubtful_payment(paid) | :reused_ticket(paid)) => payments.has(paid)
       and (has_serial_of(paid, weighing)
         or not is_cleared(weighing, paid, list)
         or (paid.voucher == weighing.voucher and is_used_up(weighing.voucher, list, payments)))
       and is_doubtful(paid, list, payments)
-    else => false
   }
 }
 
 // Returns none if the weighing is unclaimed.
-fn refusal(weighing: Weighing, list: [Weighing], payments: [Payment]) -> Outcome? {
+fn refusal(weighing: Weighing, list: [Weighing], payments: [Payment]) -> Refusal? {
   proved require list.has(weighing), is_all_on(weighing.voucher.day, list)
   claim is_refusal(result, weighing, list, payments)
 
   // A row whose serial has been paid is shown that payment, as its long code would be.
   claim if payments.any(paid => has_serial_of(paid, weighing)) {
-    result is some(:already_paid(shown)) | some(:may_be_paid(shown))
+    result is some(:own_payment(shown) | :doubtful_payment(shown))
       and has_serial_of(shown, weighing)
-      and (result is some(:already_paid(_))) == is_own(shown, weighing, list)
+      and (result is some(:own_payment(_))) == is_own(shown, weighing, list)
   }
 
   // Serials make no difference to a row that has none.
@@ -977,44 +994,46 @@ fn refusal(weighing: Weighing, list: [Weighing], payments: [Payment]) -> Outcome
 
   if weighing.serial is none { return hold_up(weighing, list, payments) }
   if payments.first_where(paid => paid.serial == weighing.serial) is some(paid) {
-    return refuse_paid_serial(paid, weighing)
+    return refusal_for_paid_serial(paid, weighing)
   }
 
   answer = try hold_up(weighing, list, payments)
 
   // This payment has another serial, so it may have been for another voucher.
-  if answer is :already_paid(paid) and paid.serial is not none { return :may_be_paid(paid) }
+  if answer is :own_payment(paid) | :reused_ticket(paid) and paid.serial is not none {
+    return :doubtful_payment(paid)
+  }
+
   answer
 }
 
 // The serial's row may have been renamed, or else the serial may have been used again.
-fn refuse_paid_serial(paid: Payment, row: Weighing) -> Outcome {
+fn refusal_for_paid_serial(paid: Payment, row: Weighing) -> Refusal {
   if paid.collector.is_empty() or paid.collector == row.collector {
-    :already_paid(paid)
+    :own_payment(paid)
   } else {
-    :may_be_paid(paid)
+    :doubtful_payment(paid)
   }
 }
 
 // Goes by names, codes and tickets, and not by serials. Returns none if nothing holds it up.
-fn hold_up(weighing: Weighing, list: [Weighing], payments: [Payment]) -> Outcome? {
+fn hold_up(weighing: Weighing, list: [Weighing], payments: [Payment]) -> Refusal? {
   proved require list.has(weighing), is_all_on(weighing.voucher.day, list)
   claim (result is none) == is_free(weighing, list, payments)
-  claim result is none | some(:already_paid(_)) | some(:may_be_paid(_))
-  claim if result is some(:already_paid(paid)) {
+  claim if result is some(:own_payment(paid)) {
     payments.has(paid) and belongs_to(paid, weighing, list) and not is_cleared(weighing, paid, list)
   }
 
-  claim if result is some(:already_paid(paid)) and is_in_step(list, payments) {
+  claim if result is some(:own_payment(paid)) and is_in_step(list, payments) {
     is_record_of(paid, weighing)
   }
 
   // A row with no name is shown its own payment, whatever else is on record.
   claim if weighing.collector.size == 0 and payments.any(paid => is_record_of(paid, weighing)) {
-    result is some(:already_paid(shown)) and is_record_of(shown, weighing)
+    result is some(:own_payment(shown)) and is_record_of(shown, weighing)
   }
 
-  claim if result is some(:may_be_paid(paid)) {
+  claim if result is some(:doubtful_payment(paid) | :reused_ticket(paid)) {
     payments.has(paid)
       and (not is_cleared(weighing, paid, list)
         or (paid.voucher == weighing.voucher and is_used_up(weighing.voucher, list, payments)))
@@ -1026,28 +1045,27 @@ fn hold_up(weighing: Weighing, list: [Weighing], payments: [Payment]) -> Outcome
   // Any other payment with no name may have gone to somebody else, so the row's own comes first.
   if weighing.collector.is_empty()
       and suspects.first_where(paid => paid.is_just_like(weighing)) is some(own) {
-    return :already_paid(own)
+    return :own_payment(own)
   }
 
   if suspects.first_where(paid => paid.fits_only(weighing, list)) is some(paid) {
-    // A ticket alone isn't enough, since the paid row may have been removed and its ticket reused.
-    if paid.has_only_ticket_of(weighing) { return :may_be_paid(paid) }
-    return :already_paid(paid)
+    if paid.has_only_ticket_of(weighing) { return :reused_ticket(paid) }
+    return :own_payment(paid)
   }
 
-  if suspects.first() is some(paid) { return :may_be_paid(paid) }
+  if suspects.first() is some(paid) { return :doubtful_payment(paid) }
 
   // One row is enough to find all of its collector's payments for a code, though they may have had
   // another that's been renamed or removed. So the payments are counted too.
   same_code = payments.filter(paid => paid.voucher == weighing.voucher)
   if same_code.size < list.count(row => row.voucher == weighing.voucher) { return none }
   if same_code.first_where(paid => not paid.has_row_in(list)) is some(paid) {
-    return :may_be_paid(paid)
+    return :doubtful_payment(paid)
   }
 
   prove not pays_each_once(payments) by {
     if pays_each_once(payments) { code_is_not_used_up(weighing, list, payments) }
   }
 
-  :may_be_paid(same_code[0])
+  :doubtful_payment(same_code[0])
 }

@@ -167,6 +167,15 @@ fn numbered(ticket: Ticket, collector: Str, serial: Int?) -> Weighing {
   Weighing { ..row(ticket, sack), collector, serial: serial.map(number => vouchers.Serial(number)) }
 }
 
+test "a reused ticket counts as any other doubt if its payment has another serial" {
+  list = [numbered(1, "Amina", 1001), row(2, sack)]
+  (nameless, other) = (
+    Payment { ..paid(1, heavier), collector: "", serial: 1002 },
+    Payment { ..paid(2, lighter), collector: "Tunde" },
+  )
+  expect hand_in(["2G4-1-172-11"], list, [nameless, other]) == [:may_be_paid(nameless)]
+}
+
 test "a paid row that gains or loses a serial still holds up no other weighing" {
   (then, now) = each((none, some(1001)), (some(1001), none))
   earlier = Payment.of(numbered(1, each("Amina", ""), then))

@@ -60,7 +60,7 @@ proof fn other_payments_change_nothing(
 }
 
 proof fn one_day_is_enough(
-  answer: Outcome?,
+  answer: Refusal?,
   weighing: Weighing,
   list: [Weighing],
   payments: [Payment],
