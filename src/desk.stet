@@ -318,7 +318,7 @@ fn decide(entry: Entry, list: [Weighing], payments: [Payment]) -> Outcome {
         and stands_for(written, Label { voucher: weighing.voucher }, list, payments)
         and entry.ticket is none
         and list.count(other => other.voucher == weighing.voucher) == 1
-        and is_untouched(weighing, list, payments) {
+        and resembles_no_payment(weighing, list, payments) {
       result == :pay(weighing)
     }
   }
@@ -360,9 +360,9 @@ fn decide(entry: Entry, list: [Weighing], payments: [Payment]) -> Outcome {
     if is_read_as(entry, label, list, payments) {
       result
         == if label.serial is some(serial) {
-          redeem_long(label.voucher, serial, list, payments)
+          verdict_for_long_code(label.voucher, serial, list, payments)
         } else {
-          redeem(label.voucher, entry.ticket, list, payments)
+          verdict_for_short_code(label.voucher, entry.ticket, list, payments)
         }
     }
   }
@@ -376,9 +376,9 @@ fn decide(entry: Entry, list: [Weighing], payments: [Payment]) -> Outcome {
 
   match identify(written, list, payments) {
     :exact(label) | :repaired(label) => if label.serial is some(serial) {
-      redeem_long(label.voucher, serial, list, payments)
+      verdict_for_long_code(label.voucher, serial, list, payments)
     } else {
-      redeem(label.voucher, entry.ticket, list, payments)
+      verdict_for_short_code(label.voucher, entry.ticket, list, payments)
     }
     :in_doubt(question) => :ask_character(question)
     :no_fit => :no_fit
@@ -598,7 +598,7 @@ spec fn is_linked(paid: Payment, label: Label, list: [Weighing]) -> Bool {
     }
 }
 
-spec fn is_untouched(weighing: Weighing, list: [Weighing], payments: [Payment]) -> Bool {
+spec fn resembles_no_payment(weighing: Weighing, list: [Weighing], payments: [Payment]) -> Bool {
   every paid in payments {
     paid.voucher != weighing.voucher
       and not has_ticket_of(paid, weighing)
@@ -608,11 +608,16 @@ spec fn is_untouched(weighing: Weighing, list: [Weighing], payments: [Payment]) 
 }
 
 spec fn is_unclaimed(weighing: Weighing, list: [Weighing], payments: [Payment]) -> Bool {
-  is_free(weighing, list, payments) and every paid in payments { not has_serial_of(paid, weighing) }
+  is_unclaimed_ignoring_serials(weighing, list, payments)
+    and every paid in payments { not has_serial_of(paid, weighing) }
 }
 
 // None of these payments holds the weighing up, by the rules that don't look at serials.
-spec fn is_free(weighing: Weighing, list: [Weighing], payments: [Payment]) -> Bool {
+spec fn is_unclaimed_ignoring_serials(
+  weighing: Weighing,
+  list: [Weighing],
+  payments: [Payment],
+) -> Bool {
   not is_used_up(weighing.voucher, list, payments)
     and every paid in payments { is_cleared(weighing, paid, list) }
 }
@@ -637,7 +642,9 @@ spec fn times_listed(weighing: Weighing, list: [Weighing]) -> Int {
 
 // Each of the collector's payments has a different ticket, and that's on another of their rows.
 proof fn one_is_left(weighing: Weighing, list: [Weighing], payments: [Payment]) {
-  require list.has(weighing), is_free(weighing, list, payments), pays_each_once(payments)
+  require list.has(weighing),
+    is_unclaimed_ignoring_serials(weighing, list, payments),
+    pays_each_once(payments)
   claim times_paid(weighing, list, payments) < times_listed(weighing, list)
 
   spec own = payments.filter(paid => counts_against(paid, weighing, list))
@@ -683,7 +690,12 @@ spec fn is_doubtful(paid: Payment, list: [Weighing], payments: [Payment]) -> Boo
     or (is_used_up(paid.voucher, list, payments) and not pays_each_once(payments))
 }
 
-fn redeem_long(voucher: Voucher, serial: Serial, list: [Weighing], payments: [Payment]) -> Outcome {
+fn verdict_for_long_code(
+  voucher: Voucher,
+  serial: Serial,
+  list: [Weighing],
+  payments: [Payment],
+) -> Outcome {
   spec is_paid = payments.any(paid => paid.serial == serial)
   spec counted = without_serials(payments)
   claim result is not :wrong_length | :may_be_long | :no_fit | :ask_character(_) | :ask_whose(_)
@@ -710,7 +722,7 @@ fn redeem_long(voucher: Voucher, serial: Serial, list: [Weighing], payments: [Pa
     list.has(row)
       and row.serial == serial
       and row.voucher == voucher
-      and is_free(row, list, counted)
+      and is_unclaimed_ignoring_serials(row, list, counted)
   }
 
   // An unpaid serial's row is paid unless it has changed, or a payment with no serial holds it up.
@@ -718,7 +730,7 @@ fn redeem_long(voucher: Voucher, serial: Serial, list: [Weighing], payments: [Pa
     if has_distinct_serials(list) and row.serial == serial and not is_paid {
       if row.voucher != voucher {
         result == :changed(row)
-      } else if is_free(row, list, counted) {
+      } else if is_unclaimed_ignoring_serials(row, list, counted) {
         result == :pay(row)
       } else if result is :already_paid(paid) {
         counted.has(paid) and belongs_to(paid, row, list)
@@ -753,10 +765,15 @@ fn redeem_long(voucher: Voucher, serial: Serial, list: [Weighing], payments: [Pa
   rows = list.filter(row => row.voucher.day == voucher.day)
   unnumbered = payments.filter(paid => paid.voucher.day == voucher.day and paid.serial is none)
   proof other_days_rows_change_nothing(voucher, list, rows)
-  answer_for(weighing, hold_up(weighing, rows, unnumbered))
+  answer_for(weighing, refusal_ignoring_serials(weighing, rows, unnumbered))
 }
 
-fn redeem(voucher: Voucher, ticket: Ticket?, list: [Weighing], payments: [Payment]) -> Outcome {
+fn verdict_for_short_code(
+  voucher: Voucher,
+  ticket: Ticket?,
+  list: [Weighing],
+  payments: [Payment],
+) -> Outcome {
   claim result is not :wrong_length | :may_be_long | :no_fit | :ask_character(_) | :changed(_)
   claim (result is :not_listed(_)) == not is_known(Label { voucher }, list, payments)
   claim if result is :not_listed(missing) { missing == Label { voucher } }
@@ -863,10 +880,10 @@ fn redeem(voucher: Voucher, ticket: Ticket?, list: [Weighing], payments: [Paymen
   }
 
   if meant is [chosen] {
-    return answer_for(chosen, standings(voucher, meant, list, payments)[0].refusal)
+    return answer_for(chosen, refusal_of_each(voucher, meant, list, payments)[0].refusal)
   }
 
-  equals = standings(voucher, list.filter(row => row.voucher == voucher), list, payments)
+  equals = refusal_of_each(voucher, list.filter(row => row.voucher == voucher), list, payments)
   prove every equal in equals {
     list.has(equal.row)
       and equal.row.voucher == voucher
@@ -883,9 +900,9 @@ fn redeem(voucher: Voucher, ticket: Ticket?, list: [Weighing], payments: [Paymen
 }
 
 // `refusal` is none if the row is unclaimed.
-data Standing { row: Weighing, refusal: Refusal? }
+data RowRefusal { row: Weighing, refusal: Refusal? }
 
-fn ask_or_refuse(equals: [Standing]) -> Outcome {
+fn ask_or_refuse(equals: [RowRefusal]) -> Outcome {
   claim if equals.any(equal => equal.refusal is none) {
     result is :ask_whose(offered) and offered.size > 0 and every row: Weighing {
       offered.has(row) == any equal in equals { equal.row == row and equal.refusal is none }
@@ -916,30 +933,30 @@ fn most_doubtful(refusals: [Refusal]) -> Refusal {
 
 // There may be years of rows and payments, so they're gone through only once, however many
 // weighings are equal.
-fn standings(
+fn refusal_of_each(
   voucher: Voucher,
   equals: [Weighing],
   list: [Weighing],
   payments: [Payment],
-) -> List<Standing> {
+) -> List<RowRefusal> {
   proved require every row in equals { list.has(row) and row.voucher == voucher }
   claim result.size == equals.size
-  claim every at, standing in result {
-    standing.row == equals[at] and is_refusal(standing.refusal, standing.row, list, payments)
+  claim every at, checked in result {
+    checked.row == equals[at] and is_refusal(checked.refusal, checked.row, list, payments)
   }
 
   rows = list.filter(row => row.voucher.day == voucher.day)
   related = related_payments(voucher, rows, payments)
-  var found = List<Standing>()
+  var found = List<RowRefusal>()
   for done, row in equals {
     invariant found.size == done
-    invariant every at, standing in found {
-      standing.row == equals[at] and is_refusal(standing.refusal, standing.row, list, payments)
+    invariant every at, checked in found {
+      checked.row == equals[at] and is_refusal(checked.refusal, checked.row, list, payments)
     }
 
-    answer = refusal(row, rows, related)
+    answer = refusal_counting_serials(row, rows, related)
     proof one_day_is_enough(answer, row, list, payments, rows, related)
-    found.push(Standing { row, refusal: answer })
+    found.push(RowRefusal { row, refusal: answer })
   }
 
   found
@@ -978,7 +995,7 @@ spec fn is_refusal(
 }
 
 // Returns none if the weighing is unclaimed.
-fn refusal(weighing: Weighing, list: [Weighing], payments: [Payment]) -> Refusal? {
+fn refusal_counting_serials(weighing: Weighing, list: [Weighing], payments: [Payment]) -> Refusal? {
   proved require list.has(weighing), is_all_on(weighing.voucher.day, list)
   claim is_refusal(result, weighing, list, payments)
 
@@ -990,14 +1007,14 @@ fn refusal(weighing: Weighing, list: [Weighing], payments: [Payment]) -> Refusal
   }
 
   // Serials make no difference to a row that has none.
-  claim if weighing.serial is none { result == hold_up(weighing, list, payments) }
+  claim if weighing.serial is none { result == refusal_ignoring_serials(weighing, list, payments) }
 
-  if weighing.serial is none { return hold_up(weighing, list, payments) }
+  if weighing.serial is none { return refusal_ignoring_serials(weighing, list, payments) }
   if payments.first_where(paid => paid.serial == weighing.serial) is some(paid) {
     return refusal_for_paid_serial(paid, weighing)
   }
 
-  answer = try hold_up(weighing, list, payments)
+  answer = try refusal_ignoring_serials(weighing, list, payments)
 
   // This payment has another serial, so it may have been for another voucher.
   if answer is :own_payment(paid) | :reused_ticket(paid) and paid.serial is not none {
@@ -1017,9 +1034,9 @@ fn refusal_for_paid_serial(paid: Payment, row: Weighing) -> Refusal {
 }
 
 // Goes by names, codes and tickets, and not by serials. Returns none if nothing holds it up.
-fn hold_up(weighing: Weighing, list: [Weighing], payments: [Payment]) -> Refusal? {
+fn refusal_ignoring_serials(weighing: Weighing, list: [Weighing], payments: [Payment]) -> Refusal? {
   proved require list.has(weighing), is_all_on(weighing.voucher.day, list)
-  claim (result is none) == is_free(weighing, list, payments)
+  claim (result is none) == is_unclaimed_ignoring_serials(weighing, list, payments)
   claim if result is some(:own_payment(paid)) {
     payments.has(paid) and belongs_to(paid, weighing, list) and not is_cleared(weighing, paid, list)
   }

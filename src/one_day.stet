@@ -1,7 +1,7 @@
 // Why a code can be answered from its own day's rows, and the payments that bear on them.
 part of desk
 
-// hold_up searches its rows for each payment, and is called for each equal weighing. So it takes
+// A refusal searches its rows for each payment, and is found for each equal weighing. So it takes
 // just one day's, since a year's would keep the clerk waiting for minutes.
 spec fn is_all_on(day: Day, list: [Weighing]) -> Bool {
   every row in list { row.voucher.day == day }
