@@ -1,15 +1,17 @@
 // Decides whether to pay each voucher that's handed in.
 
-part one_day
-
 import ./codes { Code, decode, encode, exceeds_short_size }
 import ./payments {
   Payment, belongs_to, has_name_of, has_serial_of, has_ticket_of, is_as_paid, is_cleared, is_own,
-  is_record_of, is_still_listed, is_unchanged,
+  is_record_of, is_still_listed, is_unchanged, is_in_step, pays_each_once, pays_each_serial_once,
 }
 import ./readings { Question, Reading }
+import ./refusals {
+  Refusal, RowRefusal, is_doubtful, is_unclaimed, is_unclaimed_ignoring_serials, is_used_up,
+  most_doubtful, refusal_for_paid_serial, refusal_ignoring_serials, refusal_of_each,
+}
 import ./slips { is_likely_copy, is_possible_copy }
-import ./vouchers { Day, Label, Serial, Voucher }
+import ./vouchers { Label, Serial, Voucher }
 import ./weighings { Ticket, Weighing, has_distinct_serials, has_distinct_tickets }
 
 // What the clerk typed. The ticket only chooses among weighings that have the same short code.
@@ -26,14 +28,6 @@ pub type Outcome =
   | no_fit
   | wrong_length
   | may_be_long
-
-// Why a listed weighing isn't paid. Each case holds the payment that the clerk is shown.
-pub type Refusal =
-  | own_payment(Payment)
-  // It may have been for this weighing, but the files can't settle that.
-  | doubtful_payment(Payment)
-  // It has no name and another code, so its row may have been removed and its ticket used again.
-  | reused_ticket(Payment)
 
 fn answer_for(weighing: Weighing, refusal: Refusal?) -> Outcome {
   refuse(refusal else return :pay(weighing))
@@ -152,32 +146,6 @@ pub fn settle(lines: [Text], list: [Weighing], edit payments: List<Payment>) -> 
   }
 
   answers
-}
-
-spec fn pays_each_once(payments: [Payment]) -> Bool {
-  every later in 0..payments.size {
-    every earlier in 0..later {
-      payments[earlier].voucher.day != payments[later].voucher.day
-        or payments[earlier].ticket != payments[later].ticket
-        or payments[earlier].collector != payments[later].collector
-    }
-  }
-}
-
-spec fn pays_each_serial_once(payments: [Payment]) -> Bool {
-  every later in 0..payments.size {
-    every earlier in 0..later {
-      payments[later].serial is none or payments[earlier].serial != payments[later].serial
-    }
-  }
-}
-
-// Each payment is the one record of a row. That's so for as long as the list is only added to.
-spec fn is_in_step(list: [Weighing], payments: [Payment]) -> Bool {
-  has_distinct_tickets(list)
-    and has_distinct_serials(list)
-    and pays_each_once(payments)
-    and every paid in payments { is_as_paid(paid, list) }
 }
 
 pub fn Outcome.payment(self) -> Payment? {
@@ -607,25 +575,6 @@ spec fn resembles_no_payment(weighing: Weighing, list: [Weighing], payments: [Pa
   }
 }
 
-spec fn is_unclaimed(weighing: Weighing, list: [Weighing], payments: [Payment]) -> Bool {
-  is_unclaimed_ignoring_serials(weighing, list, payments)
-    and every paid in payments { not has_serial_of(paid, weighing) }
-}
-
-// None of these payments holds the weighing up, by the rules that don't look at serials.
-spec fn is_unclaimed_ignoring_serials(
-  weighing: Weighing,
-  list: [Weighing],
-  payments: [Payment],
-) -> Bool {
-  not is_used_up(weighing.voucher, list, payments)
-    and every paid in payments { is_cleared(weighing, paid, list) }
-}
-
-spec fn is_used_up(voucher: Voucher, list: [Weighing], payments: [Payment]) -> Bool {
-  payments.count(paid => paid.voucher == voucher) >= list.count(row => row.voucher == voucher)
-}
-
 spec fn times_paid(weighing: Weighing, list: [Weighing], payments: [Payment]) -> Int {
   payments.count(paid => counts_against(paid, weighing, list))
 }
@@ -658,36 +607,6 @@ proof fn one_is_left(weighing: Weighing, list: [Weighing], payments: [Payment]) 
   }
 
   pigeonhole(own, paid => paid.ticket, tickets)
-}
-
-// Each of the code's payments is the record of a different row, and none is this weighing's.
-proof fn code_is_not_used_up(weighing: Weighing, list: [Weighing], payments: [Payment]) {
-  require list.has(weighing), pays_each_once(payments)
-  require every paid in payments {
-    is_cleared(weighing, paid, list)
-      and (paid.voucher != weighing.voucher or is_unchanged(paid, list))
-  }
-
-  claim not is_used_up(weighing.voucher, list, payments)
-
-  spec same_code = payments.filter(paid => paid.voucher == weighing.voucher)
-  spec rows = list.filter(row => row.voucher == weighing.voucher)
-  spec holders = rows.map(row => (row.ticket, row.collector))
-  prove every paid in same_code {
-    is_unchanged(paid, list)
-      and (paid.ticket != weighing.ticket or paid.collector != weighing.collector)
-  }
-
-  pigeonhole(same_code, paid => (paid.ticket, paid.collector), holders)
-}
-
-// A payment is in doubt only if its row isn't as it was paid, or else if its code is used up by a
-// file that has some name's ticket twice.
-spec fn is_doubtful(paid: Payment, list: [Weighing], payments: [Payment]) -> Bool {
-  not (has_distinct_tickets(list)
-      and is_as_paid(paid, list)
-      and (paid.serial is none or has_distinct_serials(list)))
-    or (is_used_up(paid.voucher, list, payments) and not pays_each_once(payments))
 }
 
 fn verdict_for_long_code(
@@ -764,7 +683,7 @@ fn verdict_for_long_code(
   // Other days make no difference, and there may be years of them.
   rows = list.filter(row => row.voucher.day == voucher.day)
   unnumbered = payments.filter(paid => paid.voucher.day == voucher.day and paid.serial is none)
-  proof other_days_rows_change_nothing(voucher, list, rows)
+  proof refusals.other_days_rows_change_nothing(voucher, list, rows)
   answer_for(weighing, refusal_ignoring_serials(weighing, rows, unnumbered))
 }
 
@@ -899,9 +818,6 @@ fn verdict_for_short_code(
   ask_or_refuse(equals)
 }
 
-// `refusal` is none if the row is unclaimed.
-data RowRefusal { row: Weighing, refusal: Refusal? }
-
 fn ask_or_refuse(equals: [RowRefusal]) -> Outcome {
   claim if equals.any(equal => equal.refusal is none) {
     result is :ask_whose(offered) and offered.size > 0 and every row: Weighing {
@@ -917,172 +833,4 @@ fn ask_or_refuse(equals: [RowRefusal]) -> Outcome {
   unclaimed = equals.filter(equal => equal.refusal is none).map(equal => equal.row)
   if not unclaimed.is_empty() { return :ask_whose(unclaimed) }
   refuse(most_doubtful(equals.filter_map(equal => equal.refusal)))
-}
-
-// The collector may hold any of several equal weighings, so one that's in doubt decides the answer.
-// A reused ticket is the slightest doubt, so any other is shown before it.
-fn most_doubtful(refusals: [Refusal]) -> Refusal {
-  require refusals.size > 0
-  claim refusals.has(result)
-  claim (result is :own_payment(_)) == refusals.all(refusal => refusal is :own_payment(_))
-
-  refusals.first_where(refusal => refusal is :doubtful_payment(_))
-    else refusals.first_where(refusal => refusal is :reused_ticket(_))
-    else refusals[0]
-}
-
-// There may be years of rows and payments, so they're gone through only once, however many
-// weighings are equal.
-fn refusal_of_each(
-  voucher: Voucher,
-  equals: [Weighing],
-  list: [Weighing],
-  payments: [Payment],
-) -> List<RowRefusal> {
-  proved require every row in equals { list.has(row) and row.voucher == voucher }
-  claim result.size == equals.size
-  claim every at, checked in result {
-    checked.row == equals[at] and is_refusal(checked.refusal, checked.row, list, payments)
-  }
-
-  rows = list.filter(row => row.voucher.day == voucher.day)
-  related = related_payments(voucher, rows, payments)
-  var found = List<RowRefusal>()
-  for done, row in equals {
-    invariant found.size == done
-    invariant every at, checked in found {
-      checked.row == equals[at] and is_refusal(checked.refusal, checked.row, list, payments)
-    }
-
-    answer = refusal_counting_serials(row, rows, related)
-    proof one_day_is_enough(answer, row, list, payments, rows, related)
-    found.push(RowRefusal { row, refusal: answer })
-  }
-
-  found
-}
-
-// That day's payments, and any from other days that have the serial of a row with this code.
-fn related_payments(voucher: Voucher, rows: [Weighing], payments: [Payment]) -> List<Payment> {
-  claim result == payments.filter(paid => bears_on(paid, voucher, rows))
-
-  serials = Set.of(rows.filter(row => row.voucher == voucher).filter_map(row => row.serial))
-
-  payments.filter(
-    paid => paid.voucher.day == voucher.day or (paid.serial is some(serial) and serials.has(serial))
-  )
-}
-
-// There's no refusal just if the weighing is unclaimed. ALREADY PAID shows its own payment, and
-// CHECK shows a doubtful one that holds it up.
-spec fn is_refusal(
-  answer: Refusal?,
-  weighing: Weighing,
-  list: [Weighing],
-  payments: [Payment],
-) -> Bool {
-  (answer is none) == is_unclaimed(weighing, list, payments) and match answer {
-    none => true
-    some(:own_payment(paid)) => payments.has(paid)
-      and is_own(paid, weighing, list)
-      and (is_record_of(paid, weighing) or not is_in_step(list, payments))
-    some(:doubtful_payment(paid) | :reused_ticket(paid)) => payments.has(paid)
-      and (has_serial_of(paid, weighing)
-        or not is_cleared(weighing, paid, list)
-        or (paid.voucher == weighing.voucher and is_used_up(weighing.voucher, list, payments)))
-      and is_doubtful(paid, list, payments)
-  }
-}
-
-// Returns none if the weighing is unclaimed.
-fn refusal_counting_serials(weighing: Weighing, list: [Weighing], payments: [Payment]) -> Refusal? {
-  proved require list.has(weighing), is_all_on(weighing.voucher.day, list)
-  claim is_refusal(result, weighing, list, payments)
-
-  // A row whose serial has been paid is shown that payment, as its long code would be.
-  claim if payments.any(paid => has_serial_of(paid, weighing)) {
-    result is some(:own_payment(shown) | :doubtful_payment(shown))
-      and has_serial_of(shown, weighing)
-      and (result is some(:own_payment(_))) == is_own(shown, weighing, list)
-  }
-
-  // Serials make no difference to a row that has none.
-  claim if weighing.serial is none { result == refusal_ignoring_serials(weighing, list, payments) }
-
-  if weighing.serial is none { return refusal_ignoring_serials(weighing, list, payments) }
-  if payments.first_where(paid => paid.serial == weighing.serial) is some(paid) {
-    return refusal_for_paid_serial(paid, weighing)
-  }
-
-  answer = try refusal_ignoring_serials(weighing, list, payments)
-
-  // This payment has another serial, so it may have been for another voucher.
-  if answer is :own_payment(paid) | :reused_ticket(paid) and paid.serial is not none {
-    return :doubtful_payment(paid)
-  }
-
-  answer
-}
-
-// The serial's row may have been renamed, or else the serial may have been used again.
-fn refusal_for_paid_serial(paid: Payment, row: Weighing) -> Refusal {
-  if paid.collector.is_empty() or paid.collector == row.collector {
-    :own_payment(paid)
-  } else {
-    :doubtful_payment(paid)
-  }
-}
-
-// Goes by names, codes and tickets, and not by serials. Returns none if nothing holds it up.
-fn refusal_ignoring_serials(weighing: Weighing, list: [Weighing], payments: [Payment]) -> Refusal? {
-  proved require list.has(weighing), is_all_on(weighing.voucher.day, list)
-  claim (result is none) == is_unclaimed_ignoring_serials(weighing, list, payments)
-  claim if result is some(:own_payment(paid)) {
-    payments.has(paid) and belongs_to(paid, weighing, list) and not is_cleared(weighing, paid, list)
-  }
-
-  claim if result is some(:own_payment(paid)) and is_in_step(list, payments) {
-    is_record_of(paid, weighing)
-  }
-
-  // A row with no name is shown its own payment, whatever else is on record.
-  claim if weighing.collector.size == 0 and payments.any(paid => is_record_of(paid, weighing)) {
-    result is some(:own_payment(shown)) and is_record_of(shown, weighing)
-  }
-
-  claim if result is some(:doubtful_payment(paid) | :reused_ticket(paid)) {
-    payments.has(paid)
-      and (not is_cleared(weighing, paid, list)
-        or (paid.voucher == weighing.voucher and is_used_up(weighing.voucher, list, payments)))
-      and is_doubtful(paid, list, payments)
-  }
-
-  suspects = payments.filter(paid => paid.may_be_for(weighing, list))
-
-  // Any other payment with no name may have gone to somebody else, so the row's own comes first.
-  if weighing.collector.is_empty()
-      and suspects.first_where(paid => paid.is_just_like(weighing)) is some(own) {
-    return :own_payment(own)
-  }
-
-  if suspects.first_where(paid => paid.fits_only(weighing, list)) is some(paid) {
-    if paid.has_only_ticket_of(weighing) { return :reused_ticket(paid) }
-    return :own_payment(paid)
-  }
-
-  if suspects.first() is some(paid) { return :doubtful_payment(paid) }
-
-  // One row is enough to find all of its collector's payments for a code, though they may have had
-  // another that's been renamed or removed. So the payments are counted too.
-  same_code = payments.filter(paid => paid.voucher == weighing.voucher)
-  if same_code.size < list.count(row => row.voucher == weighing.voucher) { return none }
-  if same_code.first_where(paid => not paid.has_row_in(list)) is some(paid) {
-    return :doubtful_payment(paid)
-  }
-
-  prove not pays_each_once(payments) by {
-    if pays_each_once(payments) { code_is_not_used_up(weighing, list, payments) }
-  }
-
-  :doubtful_payment(same_code[0])
 }

@@ -1,13 +1,13 @@
 // Why a code can be answered from its own day's rows, and the payments that bear on them.
-part of desk
+part of refusals
 
 // A refusal searches its rows for each payment, and is found for each equal weighing. So it takes
 // just one day's, since a year's would keep the clerk waiting for minutes.
-spec fn is_all_on(day: Day, list: [Weighing]) -> Bool {
+pub spec fn is_all_on(day: Day, list: [Weighing]) -> Bool {
   every row in list { row.voucher.day == day }
 }
 
-proof fn other_days_rows_change_nothing(voucher: Voucher, list: [Weighing], rows: [Weighing]) {
+pub proof fn other_days_rows_change_nothing(voucher: Voucher, list: [Weighing], rows: [Weighing]) {
   require rows == list.filter(row => row.voucher.day == voucher.day)
   claim rows.count(row => row.voucher == voucher) == list.count(row => row.voucher == voucher)
   claim if has_distinct_tickets(list) { has_distinct_tickets(rows) }
@@ -22,6 +22,17 @@ proof fn other_days_rows_change_nothing(voucher: Voucher, list: [Weighing], rows
         and belongs_to(paid, row, rows) == belongs_to(paid, row, list)
     }
   }
+}
+
+// That day's payments, and any from other days that have the serial of a row with this code.
+fn related_payments(voucher: Voucher, rows: [Weighing], payments: [Payment]) -> List<Payment> {
+  claim result == payments.filter(paid => bears_on(paid, voucher, rows))
+
+  serials = Set.of(rows.filter(row => row.voucher == voucher).filter_map(row => row.serial))
+
+  payments.filter(
+    paid => paid.voucher.day == voucher.day or (paid.serial is some(serial) and serials.has(serial))
+  )
 }
 
 spec fn bears_on(paid: Payment, voucher: Voucher, rows: [Weighing]) -> Bool {

@@ -1,7 +1,7 @@
 // What has been paid.
 
 import ./vouchers { Serial, Voucher }
-import ./weighings { Naira, Ticket, Weighing, has_distinct_tickets }
+import ./weighings { Naira, Ticket, Weighing, has_distinct_serials, has_distinct_tickets }
 
 // A weighing as it was listed when it was paid. `collector` is empty if the list gave no name, or
 // if the payment was made before names were recorded.
@@ -151,4 +151,31 @@ pub spec fn is_record_of(paid: Payment, weighing: Weighing) -> Bool {
     and paid.collector == weighing.collector
     and paid.voucher == weighing.voucher
     and paid.value == weighing.value
+}
+
+// No name has been paid twice on one day's ticket.
+pub spec fn pays_each_once(payments: [Payment]) -> Bool {
+  every later in 0..payments.size {
+    every earlier in 0..later {
+      payments[earlier].voucher.day != payments[later].voucher.day
+        or payments[earlier].ticket != payments[later].ticket
+        or payments[earlier].collector != payments[later].collector
+    }
+  }
+}
+
+pub spec fn pays_each_serial_once(payments: [Payment]) -> Bool {
+  every later in 0..payments.size {
+    every earlier in 0..later {
+      payments[later].serial is none or payments[earlier].serial != payments[later].serial
+    }
+  }
+}
+
+// Each payment is the one record of a row. That's so for as long as the list is only added to.
+pub spec fn is_in_step(list: [Weighing], payments: [Payment]) -> Bool {
+  has_distinct_tickets(list)
+    and has_distinct_serials(list)
+    and pays_each_once(payments)
+    and every paid in payments { is_as_paid(paid, list) }
 }
