@@ -7,7 +7,7 @@ import ./payments {
 }
 import ./readings { Question, Reading }
 import ./refusals {
-  Refusal, RowRefusal, is_doubtful, is_unclaimed, is_unclaimed_ignoring_serials, is_used_up,
+  OneDay, Refusal, RowRefusal, is_doubtful, is_unclaimed, is_unclaimed_ignoring_serials, is_used_up,
   most_doubtful, refusal_for_paid_serial, refusal_ignoring_serials, refusal_of_each,
 }
 import ./slips { is_likely_copy, is_possible_copy }
@@ -680,11 +680,10 @@ fn verdict_for_long_code(
   weighing = listed else return :not_listed(Label { voucher, serial })
   if weighing.voucher != voucher { return :changed(weighing) }
 
-  // Other days make no difference, and there may be years of them.
-  rows = list.filter(row => row.voucher.day == voucher.day)
-  unnumbered = payments.filter(paid => paid.voucher.day == voucher.day and paid.serial is none)
-  proof refusals.other_days_rows_change_nothing(voucher, list, rows)
-  answer_for(weighing, refusal_ignoring_serials(weighing, rows, unnumbered))
+  day = OneDay.of(voucher.day, list, payments, followed: [])
+  unnumbered = day.payments.filter(paid => paid.serial is none)
+  proof refusals.other_days_rows_change_nothing(voucher, list, day.rows)
+  answer_for(weighing, refusal_ignoring_serials(weighing, day.rows, unnumbered))
 }
 
 fn verdict_for_short_code(

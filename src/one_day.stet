@@ -1,8 +1,29 @@
-// Why a code can be answered from its own day's rows, and the payments that bear on them.
+// Narrows the two files to what bears on one code, and proves that this changes no refusal.
 part of refusals
 
-// A refusal searches its rows for each payment, and is found for each equal weighing. So it takes
-// just one day's, since a year's would keep the clerk waiting for minutes.
+// A refusal searches the rows for each payment, and is worked out for each equal weighing. On a
+// year's files, that would keep the clerk waiting for minutes.
+pub data OneDay { rows: List<Weighing>, payments: List<Payment> }
+
+// The day's rows and payments. A paid row's date may have been corrected, so this also keeps any
+// other day's payment that has the serial of one of `followed`.
+pub fn OneDay.of(day: Day, list: [Weighing], payments: [Payment], followed: [Weighing]) -> OneDay {
+  claim result.rows == list.filter(row => row.voucher.day == day)
+  claim result.payments == payments.filter(paid => bears_on(paid, day, followed))
+
+  serials = Set.of(followed.filter_map(row => row.serial))
+  OneDay {
+    rows: list.filter(row => row.voucher.day == day),
+    payments: payments.filter(
+      paid => paid.voucher.day == day or (paid.serial is some(serial) and serials.has(serial))
+    ),
+  }
+}
+
+pub spec fn bears_on(paid: Payment, day: Day, followed: [Weighing]) -> Bool {
+  paid.voucher.day == day or any row in followed { has_serial_of(paid, row) }
+}
+
 pub spec fn is_all_on(day: Day, list: [Weighing]) -> Bool {
   every row in list { row.voucher.day == day }
 }
@@ -24,64 +45,37 @@ pub proof fn other_days_rows_change_nothing(voucher: Voucher, list: [Weighing], 
   }
 }
 
-// That day's payments, and any from other days that have the serial of a row with this code.
-fn related_payments(voucher: Voucher, rows: [Weighing], payments: [Payment]) -> List<Payment> {
-  claim result == payments.filter(paid => bears_on(paid, voucher, rows))
-
-  serials = Set.of(rows.filter(row => row.voucher == voucher).filter_map(row => row.serial))
-
-  payments.filter(
-    paid => paid.voucher.day == voucher.day or (paid.serial is some(serial) and serials.has(serial))
-  )
-}
-
-spec fn bears_on(paid: Payment, voucher: Voucher, rows: [Weighing]) -> Bool {
-  paid.voucher.day == voucher.day
-    or any row in rows { row.voucher == voucher and has_serial_of(paid, row) }
-}
-
-proof fn other_payments_change_nothing(
-  voucher: Voucher,
+proof fn one_day_is_enough(
+  refusal: Refusal?,
+  weighing: Weighing,
+  equals: [Weighing],
   list: [Weighing],
   payments: [Payment],
-  rows: [Weighing],
-  related: [Payment],
+  day: OneDay,
 ) {
-  require rows == list.filter(row => row.voucher.day == voucher.day)
-  require related == payments.filter(paid => bears_on(paid, voucher, rows))
-  claim is_used_up(voucher, rows, related) == is_used_up(voucher, list, payments)
-  claim every row in rows {
-    if row.voucher == voucher {
-      is_unclaimed(row, rows, related) == is_unclaimed(row, list, payments)
-    }
-  }
+  spec voucher = weighing.voucher
 
-  claim if is_in_step(list, payments) { is_in_step(rows, related) }
-  claim every paid in related {
-    if is_doubtful(paid, rows, related) { is_doubtful(paid, list, payments) }
-  }
+  require day.rows == list.filter(row => row.voucher.day == voucher.day)
+  require day.payments == payments.filter(paid => bears_on(paid, voucher.day, equals))
+  require list.has(weighing),
+    equals.has(weighing),
+    every row in equals { list.has(row) and row.voucher == voucher }
+  require is_refusal(refusal, weighing, day.rows, day.payments)
 
-  other_days_rows_change_nothing(voucher, list, rows)
-  prove if pays_each_once(payments) { pays_each_once(related) }
-  prove every paid in related {
+  claim is_refusal(refusal, weighing, list, payments)
+
+  other_days_rows_change_nothing(voucher, list, day.rows)
+  prove is_used_up(voucher, day.rows, day.payments) == is_used_up(voucher, list, payments)
+  prove is_unclaimed(weighing, day.rows, day.payments) == is_unclaimed(weighing, list, payments)
+  prove if pays_each_once(payments) { pays_each_once(day.payments) }
+  prove every paid in day.payments {
     if is_as_paid(paid, list) and (paid.serial is none or has_distinct_serials(list)) {
       paid.voucher.day == voucher.day
     }
   }
-}
 
-proof fn one_day_is_enough(
-  answer: Refusal?,
-  weighing: Weighing,
-  list: [Weighing],
-  payments: [Payment],
-  rows: [Weighing],
-  related: [Payment],
-) {
-  require rows == list.filter(row => row.voucher.day == weighing.voucher.day)
-  require related == payments.filter(paid => bears_on(paid, weighing.voucher, rows))
-  require rows.has(weighing), is_refusal(answer, weighing, rows, related)
-  claim is_refusal(answer, weighing, list, payments)
-
-  other_payments_change_nothing(weighing.voucher, list, payments, rows, related)
+  prove if is_in_step(list, payments) { is_in_step(day.rows, day.payments) }
+  prove every paid in day.payments {
+    if is_doubtful(paid, day.rows, day.payments) { is_doubtful(paid, list, payments) }
+  }
 }

@@ -34,8 +34,7 @@ pub fn refusal_of_each(
     checked.row == equals[at] and is_refusal(checked.refusal, checked.row, list, payments)
   }
 
-  rows = list.filter(row => row.voucher.day == voucher.day)
-  related = related_payments(voucher, rows, payments)
+  day = OneDay.of(voucher.day, list, payments, followed: equals)
   var found = List<RowRefusal>()
   for done, row in equals {
     invariant found.size == done
@@ -43,8 +42,8 @@ pub fn refusal_of_each(
       checked.row == equals[at] and is_refusal(checked.refusal, checked.row, list, payments)
     }
 
-    answer = refusal_counting_serials(row, rows, related)
-    proof one_day_is_enough(answer, row, list, payments, rows, related)
+    answer = refusal_counting_serials(row, day.rows, day.payments)
+    proof one_day_is_enough(answer, row, equals, list, payments, day)
     found.push(RowRefusal { row, refusal: answer })
   }
 
