@@ -5,7 +5,7 @@ import ./payments {
   Payment, belongs_to, has_name_of, has_serial_of, has_ticket_of, is_as_paid, is_cleared, is_own,
   is_record_of, is_still_listed, is_unchanged, is_in_step, pays_each_once, pays_each_serial_once,
 }
-import ./readings { Question, Reading }
+import ./readings { Doubt, Question, Reading }
 import ./refusals {
   OneDay, Refusal, RowRefusal, is_doubtful, is_unclaimed, is_unclaimed_ignoring_serials, is_used_up,
   most_doubtful, refusal_for_paid_serial, refusal_ignoring_serials, refusal_of_each,
@@ -17,30 +17,34 @@ import ./weighings { Ticket, Weighing, has_distinct_serials, has_distinct_ticket
 // What the clerk typed. The ticket only chooses among weighings that have the same short code.
 pub data Entry { spelling: Text, ticket: Ticket? }
 
-pub type Outcome =
+// What's done about a code once it has been read.
+pub type Verdict =
   | pay(Weighing)
   | already_paid(Payment)
   | may_be_paid(Payment)
   | not_listed(Label)
   | changed(Weighing)
   | ask_whose(unclaimed: List<Weighing>)
-  | ask_character(Question)
-  | no_fit
-  | wrong_length
-  | may_be_long
 
-fn answer_for(weighing: Weighing, refusal: Refusal?) -> Outcome {
+// How a code was read and, if it has a single reading, what's done about that.
+pub type Outcome = exact(Label, Verdict) | repaired(Label, Verdict) | unclear(Doubt)
+
+pub fn Outcome.verdict(self) -> Verdict? {
+  :exact(_, verdict) | :repaired(_, verdict) = self else return none
+  verdict
+}
+
+fn answer_for(weighing: Weighing, refusal: Refusal?) -> Verdict {
   refuse(refusal else return :pay(weighing))
 }
 
-fn refuse(refusal: Refusal) -> Outcome {
+fn refuse(refusal: Refusal) -> Verdict {
   match refusal {
     :own_payment(paid) => :already_paid(paid)
     :doubtful_payment(paid) | :reused_ticket(paid) => :may_be_paid(paid)
   }
 }
 
-// How a line was read, and what the clerk is to do about it.
 pub data Answer { entry: Entry, outcome: Outcome }
 
 // Reads CODE or CODE#TICKET. Any other '#' is just a bad character in the code.
@@ -95,18 +99,6 @@ fn is_typo_of_known_code(written: Code, list: [Weighing], payments: [Payment]) -
 // Returns none if the code is damaged.
 pub fn Entry.exact_label(self) -> Label? { decode(try codes.read(@spelling)) }
 
-pub fn Entry.has_long_code(self) -> Bool {
-  codes.read(@spelling) is some(written) and exceeds_short_size(written)
-}
-
-// Which of the weighing's two codes this is, given that it has been read as one of them.
-pub fn Entry.label_for(self, weighing: Weighing) -> Label {
-  if @exact_label() is some(label) { return label }
-  is_copy =
-    codes.read(@spelling) is some(written) and is_likely_copy(written, encode(weighing.label()))
-  if is_copy { weighing.label() } else { Label { voucher: weighing.voucher } }
-}
-
 // Answers the typed lines in order, and adds a payment for each one that's to be paid.
 pub fn settle(lines: [Text], list: [Weighing], edit payments: List<Payment>) -> List<Answer> {
   claim result.size == lines.size
@@ -121,7 +113,8 @@ pub fn settle(lines: [Text], list: [Weighing], edit payments: List<Payment>) -> 
 
   // Each line is answered with all the payments that came before it.
   claim every at, answer in result {
-    earlier = (old payments).size + result[..at].count(before => before.outcome is :pay(_))
+    earlier =
+      (old payments).size + result[..at].count(before => before.outcome.payment() is not none)
     answer.entry == read_entry(lines[at], list, payments[..earlier])
       and answer.outcome == decide(answer.entry, list, payments[..earlier])
   }
@@ -130,10 +123,11 @@ pub fn settle(lines: [Text], list: [Weighing], edit payments: List<Payment>) -> 
   for done, line in lines {
     invariant answers.size == done
     invariant payments.size
-      == (old payments).size + answers.count(before => before.outcome is :pay(_))
+      == (old payments).size + answers.count(before => before.outcome.payment() is not none)
     invariant if is_in_step(list, old payments) { is_in_step(list, payments) }
     invariant every at, answer in answers {
-      earlier = (old payments).size + answers[..at].count(before => before.outcome is :pay(_))
+      earlier =
+        (old payments).size + answers[..at].count(before => before.outcome.payment() is not none)
       earlier <= payments.size
         and answer.entry == read_entry(lines[at], list, payments[..earlier])
         and answer.outcome == decide(answer.entry, list, payments[..earlier])
@@ -149,13 +143,13 @@ pub fn settle(lines: [Text], list: [Weighing], edit payments: List<Payment>) -> 
 }
 
 pub fn Outcome.payment(self) -> Payment? {
-  claim if self is :pay(weighing) {
+  claim if @verdict() is some(:pay(weighing)) {
     result is some(paid) and is_record_of(paid, weighing) and paid.serial == weighing.serial
   } else {
     result is none
   }
 
-  :pay(weighing) = self else return none
+  :pay(weighing) = (try @verdict()) else return none
   Payment.of(weighing)
 }
 
@@ -178,10 +172,10 @@ spec fn without_serials(payments: [Payment]) -> [Payment] {
 
 fn decide(entry: Entry, list: [Weighing], payments: [Payment]) -> Outcome {
   spec counted = counted_for(entry, list, payments)
-  claim if result is :pay(weighing) { list.has(weighing) }
+  claim if result.verdict() is some(:pay(weighing)) { list.has(weighing) }
 
   // No serial is paid twice, whatever was typed and however the list has been edited.
-  claim if result is :pay(weighing) {
+  claim if result.verdict() is some(:pay(weighing)) {
     every paid in payments { not has_serial_of(paid, weighing) }
   }
 
@@ -191,13 +185,13 @@ fn decide(entry: Entry, list: [Weighing], payments: [Payment]) -> Outcome {
         and weighing.serial is not none
         and codes.read(entry.spelling) == encode(weighing.label())
         and payments.all(paid => paid.serial is not none and paid.serial != weighing.serial) {
-      result == :pay(weighing)
+      result.verdict() == :pay(weighing)
     }
   }
 
   // A ticket is paid again only if it has passed to another collector, and the weighing that it was
   // paid for is still on the list.
-  claim if result is :pay(weighing) {
+  claim if result.verdict() is some(:pay(weighing)) {
     every paid in counted {
       if has_ticket_of(paid, weighing) {
         paid.collector != weighing.collector and is_still_listed(paid, list)
@@ -207,7 +201,7 @@ fn decide(entry: Entry, list: [Weighing], payments: [Payment]) -> Outcome {
 
   // A code is paid again only for a second listed weighing, whose ticket or serial was entered. If
   // that's the same collector's, or the first had no name, the first one's row has to be unchanged.
-  claim if result is :pay(weighing) {
+  claim if result.verdict() is some(:pay(weighing)) {
     every paid in counted {
       if paid.voucher == weighing.voucher {
         (is_long_entry(entry, list) or entry.ticket == weighing.ticket)
@@ -218,49 +212,54 @@ fn decide(entry: Entry, list: [Weighing], payments: [Payment]) -> Outcome {
   }
 
   // Nobody is paid while the list no longer has them with a code that they were paid for that day.
-  claim if result is :pay(weighing) {
+  claim if result.verdict() is some(:pay(weighing)) {
     every paid in counted {
       if has_name_of(paid, weighing) { is_still_listed(paid, list) }
     }
   }
 
   // However the list has been edited, no code is paid more often than the list has it.
-  claim if result is :pay(weighing) { not is_used_up(weighing.voucher, list, counted) }
+  claim if result.verdict() is some(:pay(weighing)) {
+    not is_used_up(weighing.voucher, list, counted)
+  }
 
   // However the list has been edited, nobody is paid for a code more often than they're listed with
   // it. A payment that has no name counts against everybody, unless its row is unchanged.
-  claim if result is :pay(weighing) and pays_each_once(counted) {
+  claim if result.verdict() is some(:pay(weighing)) and pays_each_once(counted) {
     times_paid(weighing, list, counted) < times_listed(weighing, list)
   } by {
-    if result is :pay(weighing) and pays_each_once(counted) { one_is_left(weighing, list, counted) }
+    if result.verdict() is some(:pay(weighing)) and pays_each_once(counted) {
+      one_is_left(weighing, list, counted)
+    }
   }
 
   // ALREADY PAID is never said because of a ticket alone. The payment has the code's day, plastic
   // and weight, or its serial, or else the serial or the name of a row that has this code.
   claim every label: Label {
-    if result is :already_paid(paid) and is_read_as(entry, label, list, payments) {
+    if result.verdict() is some(:already_paid(paid)) and is_read_as(entry, label, list, payments) {
       is_linked(paid, label, list)
     }
   }
 
   // What's paid is the code's one reading, which is the one that a repair shows.
-  claim if result is :pay(weighing) {
-    is_read_as(entry, entry.label_for(weighing), list, payments)
-      and is_code_for(entry.label_for(weighing), weighing.voucher, weighing.serial)
+  claim if result is :exact(label, :pay(weighing)) | :repaired(label, :pay(weighing)) {
+    is_read_as(entry, label, list, payments)
+      and is_code_for(label, weighing.voucher, weighing.serial)
   }
 
   // One mistake in the code of a listed or paid voucher never gets a different voucher paid, and
   // nor does one lost character. For a long code, that means a row with another serial too.
   claim every own: Label {
-    if result is :pay(weighing)
+    if result is :exact(label, :pay(weighing)) | :repaired(label, :pay(weighing))
         and is_known(own, list, payments)
         and codes.read(entry.spelling) is some(written)
         and is_one_off(written, encode(own)) {
-      is_code_for(own, weighing.voucher, weighing.serial) and own == entry.label_for(weighing)
+      is_code_for(own, weighing.voucher, weighing.serial) and own == label
     }
   } by {
-    if result is :pay(weighing) and codes.read(entry.spelling) is some(written) {
-      one_mistake_is_harmless(written, entry.label_for(weighing), list, payments)
+    if result is :exact(label, _) | :repaired(label, _)
+        and codes.read(entry.spelling) is some(written) {
+      one_mistake_is_harmless(written, label, list, payments)
     }
   }
 
@@ -270,7 +269,7 @@ fn decide(entry: Entry, list: [Weighing], payments: [Payment]) -> Outcome {
         and codes.read(entry.spelling) is some(written)
         and codes.lacks_serial(written, encode(own))
         and decode(written) is none {
-      result is :may_be_long
+      result is :unclear(:may_be_long)
     }
   } by {
     if codes.read(entry.spelling) is some(written) {
@@ -287,11 +286,11 @@ fn decide(entry: Entry, list: [Weighing], payments: [Payment]) -> Outcome {
         and entry.ticket is none
         and list.count(other => other.voucher == weighing.voucher) == 1
         and resembles_no_payment(weighing, list, payments) {
-      result == :pay(weighing)
+      result.verdict() == :pay(weighing)
     }
   }
 
-  claim (result is :wrong_length)
+  claim (result is :unclear(:wrong_length))
     == if codes.read(entry.spelling) is some(written) {
       is_wrong_length(written, list, payments)
     } else {
@@ -299,43 +298,43 @@ fn decide(entry: Entry, list: [Weighing], payments: [Payment]) -> Outcome {
     }
 
   // Nobody is told that a code should have 9 or 13 characters when it has.
-  claim if result is :wrong_length and codes.read(entry.spelling) is some(written) {
+  claim if result is :unclear(:wrong_length) and codes.read(entry.spelling) is some(written) {
     codes.size_of(written) != 9 and codes.size_of(written) != 13
   }
 
-  claim (result is :may_be_long)
+  claim (result is :unclear(:may_be_long))
     == (codes.read(entry.spelling) is some(written) and may_be_long(written, list, payments))
 
   // A repair never gets either of the two answers that don't say that the code was damaged.
   claim if entry.exact_label() is none and has_distinct_serials(list) {
-    result is not :not_listed(_) | :changed(_)
+    result.verdict() is not some(:not_listed(_) | :changed(_))
   }
 
-  claim if result is :ask_character(question) {
+  claim if result is :unclear(:ask_character(question)) {
     codes.read(entry.spelling) is some(written) and is_fair(question, written, list, payments)
   }
 
-  claim if result is :no_fit {
+  claim if result is :unclear(:no_fit) {
     codes.read(entry.spelling) is some(written)
       and every label: Label { not may_be(written, label, list, payments) }
   }
 
   // Every other answer that isn't about the handwriting is for the code's one reading.
-  claim result is :wrong_length | :may_be_long | :no_fit | :ask_character(_)
-    or any label: Label { is_read_as(entry, label, list, payments) }
+  claim result is :unclear(_) or any label: Label { is_read_as(entry, label, list, payments) }
 
   claim every label: Label {
     if is_read_as(entry, label, list, payments) {
+      verdict = verdict_for(label, entry.ticket, list, payments)
       result
-        == if label.serial is some(serial) {
-          verdict_for_long_code(label.voucher, serial, list, payments)
+        == if entry.exact_label() is none {
+          :repaired(label, verdict)
         } else {
-          verdict_for_short_code(label.voucher, entry.ticket, list, payments)
+          :exact(label, verdict)
         }
     }
   }
 
-  written = codes.read(entry.spelling) else return :wrong_length
+  written = codes.read(entry.spelling) else return :unclear(:wrong_length)
   prove every row in list {
     if written == encode(row.label()) { is_reading(written, row.label(), list, payments) }
   } by {
@@ -343,15 +342,18 @@ fn decide(entry: Entry, list: [Weighing], payments: [Payment]) -> Outcome {
   }
 
   match identify(written, list, payments) {
-    :exact(label) | :repaired(label) => if label.serial is some(serial) {
-      verdict_for_long_code(label.voucher, serial, list, payments)
-    } else {
-      verdict_for_short_code(label.voucher, entry.ticket, list, payments)
-    }
-    :in_doubt(question) => :ask_character(question)
-    :no_fit => :no_fit
-    :wrong_length => :wrong_length
-    :may_be_long => :may_be_long
+    :exact(label) => :exact(label, verdict_for(label, entry.ticket, list, payments))
+    :repaired(label) => :repaired(label, verdict_for(label, entry.ticket, list, payments))
+    :unclear(doubt) => :unclear(doubt)
+  }
+}
+
+// A ticket after a long code is ignored.
+fn verdict_for(label: Label, ticket: Ticket?, list: [Weighing], payments: [Payment]) -> Verdict {
+  if label.serial is some(serial) {
+    verdict_for_long_code(label.voucher, serial, list, payments)
+  } else {
+    verdict_for_short_code(label.voucher, ticket, list, payments)
   }
 }
 
@@ -362,7 +364,8 @@ pub proof fn one_typo_is_harmless(line: Str, own: Label, list: [Weighing], payme
   require codes.read(line.trim()) is some(typed) and codes.is_within_one(typed, encode(own))
 
   claim if read_entry(line, list, payments) returns entry {
-    if decide(entry, list, payments) returns :pay(weighing) {
+    if decide(entry, list, payments) returns :exact(_, :pay(weighing))
+        | :repaired(_, :pay(weighing)) {
       is_code_for(own, weighing.voucher, weighing.serial)
         or (entry.exact_label() is not none and entry.ticket is not none)
     }
@@ -396,7 +399,9 @@ pub proof fn lost_zeros_change_nothing(
     }
 
   claim if decide(entry, list, payments) returns answer {
-    if decide(whole, list, payments) returns expected { answer == expected }
+    if decide(whole, list, payments) returns expected {
+      expected is :exact(_, verdict) and answer == :repaired(label, verdict)
+    }
   }
 
   if codes.read(entry.spelling) is some(written) { slips.only_zeros_are_put_back(written, label) }
@@ -404,18 +409,22 @@ pub proof fn lost_zeros_change_nothing(
 }
 
 fn identify(written: Code, list: [Weighing], payments: [Payment]) -> Reading {
-  claim (result is :wrong_length) == is_wrong_length(written, list, payments)
-  claim (result is :may_be_long) == may_be_long(written, list, payments)
+  claim (result is :unclear(:wrong_length)) == is_wrong_length(written, list, payments)
+  claim (result is :unclear(:may_be_long)) == may_be_long(written, list, payments)
   claim if result is :exact(label) | :repaired(label) { is_reading(written, label, list, payments) }
 
+  claim (result is :exact(_)) == (decode(written) is not none)
   claim every label: Label {
     if is_reading(written, label, list, payments) {
       result == :exact(label) or result == :repaired(label)
     }
   }
 
-  claim if result is :in_doubt(question) { is_fair(question, written, list, payments) }
-  claim if result is :no_fit {
+  claim if result is :unclear(:ask_character(question)) {
+    is_fair(question, written, list, payments)
+  }
+
+  claim if result is :unclear(:no_fit) {
     every label: Label { not may_be(written, label, list, payments) }
   }
 
@@ -614,10 +623,10 @@ fn verdict_for_long_code(
   serial: Serial,
   list: [Weighing],
   payments: [Payment],
-) -> Outcome {
+) -> Verdict {
   spec is_paid = payments.any(paid => paid.serial == serial)
   spec counted = without_serials(payments)
-  claim result is not :wrong_length | :may_be_long | :no_fit | :ask_character(_) | :ask_whose(_)
+  claim result is not :ask_whose(_)
 
   // A paid serial is shown its payment. That's in doubt just if its row has lost the payment's
   // name.
@@ -691,8 +700,8 @@ fn verdict_for_short_code(
   ticket: Ticket?,
   list: [Weighing],
   payments: [Payment],
-) -> Outcome {
-  claim result is not :wrong_length | :may_be_long | :no_fit | :ask_character(_) | :changed(_)
+) -> Verdict {
+  claim result is not :changed(_)
   claim (result is :not_listed(_)) == not is_known(Label { voucher }, list, payments)
   claim if result is :not_listed(missing) { missing == Label { voucher } }
   claim if result is :pay(row) {
@@ -817,7 +826,7 @@ fn verdict_for_short_code(
   ask_or_refuse(equals)
 }
 
-fn ask_or_refuse(equals: [RowRefusal]) -> Outcome {
+fn ask_or_refuse(equals: [RowRefusal]) -> Verdict {
   claim if equals.any(equal => equal.refusal is none) {
     result is :ask_whose(offered) and offered.size > 0 and every row: Weighing {
       offered.has(row) == any equal in equals { equal.row == row and equal.refusal is none }

@@ -14,8 +14,13 @@ fn paid(ticket: Ticket, voucher: Voucher) -> Payment {
   Payment { ticket, collector: "Amina", voucher, value: Naira.units(voucher.weight) }
 }
 
-fn hand_in(lines: [Text], list: [Weighing], take payments: List<Payment> = []) -> List<Outcome> {
+fn outcomes(lines: [Text], list: [Weighing], take payments: List<Payment> = []) -> List<Outcome> {
   settle(lines, list, edit payments).map(answer => answer.outcome)
+}
+
+// For lines that each have a single reading.
+fn hand_in(lines: [Text], list: [Weighing], payments: [Payment] = []) -> List<Verdict> {
+  outcomes(lines, list, payments).map(outcome => outcome.verdict() else panic("it wasn't read"))
 }
 
 expect Entry.parse("\t2G4-1-172-11 # 7 ") == Entry { spelling: "2G4-1-172-11", ticket: 7 }
@@ -37,11 +42,12 @@ test "a damaged copy of a paid voucher doesn't claim another weighing that it fi
   question = Question {
     places: [6],
     choices: [Label { voucher: heavier }, Label { voucher: sack }],
+    is_long: false,
   }
 
   var list: List<Weighing> = [row(2, heavier)]
   if each(true, false) { list.push(row(1, sack)) }
-  expect hand_in(["2G4-1-17Z-71"], list, [paid(1, sack)]) == [:ask_character(question)]
+  expect outcomes(["2G4-1-17Z-71"], list, [paid(1, sack)]) == [:unclear(:ask_character(question))]
 }
 
 // The owner has decided this. See NOTES.md.
@@ -56,8 +62,9 @@ test "a valid code is paid as written, even if two slips could have made it from
 }
 
 test "a voucher that's not on the list isn't paid" {
-  expect hand_in(["2G4-1-172-11", "2G4-1-555-11", "2G4-1"], [row(1, heavier)])
-    == [:not_listed(Label { voucher: sack }), :no_fit, :wrong_length]
+  label = Label { voucher: sack }
+  expect outcomes(["2G4-1-172-11", "2G4-1-555-11", "2G4-1"], [row(1, heavier)])
+    == [:exact(label, :not_listed(label)), :unclear(:no_fit), :unclear(:wrong_length)]
   expect hand_in(["2G4-1-172-11"], [], [paid(1, sack)]) == [:already_paid(paid(1, sack))]
 }
 
@@ -76,7 +83,7 @@ test "weighings that have the same code are paid by ticket, once each" {
 }
 
 test "renumbering or correcting a paid row doesn't get it paid again" {
-  refused: List<Outcome> = [:already_paid(paid(1, sack))]
+  refused: List<Verdict> = [:already_paid(paid(1, sack))]
   expect hand_in([each("2G4-1-172-11", "2G4-1-172-11#9")], [row(9, sack)], [paid(1, sack)])
     == refused
   expect hand_in(["2G4-1-17Z-21"], [row(1, heavier)], [paid(1, sack)]) == refused
@@ -85,7 +92,7 @@ test "renumbering or correcting a paid row doesn't get it paid again" {
 test "a weighing that can't be told from a paid one is left for the owner to check" {
   (tunde, unnamed) =
     (Weighing { ..row(1, heavier), collector: "Tunde" }, Weighing { ..row(1, sack), collector: "" })
-  held: List<Outcome> = [:may_be_paid(paid(1, sack))]
+  held: List<Verdict> = [:may_be_paid(paid(1, sack))]
 
   // Her row was removed and its ticket reused, or else its name and weight were both corrected.
   expect hand_in(["2G4-1-17Z-21"], [tunde], [paid(1, sack)]) == held
@@ -270,7 +277,9 @@ test "a copy with one mistake never takes another's money, and everyone is paid 
     code = encode(own.label())
     copies = if is_blotted { blotted_copies(code) } else { likely_copies(code, slips: 1) }
     line = codes.show(copies[Int(pick) % copies.size])
-    if settle([line], list, edit payments)[0].outcome is :pay(weighing) { expect weighing == own }
+    if settle([line], list, edit payments)[0].outcome.verdict() is some(:pay(weighing)) {
+      expect weighing == own
+    }
   }
 
   _ = settle(list.map(own => short_code(own.voucher)), list, edit payments)
@@ -283,8 +292,8 @@ test "a damaged long code is compared with paid serials too, and with no short c
   plain = Weighing { ..row(3, heavier), collector: "Tunde" }
   damaged = long_code(gone).replace("2G4", "ZG4")
   expect hand_in([damaged], [own, plain], [Payment.of(gone)]) == [:already_paid(Payment.of(gone))]
-  expect hand_in([damaged], [own, plain]) == [:no_fit]
-  expect hand_in(["2G4-1-17Z-0000-21"], [own, plain]) == [:no_fit]
+  expect outcomes([damaged], [own, plain]) == [:unclear(:no_fit)]
+  expect outcomes(["2G4-1-17Z-0000-21"], [own, plain]) == [:unclear(:no_fit)]
 }
 
 // A book's serials are so close that one slip often turns one into another.
@@ -295,7 +304,7 @@ test "one mistake in a long code never takes another's money" (first: u16, pick:
   (rows, earlier): (List<Weighing>, List<Payment>) =
     each((list, []), (list, [Payment.of(own)]), (list.filter(row => row != own), [Payment.of(own)]))
   for written in likely_copies(code, slips: 1) + blotted_copies(code) {
-    if hand_in([codes.show(written)], rows, earlier) is [:pay(weighing)] {
+    if outcomes([codes.show(written)], rows, earlier)[0].verdict() is some(:pay(weighing)) {
       expect weighing == own and earlier.is_empty()
     }
   }
@@ -349,7 +358,7 @@ test "a code with characters left out is answered as the pen's model says" (
     }
 
     ticket = ["", "#0", "#1"][Int(pick) % 3]
-    answer = hand_in(["{codes.show(written)}{ticket}"], list, payments)
+    answer = outcomes(["{codes.show(written)}{ticket}"], list, payments)
     restored = known.filter(other => copies_without_zeros(encode(other)).has(written))
     fits = known.filter(other => {
       code = encode(other)
@@ -363,9 +372,11 @@ test "a code with characters left out is answered as the pen's model says" (
     }
 
     if restored.keys() is [whole] and fits.size == 1 {
-      expect answer == hand_in(["{codes.show(encode(whole))}{ticket}"], list, payments)
+      verdict = hand_in(["{codes.show(encode(whole))}{ticket}"], list, payments)[0]
+      expect answer == [:repaired(whole, verdict)]
     } else {
-      expect answer == [if codes.size_of(written) == 9 { :may_be_long } else { :wrong_length }]
+      expect answer
+        == [:unclear(if codes.size_of(written) == 9 { :may_be_long } else { :wrong_length })]
     }
   }
 }
@@ -383,11 +394,11 @@ test "a long code without its serial is asked for again, whatever else it looks 
   for other in rivals_of(written).filter(other => other != label) {
     rival = Weighing { ..row(1, other.voucher), collector: "Tunde", serial: other.serial }
     answers = if is_paid {
-      hand_in(lines, [rival], [Payment.of(own)])
+      outcomes(lines, [rival], [Payment.of(own)])
     } else {
-      hand_in(lines, [own, rival])
+      outcomes(lines, [own, rival])
     }
 
-    expect answers.all(answer => (answer is :may_be_long) == (decode(written) is none))
+    expect answers.all(answer => (answer is :unclear(:may_be_long)) == (decode(written) is none))
   }
 }

@@ -122,7 +122,7 @@ fn pay(lines: [Text], list: [Weighing], file: cli.File, is_dry_run: Bool) -> u8 
   if answers.all(is_payment) { 0 } else { 1 }
 }
 
-fn is_payment(answer: Answer) -> Bool { answer.outcome is :pay(_) }
+fn is_payment(answer: Answer) -> Bool { answer.outcome.verdict() is some(:pay(_)) }
 
 fn run(command: Command) -> u8 {
   match command {

@@ -1,7 +1,7 @@
 // These tests edit the list between runs. They know which weighing each row really is, which the
 // program has to work out.
 import ./codes
-import ./desk { Outcome }
+import ./desk { Verdict }
 import ./ledger
 
 const sack = Voucher { day: 2564, plastic: :pet, weight: 1250 }
@@ -53,14 +53,14 @@ fn Kiosk.list(self) -> List<Weighing> {
 }
 
 // One run, in which the clerk enters this weighing's code and ticket as they now are.
-fn Kiosk.hand_in(edit self, id: Id, is_short: Bool = false) -> Outcome {
+fn Kiosk.hand_in(edit self, id: Id, is_short: Bool = false) -> Verdict {
   var recorded = ledger.parse(@file), label = @rows[id].label()
   if is_short { label.serial = none }
   line = "{codes.show(codes.encode(label))}#{@rows[id].ticket}"
   earlier = recorded.size
   answers = desk.settle([line], @list(), edit recorded)
   @file = ledger.append(@file, recorded[earlier..])
-  answers[0].outcome
+  answers[0].outcome.verdict() else panic("the code is valid")
 }
 
 test "however the list is renumbered, each weighing is paid once and told the truth" (
@@ -202,8 +202,8 @@ test "with serials, no edit gets a weighing paid twice, or holds up a long code"
       :other(:correct(id, what)) => kiosk.correct(id, what)
       :other(:hand_in(id)) => {
         is_owed = not kiosk.removed.has(id) and paid.add(id)
-        outcome = kiosk.hand_in(id)
-        expect if is_owed { outcome == :pay(kiosk.rows[id]) } else { outcome is not :pay(_) }
+        verdict = kiosk.hand_in(id)
+        expect if is_owed { verdict == :pay(kiosk.rows[id]) } else { verdict is not :pay(_) }
       }
       :by_short_code(id) => if kiosk.hand_in(id, is_short: true) is :pay(now) {
         expect now == kiosk.rows[id] and paid.add(id)

@@ -5,17 +5,15 @@ import ./layout { Place, long_size }
 import ./slips { is_likely_copy, is_possible_copy }
 import ./vouchers { Label }
 
-pub type Reading =
-  | exact(Label)
-  | repaired(Label)
-  | in_doubt(Question)
-  | no_fit
-  | wrong_length
-  | may_be_long
+pub type Reading = exact(Label) | repaired(Label) | unclear(Doubt)
+
+// What stops a damaged code from being repaired.
+pub type Doubt = ask_character(Question) | no_fit | wrong_length | may_be_long
 
 // The characters to ask about, and the labels that the code may be, if there are any. One
-// character is enough unless there are three choices or more.
-pub data Question { places: List<Place>, choices: List<Label> }
+// character is enough unless there are three choices or more. `is_long` says which layout the
+// places are in.
+pub data Question { places: List<Place>, choices: List<Label>, is_long: Bool }
 
 // `known` has to include the labels that are already paid. Otherwise a damaged copy of one could
 // be repaired into somebody else's.
@@ -39,23 +37,25 @@ pub fn interpret(written: Code, known: [Label]) -> Reading {
     }
   }
 
-  claim if result is :in_doubt(question) { is_worth_asking(question, written, known) }
+  claim if result is :unclear(:ask_character(question)) {
+    is_worth_asking(question, written, known)
+  }
 
   // A question offers just the labels that the code may be, and its answer leaves just one.
-  claim if result is :in_doubt(question) {
+  claim if result is :unclear(:ask_character(question)) {
     narrows_down(question, written) and every label: Label {
       question.choices.has(label) == (known.has(label) and is_possible_copy(written, encode(label)))
     }
   }
 
-  claim if result is :no_fit {
+  claim if result is :unclear(:no_fit) {
     every label in known { not is_possible_copy(written, encode(label)) }
   }
 
-  claim (result is :wrong_length)
+  claim (result is :unclear(:wrong_length))
     == (result is not :exact(_) | :repaired(_) and not codes.has_right_size(written))
-  claim (result is :may_be_long)
-    == (result is not :exact(_) | :repaired(_) | :wrong_length
+  claim (result is :unclear(:may_be_long))
+    == (result is not :exact(_) | :repaired(_) | :unclear(:wrong_length)
       and any label in known { may_be_cut_from(written, label) })
 
   if decode(written) is some(label) { return :exact(label) }
@@ -65,18 +65,18 @@ pub fn interpret(written: Code, known: [Label]) -> Reading {
 
   // A question goes by a character's place, which isn't known if some may be missing. Nine
   // characters may be a long code that has lost four zeros, or its serial.
-  if not codes.has_right_size(written) { return :wrong_length }
+  if not codes.has_right_size(written) { return :unclear(:wrong_length) }
   if choices.any(label => exceeds_short_size(encode(label)) != exceeds_short_size(written)) {
-    return :may_be_long
+    return :unclear(:may_be_long)
   }
 
   prove if choices.size > 1 { encode(choices[0]) != encode(choices[1]) } by {
     codes.every_code_decodes(choices[1])
   }
 
-  place = place_to_ask(written, choices) else return :no_fit
+  place = place_to_ask(written, choices) else return :unclear(:no_fit)
   places = with_tie_breakers(place, choices)
-  :in_doubt(Question { places, choices })
+  :unclear(:ask_character(Question { places, choices, is_long: exceeds_short_size(written) }))
 }
 
 pub spec fn may_be_cut_from(written: Code, label: Label) -> Bool {
@@ -102,6 +102,7 @@ spec fn is_worth_asking(question: Question, written: Code, known: [Label]) -> Bo
 // Each character is in doubt and rules out a choice, and no two choices have the same answer.
 pub spec fn narrows_down(question: Question, written: Code) -> Bool {
   question.places.size > 0
+    and question.is_long == exceeds_short_size(written)
     and tells_apart(question.places, question.choices)
     and every place in question.places {
       (not codes.can_appear(written, place)

@@ -12,8 +12,8 @@ fn pet(weight: Weight) -> Label {
 
 fn reading(text: Str, known: [Label]) -> Reading { interpret(code_of(text), known) }
 
-fn question(place: Place, take choices: List<Label>) -> Reading {
-  :in_doubt(Question { places: [place], choices })
+fn question(place: Place, take choices: List<Label>, is_long: Bool = false) -> Reading {
+  :unclear(:ask_character(Question { places: [place], choices, is_long }))
 }
 
 test "a valid code is never repaired, even if it isn't known" {
@@ -42,7 +42,7 @@ test "when nothing fits, it asks about a character that can't be right" {
   expect reading("2U4-1-172-11", []) == question(1, [])
   expect reading("2G4-9-172-11", []) == question(3, [])
   expect reading("2G4-1-172-1S", []) == question(8, [])
-  expect reading("2G4-1-172-12", []) == :no_fit
+  expect reading("2G4-1-172-12", []) == :unclear(:no_fit)
 }
 
 // The valid codes that are within reach of `written`. Random vouchers would hardly ever be rivals.
@@ -70,7 +70,7 @@ test "it matches trying every slip on the old decoder" (
   } else if fits.size == 1 and likely.has(Fields.of(voucher)) {
     expect found == :repaired(label)
   } else {
-    :in_doubt(asked) = found else panic("it should have asked")
+    :unclear(:ask_character(asked)) = found else panic("it should have asked")
     expect Set.of(asked.choices) == fits
 
     // The answer leaves one choice, or corrects what was written.
@@ -82,10 +82,10 @@ test "it matches trying every slip on the old decoder" (
 }
 
 test "in a long code, only the last two characters have to be decimal" {
-  expect reading("2G4-1-172-ZZZZ-12", []) == :no_fit
-  expect reading("2G4-1-172-0UZ9-65", []) == question(8, [])
-  expect reading("2G4-1-172-00Z9-G5", []) == question(11, [])
-  expect reading("2G4-1-172-00Z9-6S", []) == question(12, [])
+  expect reading("2G4-1-172-ZZZZ-12", []) == :unclear(:no_fit)
+  expect reading("2G4-1-172-0UZ9-65", []) == question(8, [], is_long: true)
+  expect reading("2G4-1-172-00Z9-G5", []) == question(11, [], is_long: true)
+  expect reading("2G4-1-172-00Z9-6S", []) == question(12, [], is_long: true)
 }
 
 test "for a long code, it matches trying every slip" (
@@ -109,11 +109,11 @@ test "for a long code, it matches trying every slip" (
   } else if fits.size == 1 and likely.has(encode(label)) {
     expect found == :repaired(label)
   } else {
-    expect found is :in_doubt(asked) and Set.of(asked.choices) == fits
+    expect found is :unclear(:ask_character(asked)) and Set.of(asked.choices) == fits
   }
 }
 
 test "a code of the wrong length is asked for again, if it hasn't just lost leading zeros" {
   text = each("", "2G4-1-172-1", "2G4-1-17-11", "2U4-1-17-11", "2G4-1-172-110")
-  expect reading(text, [sack]) == :wrong_length
+  expect reading(text, [sack]) == :unclear(:wrong_length)
 }

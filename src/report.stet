@@ -2,47 +2,41 @@
 
 import printf
 import ./codes { Code, encode, show }
-import ./desk { Answer, Entry, Outcome }
+import ./desk { Answer, Outcome, Verdict }
 import ./layout { Place, field_at, long_size, short_size }
 import ./payments { Payment }
-import ./readings { Question }
+import ./readings { Doubt, Question }
 import ./vouchers { Label }
 import ./weighings { Naira, Weighing }
 
 const damage_note = " (the code is damaged, so this is only its likely reading)"
 
 pub fn line(answer: Answer) -> Text {
-  printf.replace_control_chars("{answer.entry.spelling}: {advice(answer.entry, answer.outcome)}")
+  printf.replace_control_chars("{answer.entry.spelling}: {advice(answer.outcome)}")
 }
 
 pub fn code_line(code: Str, weighing: Weighing) -> Text {
   printf.replace_control_chars("{code}: {holder(weighing)}, {weighing.voucher}")
 }
 
-fn advice(entry: Entry, outcome: Outcome) -> Text {
+fn advice(outcome: Outcome) -> Text {
   // An answer about a weighing says so if the code was damaged.
-  claim if entry.exact_label() is none {
-    match outcome {
-      :pay(weighing) => result.ends_with(repair_note(entry.label_for(weighing)))
-      :already_paid(_) | :may_be_paid(_) | :ask_whose(_) => result.ends_with(damage_note)
-      else => true
-    }
+  claim if outcome is :repaired(label, verdict) {
+    result.ends_with(if verdict is :pay(_) { repair_note(label) } else { damage_note })
   }
 
-  is_long = entry.has_long_code()
-  if entry.exact_label() is not none { return verdict(outcome, is_long) }
-
-  verdict(outcome, is_long) + match outcome {
-    :pay(weighing) => repair_note(entry.label_for(weighing))
-    :already_paid(_) | :may_be_paid(_) | :ask_whose(_) => damage_note
-    :not_listed(_) | :changed(_) | :ask_character(_) | :no_fit | :wrong_length | :may_be_long => ""
+  match outcome {
+    :exact(_, verdict) => describe(verdict)
+    :repaired(label, verdict) => describe(verdict)
+      + if verdict is :pay(_) { repair_note(label) } else { damage_note }
+    :unclear(doubt) => ask(doubt)
   }
 }
 
 fn repair_note(label: Label) -> Text { " (repaired to {show(encode(label))})" }
 
-fn verdict(outcome: Outcome, is_long: Bool) -> Text {
-  match outcome {
+fn describe(verdict: Verdict) -> Text {
+  match verdict {
     :pay(weighing) => "PAY {naira(weighing.value)} to {holder(weighing)} for {weighing.voucher}"
     :already_paid(paid) => "ALREADY PAID {naira(paid.value)} to {payee(paid)} for {paid.voucher}"
     :may_be_paid(paid) =>
@@ -51,7 +45,12 @@ fn verdict(outcome: Outcome, is_long: Bool) -> Text {
     :changed(row) => "CHANGED on the list to {code_line(show(encode(row.label())), row)}"
     :ask_whose(unclaimed) =>
       "ASK whose it is, and add the ticket to the code: {unclaimed.map(holder).join(" or ")}"
-    :ask_character(question) => ask(question, is_long)
+  }
+}
+
+fn ask(doubt: Doubt) -> Text {
+  match doubt {
+    :ask_character(question) => ask_about_characters(question)
     :no_fit => "ASK for the whole code again: no weighing fits it"
     :wrong_length =>
       "ASK for the whole code again: it should have {short_size} or {long_size} characters"
@@ -65,9 +64,10 @@ fn with_serial(label: Label) -> Text {
 
 // Each answer comes with its whole code, since the clerk can't confirm a character by typing the
 // same damaged code again.
-fn ask(question: Question, is_long: Bool) -> Text {
+fn ask_about_characters(question: Question) -> Text {
   places = question.places
-  characters = places.map(place => "character {place + 1}, in the {field_at(place, is_long).title}")
+  characters =
+    places.map(place => "character {place + 1}, in the {field_at(place, question.is_long).title}")
   opening = "ASK about {characters.join(", and ")}"
   if question.choices.is_empty() { return "{opening}: no code has that there" }
 

@@ -64,7 +64,7 @@ fn files_for(label: Label, history: History) -> (List<Weighing>, List<Payment>) 
 
 fn advice_for(code: Code, list: [Weighing], take payments: List<Payment>) -> Text {
   answers = desk.settle([show(code)], list, edit payments)
-  advice(answers[0].entry, answers[0].outcome)
+  advice(answers[0].outcome)
 }
 
 test "a # in any place of a listed or paid code gets the line that a ? does" (
