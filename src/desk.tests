@@ -1,5 +1,5 @@
 import ./pen { blotted_copies, clipped_copies, copies_without_zeros, likely_copies }
-import ./vouchers
+import ./vouchers { Serial, Voucher }
 import ./weighings { Naira }
 
 const sack = Voucher { day: 2564, plastic: :pet, weight: 1250 }  // 2G4-1-172-11
@@ -39,7 +39,7 @@ test "two spellings of a voucher make one payment, in either order" {
 }
 
 test "a damaged copy of a paid voucher doesn't claim another weighing that it fits" {
-  question = Question {
+  question = readings.Question {
     places: [6],
     choices: [Label { voucher: heavier }, Label { voucher: sack }],
     is_long: false,

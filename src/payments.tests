@@ -1,8 +1,9 @@
 // These tests edit the list between runs. They know which weighing each row really is, which the
 // program has to work out.
 import ./codes
-import ./desk { Verdict }
+import ./desk
 import ./ledger
+import ./verdicts { Verdict }
 
 const sack = Voucher { day: 2564, plastic: :pet, weight: 1250 }
 const bag = Voucher { day: 2564, plastic: :pp, weight: 500 }

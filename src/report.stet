@@ -2,10 +2,11 @@
 
 import printf
 import ./codes { Code, encode, show }
-import ./desk { Answer, Outcome, Verdict }
+import ./desk { Answer, Outcome }
 import ./layout { Place, field_at, long_size, short_size }
 import ./payments { Payment }
 import ./readings { Doubt, Question }
+import ./verdicts { Verdict }
 import ./vouchers { Label }
 import ./weighings { Naira, Weighing }
 
