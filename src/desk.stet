@@ -1,6 +1,7 @@
 // Decides whether to pay each voucher that's handed in.
 
-import ./codes { Code, decode, encode }
+import ./codes { decode, encode }
+import ./entries { Entry, has_typo, read_entry }
 import ./known_codes {
   identify, is_code_for, is_fair, is_known, is_one_off, is_reading, is_wrong_length,
   lost_serial_is_noticed, may_be, may_be_long, one_mistake_is_harmless, stands_for,
@@ -14,10 +15,7 @@ import ./refusals { is_unclaimed_ignoring_serials, is_used_up }
 import ./slips { is_likely_copy }
 import ./verdicts { Verdict, verdict_for, without_serials }
 import ./vouchers { Label }
-import ./weighings { Ticket, Weighing, has_distinct_serials }
-
-// What the clerk typed. The ticket only chooses among weighings that have the same short code.
-pub data Entry { spelling: Text, ticket: Ticket? }
+import ./weighings { Weighing, has_distinct_serials }
 
 // How a code was read and, if it has a single reading, what's done about that.
 pub type Outcome = exact(Label, Verdict) | repaired(Label, Verdict) | unclear(Doubt)
@@ -28,58 +26,6 @@ pub fn Outcome.verdict(self) -> Verdict? {
 }
 
 pub data Answer { entry: Entry, outcome: Outcome }
-
-// Reads CODE or CODE#TICKET. Any other '#' is just a bad character in the code.
-pub fn Entry.parse(line: Str) -> Entry {
-  if line.cut('#') is (code, some(digits))
-      and digits.trim().parse_digits(10) is some(number)
-      and Ticket.of(number) is some(ticket) {
-    return Entry { spelling: code.trim(), ticket }
-  }
-
-  Entry { spelling: line.trim(), ticket: none }
-}
-
-// A '#' that stands for one character of a listed or paid code doesn't start a ticket, unless it
-// follows a valid code.
-fn read_entry(line: Str, list: [Weighing], payments: [Payment]) -> Entry {
-  claim result
-    == if Entry.parse(line).exact_label() is none and has_typo(line, list, payments) {
-      Entry { spelling: line.trim(), ticket: none }
-    } else {
-      Entry.parse(line)
-    }
-
-  parsed = Entry.parse(line)
-  if parsed.ticket is not none
-      and parsed.exact_label() is none
-      and codes.read(line.trim()) is some(whole)
-      and is_typo_of_known_code(whole, list, payments) {
-    return Entry { spelling: line.trim(), ticket: none }
-  }
-
-  parsed
-}
-
-spec fn has_typo(line: Str, list: [Weighing], payments: [Payment]) -> Bool {
-  codes.read(line.trim()) is some(whole) and any own: Label {
-    is_known(own, list, payments) and codes.is_within_one(whole, encode(own))
-  }
-}
-
-fn is_typo_of_known_code(written: Code, list: [Weighing], payments: [Payment]) -> Bool {
-  claim result == any own: Label {
-    is_known(own, list, payments) and codes.is_within_one(written, encode(own))
-  }
-
-  codes.corrections(written).any(
-    label => list.any(row => label.fits(row.voucher, row.serial))
-      or payments.any(paid => label.fits(paid.voucher, paid.serial))
-  )
-}
-
-// Returns none if the code is damaged.
-pub fn Entry.exact_label(self) -> Label? { decode(try codes.read(@spelling)) }
 
 // Answers the typed lines in order, and adds a payment for each one that's to be paid.
 pub fn settle(lines: [Text], list: [Weighing], edit payments: List<Payment>) -> List<Answer> {

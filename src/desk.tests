@@ -1,6 +1,6 @@
 import ./pen { blotted_copies, clipped_copies, copies_without_zeros, likely_copies }
 import ./vouchers { Serial, Voucher }
-import ./weighings { Naira }
+import ./weighings { Naira, Ticket }
 
 const sack = Voucher { day: 2564, plastic: :pet, weight: 1250 }  // 2G4-1-172-11
 const heavier = Voucher { ..sack, weight: 1279 }                 // 2G4-1-17Z-21
@@ -21,15 +21,6 @@ fn outcomes(lines: [Text], list: [Weighing], take payments: List<Payment> = []) 
 // For lines that each have a single reading.
 fn hand_in(lines: [Text], list: [Weighing], payments: [Payment] = []) -> List<Verdict> {
   outcomes(lines, list, payments).map(outcome => outcome.verdict() else panic("it wasn't read"))
-}
-
-expect Entry.parse("\t2G4-1-172-11 # 7 ") == Entry { spelling: "2G4-1-172-11", ticket: 7 }
-expect Entry.parse("2G4-1-17#-11") == Entry { spelling: "2G4-1-17#-11", ticket: none }
-
-test "a typed ticket is a decimal number" (ticket: Ticket) {
-  digits = "{each("", "0")}{ticket}"
-  expect Entry.parse("2G4-1-172-11#{digits}") == Entry { spelling: "2G4-1-172-11", ticket }
-  expect Entry.parse("2G4-1-172-11#{digits}A").ticket is none
 }
 
 test "two spellings of a voucher make one payment, in either order" {
@@ -312,7 +303,7 @@ test "one mistake in a long code never takes another's money" (first: u16, pick:
 
 // The valid codes that `written` may have come from, and some that it only comes near to. Random
 // vouchers would hardly ever be rivals.
-fn rivals_of(written: Code) -> List<Label> {
+fn rivals_of(written: codes.Code) -> List<Label> {
   text = written.utf8_lossy().trim()
   var texts = List<Text>()
   for at in 0..=text.size {

@@ -2,7 +2,8 @@ import cli
 import io
 import system
 import ./codes { encode, show }
-import ./desk { Answer, Entry }
+import ./desk { Answer }
+import ./entries { Entry }
 import ./ledger
 import ./legacy { Fields, Legacy }
 import ./report
@@ -61,7 +62,8 @@ fn read_lines(arguments: [Text]) -> List<Text> {
 }
 
 // Nothing can be proved about C, so the two decoders are compared on every entry. The old one has
-// to refuse a long code.
+// to refuse a long code. This runs before the payments are read, so it can't use read_entry, but
+// that claims to find the same valid codes as Entry.parse does.
 fn check_against_old_decoder(lines: [Text]) {
   for line in lines {
     entry = Entry.parse(line)
