@@ -8,12 +8,11 @@ import ./known_codes {
 }
 import ./payments {
   Payment, has_name_of, has_serial_of, has_ticket_of, is_in_step, is_record_of, is_still_listed,
-  is_unchanged, pays_each_once, pays_each_serial_once,
+  pays_each_once, pays_each_serial_once,
 }
 import ./readings { Doubt }
-import ./refusals { is_unclaimed_ignoring_serials, is_used_up }
-import ./slips { is_likely_copy }
-import ./verdicts { Verdict, verdict_for, without_serials }
+import ./slips
+import ./verdicts { Verdict, verdict_for }
 import ./vouchers { Label }
 import ./weighings { Weighing, has_distinct_serials }
 
@@ -32,7 +31,7 @@ pub fn settle(lines: [Text], list: [Weighing], edit payments: List<Payment>) -> 
   claim result.size == lines.size
   claim payments == old payments + result.filter_map(answer => answer.outcome.payment())
   claim if pays_each_once(old payments)
-      and not result.any(answer => is_long_entry(answer.entry, list)) {
+      and not result.any(answer => pays_long_code(answer.outcome)) {
     pays_each_once(payments)
   }
 
@@ -70,6 +69,10 @@ pub fn settle(lines: [Text], list: [Weighing], edit payments: List<Payment>) -> 
   answers
 }
 
+spec fn pays_long_code(outcome: Outcome) -> Bool {
+  outcome is :exact(label, :pay(_)) | :repaired(label, :pay(_)) and label.serial is not none
+}
+
 pub fn Outcome.payment(self) -> Payment? {
   claim if @verdict() is some(:pay(weighing)) {
     result is some(paid) and is_record_of(paid, weighing) and paid.serial == weighing.serial
@@ -81,28 +84,7 @@ pub fn Outcome.payment(self) -> Payment? {
   Payment.of(weighing)
 }
 
-// A long code is held up by its own serial's payment, and otherwise only by those that have none.
-spec fn counted_for(entry: Entry, list: [Weighing], payments: [Payment]) -> [Payment] {
-  if is_long_entry(entry, list) { without_serials(payments) } else { payments }
-}
-
-// It's a valid long code, or else a likely copy of a listed one.
-spec fn is_long_entry(entry: Entry, list: [Weighing]) -> Bool {
-  if entry.exact_label() is some(label) { return label.serial is not none }
-  codes.read(entry.spelling) is some(written) and any row in list {
-    row.serial is not none and is_likely_copy(written, encode(row.label()))
-  }
-}
-
 fn decide(entry: Entry, list: [Weighing], payments: [Payment]) -> Outcome {
-  spec counted = counted_for(entry, list, payments)
-  claim if result.verdict() is some(:pay(weighing)) { list.has(weighing) }
-
-  // No serial is paid twice, whatever was typed and however the list has been edited.
-  claim if result.verdict() is some(:pay(weighing)) {
-    every paid in payments { not has_serial_of(paid, weighing) }
-  }
-
   // If every payment has a serial, a listed row's long code is paid the first time.
   claim every weighing in list {
     if has_distinct_serials(list)
@@ -110,58 +92,6 @@ fn decide(entry: Entry, list: [Weighing], payments: [Payment]) -> Outcome {
         and codes.read(entry.spelling) == encode(weighing.label())
         and payments.all(paid => paid.serial is not none and paid.serial != weighing.serial) {
       result.verdict() == :pay(weighing)
-    }
-  }
-
-  // A ticket is paid again only if it has passed to another collector, and the weighing that it was
-  // paid for is still on the list.
-  claim if result.verdict() is some(:pay(weighing)) {
-    every paid in counted {
-      if has_ticket_of(paid, weighing) {
-        paid.collector != weighing.collector and is_still_listed(paid, list)
-      }
-    }
-  }
-
-  // A code is paid again only for a second listed weighing, whose ticket or serial was entered. If
-  // that's the same collector's, or the first had no name, the first one's row has to be unchanged.
-  claim if result.verdict() is some(:pay(weighing)) {
-    every paid in counted {
-      if paid.voucher == weighing.voucher {
-        (is_long_entry(entry, list) or entry.ticket == weighing.ticket)
-          and (is_unchanged(paid, list)
-            or (is_still_listed(paid, list) and paid.collector != weighing.collector))
-      }
-    }
-  }
-
-  // Nobody is paid while the list no longer has them with a code that they were paid for that day.
-  claim if result.verdict() is some(:pay(weighing)) {
-    every paid in counted {
-      if has_name_of(paid, weighing) { is_still_listed(paid, list) }
-    }
-  }
-
-  // However the list has been edited, no code is paid more often than the list has it.
-  claim if result.verdict() is some(:pay(weighing)) {
-    not is_used_up(weighing.voucher, list, counted)
-  }
-
-  // However the list has been edited, nobody is paid for a code more often than they're listed with
-  // it. A payment that has no name counts against everybody, unless its row is unchanged.
-  claim if result.verdict() is some(:pay(weighing)) and pays_each_once(counted) {
-    times_paid(weighing, list, counted) < times_listed(weighing, list)
-  } by {
-    if result.verdict() is some(:pay(weighing)) and pays_each_once(counted) {
-      one_is_left(weighing, list, counted)
-    }
-  }
-
-  // ALREADY PAID is never said because of a ticket alone. The payment has the code's day, plastic
-  // and weight, or its serial, or else the serial or the name of a row that has this code.
-  claim every label: Label {
-    if result.verdict() is some(:already_paid(paid)) and is_read_as(entry, label, list, payments) {
-      is_linked(paid, label, list)
     }
   }
 
@@ -327,15 +257,6 @@ spec fn is_read_as(entry: Entry, label: Label, list: [Weighing], payments: [Paym
   codes.read(entry.spelling) is some(written) and is_reading(written, label, list, payments)
 }
 
-spec fn is_linked(paid: Payment, label: Label, list: [Weighing]) -> Bool {
-  paid.voucher == label.voucher
-    or (label.serial is not none and paid.serial == label.serial)
-    or any row in list {
-      is_code_for(label, row.voucher, row.serial)
-        and (has_serial_of(paid, row) or has_name_of(paid, row))
-    }
-}
-
 spec fn resembles_no_payment(weighing: Weighing, list: [Weighing], payments: [Payment]) -> Bool {
   every paid in payments {
     paid.voucher != weighing.voucher
@@ -343,38 +264,4 @@ spec fn resembles_no_payment(weighing: Weighing, list: [Weighing], payments: [Pa
       and not has_serial_of(paid, weighing)
       and (is_still_listed(paid, list) or not has_name_of(paid, weighing))
   }
-}
-
-spec fn times_paid(weighing: Weighing, list: [Weighing], payments: [Payment]) -> Int {
-  payments.count(paid => counts_against(paid, weighing, list))
-}
-
-spec fn counts_against(paid: Payment, weighing: Weighing, list: [Weighing]) -> Bool {
-  paid.voucher == weighing.voucher
-    and (paid.collector == weighing.collector
-      or (paid.collector.size == 0 and not is_unchanged(paid, list)))
-}
-
-spec fn times_listed(weighing: Weighing, list: [Weighing]) -> Int {
-  list.count(row => row.voucher == weighing.voucher and row.collector == weighing.collector)
-}
-
-// Each of the collector's payments has a different ticket, and that's on another of their rows.
-proof fn one_is_left(weighing: Weighing, list: [Weighing], payments: [Payment]) {
-  require list.has(weighing),
-    is_unclaimed_ignoring_serials(weighing, list, payments),
-    pays_each_once(payments)
-  claim times_paid(weighing, list, payments) < times_listed(weighing, list)
-
-  spec own = payments.filter(paid => counts_against(paid, weighing, list))
-  spec rows =
-    list.filter(row => row.voucher == weighing.voucher and row.collector == weighing.collector)
-  spec tickets = rows.map(row => row.ticket)
-  prove every paid in own {
-    paid.collector == weighing.collector
-      and paid.ticket != weighing.ticket
-      and is_unchanged(paid, list)
-  }
-
-  pigeonhole(own, paid => paid.ticket, tickets)
 }

@@ -1,4 +1,5 @@
 import ./pen { blotted_copies, clipped_copies, copies_without_zeros, likely_copies }
+import ./slips
 import ./vouchers { Serial, Voucher }
 import ./weighings { Naira, Ticket }
 
@@ -47,7 +48,7 @@ test "a valid code is paid as written, even if two slips could have made it from
     Voucher { day: 2564, plastic: :hdpe, weight: 1360 },
     Voucher { day: 2564, plastic: :hdpe, weight: 1168 },
   )
-  expect is_likely_copy(encode(Label { voucher: second }), encode(Label { voucher: first }))
+  expect slips.is_likely_copy(encode(Label { voucher: second }), encode(Label { voucher: first }))
   expect hand_in(["2G4-2-1AG-26", "2G4-2-14G-20"], [row(1, first), row(2, second)])
     == [:pay(row(1, first)), :pay(row(2, second))]
 }

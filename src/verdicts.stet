@@ -1,8 +1,11 @@
 // Decides whether to pay a code, once it has been read.
 
-import ./known_codes { is_known }
+part payment_rules
+
+import ./known_codes { is_code_for, is_known }
 import ./payments {
-  Payment, belongs_to, has_serial_of, is_cleared, is_in_step, is_own, is_record_of,
+  Payment, belongs_to, has_name_of, has_serial_of, has_ticket_of, is_cleared, is_in_step, is_own,
+  is_record_of, is_still_listed, is_unchanged, pays_each_once,
 }
 import ./refusals {
   OneDay, Refusal, RowRefusal, is_doubtful, is_unclaimed, is_unclaimed_ignoring_serials, is_used_up,
@@ -27,6 +30,16 @@ pub fn verdict_for(
   list: [Weighing],
   payments: [Payment],
 ) -> Verdict {
+  // Only a listed weighing that has this code is paid.
+  claim if result is :pay(weighing) {
+    list.has(weighing) and is_code_for(label, weighing.voucher, weighing.serial)
+  }
+
+  // No serial is paid twice, by either code and however the list has been edited.
+  claim if result is :pay(weighing) {
+    every paid in payments { not has_serial_of(paid, weighing) }
+  }
+
   if label.serial is some(serial) {
     verdict_for_long_code(label.voucher, serial, list, payments)
   } else {
@@ -111,7 +124,7 @@ fn verdict_for_long_code(
   pay_or_refuse(weighing, refusal_ignoring_serials(weighing, day.rows, unnumbered))
 }
 
-pub spec fn without_serials(payments: [Payment]) -> [Payment] {
+spec fn without_serials(payments: [Payment]) -> [Payment] {
   payments.filter(paid => paid.serial is none)
 }
 
