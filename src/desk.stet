@@ -1,4 +1,7 @@
-// Decides whether to pay each voucher that's handed in.
+// Answers each line that the clerk types. It's split by entries.stet, its code is read by
+// known_codes.stet, and verdicts.stet decides whether to pay that.
+
+part damage_rules
 
 import ./codes { decode, encode }
 import ./entries { Entry, has_typo, read_entry }
@@ -22,6 +25,17 @@ pub type Outcome = exact(Label, Verdict) | repaired(Label, Verdict) | unclear(Do
 pub fn Outcome.verdict(self) -> Verdict? {
   :exact(_, verdict) | :repaired(_, verdict) = self else return none
   verdict
+}
+
+pub fn Outcome.payment(self) -> Payment? {
+  claim if @verdict() is some(:pay(weighing)) {
+    result is some(paid) and is_record_of(paid, weighing) and paid.serial == weighing.serial
+  } else {
+    result is none
+  }
+
+  :pay(weighing) = (try @verdict()) else return none
+  Payment.of(weighing)
 }
 
 pub data Answer { entry: Entry, outcome: Outcome }
@@ -73,109 +87,8 @@ spec fn pays_long_code(outcome: Outcome) -> Bool {
   outcome is :exact(label, :pay(_)) | :repaired(label, :pay(_)) and label.serial is not none
 }
 
-pub fn Outcome.payment(self) -> Payment? {
-  claim if @verdict() is some(:pay(weighing)) {
-    result is some(paid) and is_record_of(paid, weighing) and paid.serial == weighing.serial
-  } else {
-    result is none
-  }
-
-  :pay(weighing) = (try @verdict()) else return none
-  Payment.of(weighing)
-}
-
 fn decide(entry: Entry, list: [Weighing], payments: [Payment]) -> Outcome {
-  // If every payment has a serial, a listed row's long code is paid the first time.
-  claim every weighing in list {
-    if has_distinct_serials(list)
-        and weighing.serial is not none
-        and codes.read(entry.spelling) == encode(weighing.label())
-        and payments.all(paid => paid.serial is not none and paid.serial != weighing.serial) {
-      result.verdict() == :pay(weighing)
-    }
-  }
-
-  // What's paid is the code's one reading, which is the one that a repair shows.
-  claim if result is :exact(label, :pay(weighing)) | :repaired(label, :pay(weighing)) {
-    is_read_as(entry, label, list, payments)
-      and is_code_for(label, weighing.voucher, weighing.serial)
-  }
-
-  // One mistake in the code of a listed or paid voucher never gets a different voucher paid, and
-  // nor does one lost character. For a long code, that means a row with another serial too.
-  claim every own: Label {
-    if result is :exact(label, :pay(weighing)) | :repaired(label, :pay(weighing))
-        and is_known(own, list, payments)
-        and codes.read(entry.spelling) is some(written)
-        and is_one_off(written, encode(own)) {
-      is_code_for(own, weighing.voucher, weighing.serial) and own == label
-    }
-  } by {
-    if result is :exact(label, _) | :repaired(label, _)
-        and codes.read(entry.spelling) is some(written) {
-      one_mistake_is_harmless(written, label, list, payments)
-    }
-  }
-
-  // A listed or paid long code without its serial is never repaired.
-  claim every own: Label {
-    if is_known(own, list, payments)
-        and codes.read(entry.spelling) is some(written)
-        and codes.lacks_serial(written, encode(own))
-        and decode(written) is none {
-      result is :unclear(:may_be_long)
-    }
-  } by {
-    if codes.read(entry.spelling) is some(written) {
-      lost_serial_is_noticed(written, list, payments)
-    }
-  }
-
-  // A short code with one reading is paid if just one weighing has it, that weighing's code, ticket
-  // and serial are all unpaid, and the list still has whatever else its collector was paid for that
-  // day.
-  claim every weighing in list {
-    if codes.read(entry.spelling) is some(written)
-        and stands_for(written, Label { voucher: weighing.voucher }, list, payments)
-        and entry.ticket is none
-        and list.count(other => other.voucher == weighing.voucher) == 1
-        and resembles_no_payment(weighing, list, payments) {
-      result.verdict() == :pay(weighing)
-    }
-  }
-
-  claim (result is :unclear(:wrong_length))
-    == if codes.read(entry.spelling) is some(written) {
-      is_wrong_length(written, list, payments)
-    } else {
-      true
-    }
-
-  // Nobody is told that a code should have 9 or 13 characters when it has.
-  claim if result is :unclear(:wrong_length) and codes.read(entry.spelling) is some(written) {
-    codes.size_of(written) != 9 and codes.size_of(written) != 13
-  }
-
-  claim (result is :unclear(:may_be_long))
-    == (codes.read(entry.spelling) is some(written) and may_be_long(written, list, payments))
-
-  // A repair never gets either of the two answers that don't say that the code was damaged.
-  claim if entry.exact_label() is none and has_distinct_serials(list) {
-    result.verdict() is not some(:not_listed(_) | :changed(_))
-  }
-
-  claim if result is :unclear(:ask_character(question)) {
-    codes.read(entry.spelling) is some(written) and is_fair(question, written, list, payments)
-  }
-
-  claim if result is :unclear(:no_fit) {
-    codes.read(entry.spelling) is some(written)
-      and every label: Label { not may_be(written, label, list, payments) }
-  }
-
-  // Every other answer that isn't about the handwriting is for the code's one reading.
-  claim result is :unclear(_) or any label: Label { is_read_as(entry, label, list, payments) }
-
+  // A code that has one reading gets that label's verdict, and is marked if it was repaired.
   claim every label: Label {
     if is_read_as(entry, label, list, payments) {
       verdict = verdict_for(label, entry.ticket, list, payments)
@@ -188,13 +101,12 @@ fn decide(entry: Entry, list: [Weighing], payments: [Payment]) -> Outcome {
     }
   }
 
-  written = codes.read(entry.spelling) else return :unclear(:wrong_length)
-  prove every row in list {
-    if written == encode(row.label()) { is_reading(written, row.label(), list, payments) }
-  } by {
-    codes.every_code_decodes(row.label())
+  // No other code gets a verdict.
+  claim if result is :exact(label, _) | :repaired(label, _) {
+    is_read_as(entry, label, list, payments)
   }
 
+  written = codes.read(entry.spelling) else return :unclear(:wrong_length)
   match identify(written, list, payments) {
     :exact(label) => :exact(label, verdict_for(label, entry.ticket, list, payments))
     :repaired(label) => :repaired(label, verdict_for(label, entry.ticket, list, payments))
@@ -202,59 +114,42 @@ fn decide(entry: Entry, list: [Weighing], payments: [Payment]) -> Outcome {
   }
 }
 
-// One wrong character in a listed or paid code, even a '#', never gets another code paid, unless it
-// leaves a valid code and a ticket.
-pub proof fn one_typo_is_harmless(line: Str, own: Label, list: [Weighing], payments: [Payment]) {
-  require is_known(own, list, payments)
-  require codes.read(line.trim()) is some(typed) and codes.is_within_one(typed, encode(own))
-
-  claim if read_entry(line, list, payments) returns entry {
-    if decide(entry, list, payments) returns :exact(_, :pay(weighing))
-        | :repaired(_, :pay(weighing)) {
-      is_code_for(own, weighing.voucher, weighing.serial)
-        or (entry.exact_label() is not none and entry.ticket is not none)
-    }
-  }
-
-  prove has_typo(line, list, payments)
-
-  codes.every_code_decodes(own)
-  if codes.read(line.trim()) is some(typed) {
-    prove typed == encode(own) or is_one_off(typed, encode(own))
-  }
+spec fn is_read_as(entry: Entry, label: Label, list: [Weighing], payments: [Payment]) -> Bool {
+  codes.read(entry.spelling) is some(written) and is_reading(written, label, list, payments)
 }
 
-// A listed or paid code that has lost zeros gets its whole code's answer, unless it has become a
-// valid code, or may be a copy of another that's listed or paid.
-pub proof fn lost_zeros_change_nothing(
+// If every payment has a serial, a listed row's long code is paid the first time.
+pub proof fn new_long_code_is_paid(
   entry: Entry,
-  whole: Entry,
-  label: Label,
+  weighing: Weighing,
   list: [Weighing],
   payments: [Payment],
 ) {
-  require whole.exact_label() == label,
-    whole.ticket == entry.ticket,
-    is_known(label, list, payments)
-  require codes.read(entry.spelling) is some(written)
-    and slips.lacks_leading_zeros(written, encode(label))
-    and decode(written) is none
-    and every other: Label {
-      if may_be(written, other, list, payments) { other == label }
-    }
+  require list.has(weighing), has_distinct_serials(list), weighing.serial is not none
+  require codes.read(entry.spelling) == encode(weighing.label())
+  require payments.all(paid => paid.serial is not none and paid.serial != weighing.serial)
+  claim if decide(entry, list, payments) returns outcome { outcome.verdict() == :pay(weighing) }
 
-  claim if decide(entry, list, payments) returns answer {
-    if decide(whole, list, payments) returns expected {
-      expected is :exact(_, verdict) and answer == :repaired(label, verdict)
-    }
-  }
-
-  if codes.read(entry.spelling) is some(written) { slips.only_zeros_are_put_back(written, label) }
-  prove is_read_as(entry, label, list, payments) and is_read_as(whole, label, list, payments)
+  codes.every_code_decodes(weighing.label())
+  prove is_read_as(entry, weighing.label(), list, payments)
 }
 
-spec fn is_read_as(entry: Entry, label: Label, list: [Weighing], payments: [Payment]) -> Bool {
-  codes.read(entry.spelling) is some(written) and is_reading(written, label, list, payments)
+// A short code with one reading is paid if just one weighing has it, that weighing's code, ticket
+// and serial are all unpaid, and the list still has whatever else its collector was paid for that
+// day.
+pub proof fn new_short_code_is_paid(
+  entry: Entry,
+  weighing: Weighing,
+  list: [Weighing],
+  payments: [Payment],
+) {
+  require list.has(weighing), list.count(other => other.voucher == weighing.voucher) == 1
+  require entry.ticket is none, resembles_no_payment(weighing, list, payments)
+  require codes.read(entry.spelling) is some(written)
+    and stands_for(written, Label { voucher: weighing.voucher }, list, payments)
+  claim if decide(entry, list, payments) returns outcome { outcome.verdict() == :pay(weighing) }
+
+  prove is_read_as(entry, Label { voucher: weighing.voucher }, list, payments)
 }
 
 spec fn resembles_no_payment(weighing: Weighing, list: [Weighing], payments: [Payment]) -> Bool {
