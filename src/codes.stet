@@ -182,6 +182,23 @@ pub fn may_have_day(written: Code, day: Day) -> Bool {
 
 pub proof fn every_code_decodes(label: Label) { claim decode(encode(label)) == label }
 
+// A '#' is read as '?', which no code has.
+pub proof fn no_code_has_a_hash(text: Str) {
+  require text.has('#')
+  claim if read(text) is some(code) { decode(code) is none }
+
+  spec at = text.find_or_end('#')
+  utf8_chars_cut(text, at)
+  prove utf8_chars(text[at..])[0] == Int('#')
+  prove utf8_chars(text).has(Int('#'))
+  prove text.char_list().has('#')
+  prove spelled(text.char_list()).has('?')
+  if read(text) is some(code) {
+    prove code.has('?')
+    if decode(code) is some(label) { codes_spell_digits(label) }
+  }
+}
+
 // Any one wrong character, or any two neighbors that were swapped, make a code invalid.
 pub proof fn one_mistake_is_caught(written: Code, label: Label) {
   require has_one_mistake(written, encode(label))

@@ -14,6 +14,7 @@ import ./payments {
   pays_each_once, pays_each_serial_once,
 }
 import ./readings { Doubt }
+import ./refusals
 import ./slips
 import ./verdicts { Verdict, verdict_for }
 import ./vouchers { Label }
@@ -65,6 +66,12 @@ pub fn settle(lines: [Text], list: [Weighing], edit payments: List<Payment>) -> 
     invariant answers.size == done
     invariant payments.size
       == (old payments).size + answers.count(before => before.outcome.payment() is not none)
+    invariant if pays_each_once(old payments)
+        and not answers.any(before => pays_long_code(before.outcome)) {
+      pays_each_once(payments)
+    }
+
+    invariant if pays_each_serial_once(old payments) { pays_each_serial_once(payments) }
     invariant if is_in_step(list, old payments) { is_in_step(list, payments) }
     invariant every at, answer in answers {
       earlier =
@@ -76,6 +83,21 @@ pub fn settle(lines: [Text], list: [Weighing], edit payments: List<Payment>) -> 
 
     entry = read_entry(line, list, payments)
     outcome = decide(entry, list, payments)
+    prove if outcome.verdict() is some(:pay(weighing)) {
+      every paid in payments { not has_serial_of(paid, weighing) }
+    }
+
+    prove if outcome is :exact(label, :pay(weighing)) | :repaired(label, :pay(weighing))
+        and label.serial is none {
+      every paid in payments {
+        not has_ticket_of(paid, weighing) or paid.collector != weighing.collector
+      }
+    } by {
+      if outcome is :exact(label, _) | :repaired(label, _) {
+        verdicts.no_weighing_is_paid_again(label, entry.ticket, list, payments)
+      }
+    }
+
     if outcome.payment() is some(payment) { payments.push(payment) }
     answers.push(Answer { entry, outcome })
   }
@@ -102,8 +124,9 @@ fn decide(entry: Entry, list: [Weighing], payments: [Payment]) -> Outcome {
   }
 
   // No other code gets a verdict.
-  claim if result is :exact(label, _) | :repaired(label, _) {
+  claim if result is :exact(label, verdict) | :repaired(label, verdict) {
     is_read_as(entry, label, list, payments)
+      and verdict == verdict_for(label, entry.ticket, list, payments)
   }
 
   written = codes.read(entry.spelling) else return :unclear(:wrong_length)
@@ -150,6 +173,7 @@ pub proof fn new_short_code_is_paid(
   claim if decide(entry, list, payments) returns outcome { outcome.verdict() == :pay(weighing) }
 
   prove is_read_as(entry, Label { voucher: weighing.voucher }, list, payments)
+  prove refusals.is_unclaimed(weighing, list, payments)
 }
 
 spec fn resembles_no_payment(weighing: Weighing, list: [Weighing], payments: [Payment]) -> Bool {

@@ -45,7 +45,7 @@ pub proof fn other_days_rows_change_nothing(voucher: Voucher, list: [Weighing], 
   }
 }
 
-proof fn one_day_is_enough(
+proof fn one_day_is_enough_for_a_short_code(
   refusal: Refusal?,
   weighing: Weighing,
   equals: [Weighing],
@@ -78,4 +78,36 @@ proof fn one_day_is_enough(
   prove every paid in day.payments {
     if is_doubtful(paid, day.rows, day.payments) { is_doubtful(paid, list, payments) }
   }
+}
+
+pub proof fn one_day_is_enough_for_a_long_code(
+  weighing: Weighing,
+  list: [Weighing],
+  payments: [Payment],
+  day: OneDay,
+  unnumbered: [Payment],
+) {
+  spec voucher = weighing.voucher
+  spec counted = without_serials(payments)
+
+  require list.has(weighing), day.rows == list.filter(row => row.voucher.day == voucher.day)
+  require day.payments == payments.filter(paid => bears_on(paid, voucher.day, []))
+  require unnumbered == day.payments.filter(paid => paid.serial is none)
+
+  claim every paid in unnumbered {
+    counted.has(paid) and payments.has(paid) and paid.voucher.day == voucher.day
+  }
+
+  claim every paid in counted { paid.voucher.day != voucher.day or unnumbered.has(paid) }
+  claim is_used_up(voucher, day.rows, unnumbered) == is_used_up(voucher, list, counted)
+  claim is_unclaimed_ignoring_serials(weighing, day.rows, unnumbered)
+    == is_unclaimed_ignoring_serials(weighing, list, counted)
+  claim if pays_each_once(payments) { pays_each_once(unnumbered) }
+  claim if is_in_step(list, payments) { is_in_step(day.rows, unnumbered) }
+  claim every paid in unnumbered {
+    if is_doubtful(paid, day.rows, unnumbered) { is_doubtful(paid, list, payments) }
+  }
+
+  other_days_rows_change_nothing(voucher, list, day.rows)
+  prove if pays_each_once(payments) { pays_each_once(day.payments) }
 }

@@ -179,3 +179,7 @@ pub spec fn is_in_step(list: [Weighing], payments: [Payment]) -> Bool {
     and pays_each_once(payments)
     and every paid in payments { is_as_paid(paid, list) }
 }
+
+pub spec fn without_serials(payments: [Payment]) -> [Payment] {
+  payments.filter(paid => paid.serial is none)
+}

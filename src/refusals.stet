@@ -4,7 +4,7 @@ part one_day
 
 import ./payments {
   Payment, belongs_to, has_serial_of, is_as_paid, is_cleared, is_in_step, is_own, is_record_of,
-  is_unchanged, pays_each_once,
+  is_unchanged, pays_each_once, without_serials,
 }
 import ./vouchers { Day, Voucher }
 import ./weighings { Weighing, has_distinct_serials, has_distinct_tickets }
@@ -43,7 +43,7 @@ pub fn refusal_of_each(
     }
 
     answer = refusal_counting_serials(row, day.rows, day.payments)
-    proof one_day_is_enough(answer, row, equals, list, payments, day)
+    proof one_day_is_enough_for_a_short_code(answer, row, equals, list, payments, day)
     found.push(RowRefusal { row, refusal: answer })
   }
 

@@ -5,7 +5,7 @@ part payment_rules
 import ./known_codes { is_code_for, is_known }
 import ./payments {
   Payment, belongs_to, has_name_of, has_serial_of, has_ticket_of, is_cleared, is_in_step, is_own,
-  is_record_of, is_still_listed, is_unchanged, pays_each_once,
+  is_record_of, is_still_listed, is_unchanged, pays_each_once, without_serials,
 }
 import ./refusals {
   OneDay, Refusal, RowRefusal, is_doubtful, is_unclaimed, is_unclaimed_ignoring_serials, is_used_up,
@@ -120,12 +120,9 @@ fn verdict_for_long_code(
 
   day = OneDay.of(voucher.day, list, payments, followed: [])
   unnumbered = day.payments.filter(paid => paid.serial is none)
+  proof refusals.one_day_is_enough_for_a_long_code(weighing, list, payments, day, unnumbered)
   proof refusals.other_days_rows_change_nothing(voucher, list, day.rows)
   pay_or_refuse(weighing, refusal_ignoring_serials(weighing, day.rows, unnumbered))
-}
-
-spec fn without_serials(payments: [Payment]) -> [Payment] {
-  payments.filter(paid => paid.serial is none)
 }
 
 fn verdict_for_short_code(
@@ -147,7 +144,7 @@ fn verdict_for_short_code(
 
   // An unclaimed weighing is paid if it's the only one with its code, or its ticket is named.
   claim every weighing in list {
-    if has_distinct_tickets(list) and weighing.voucher == voucher {
+    if weighing.voucher == voucher and (ticket is none or has_distinct_tickets(list)) {
       is_chosen = if ticket is none {
         list.count(row => row.voucher == voucher) == 1
       } else {
