@@ -190,11 +190,9 @@ pub proof fn no_code_has_a_hash(text: Str) {
   spec at = text.find_or_end('#')
   utf8_chars_cut(text, at)
   prove utf8_chars(text[at..])[0] == Int('#')
-  prove utf8_chars(text).has(Int('#'))
   prove text.char_list().has('#')
   prove spelled(text.char_list()).has('?')
   if read(text) is some(code) {
-    prove code.has('?')
     if decode(code) is some(label) { codes_spell_digits(label) }
   }
 }

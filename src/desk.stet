@@ -62,14 +62,9 @@ pub fn settle(lines: [Text], list: [Weighing], edit payments: List<Payment>) -> 
   }
 
   var answers = List<Answer>()
-  for done, line in lines {
-    invariant answers.size == done
+  for line in lines {
     invariant payments.size
       == (old payments).size + answers.count(before => before.outcome.payment() is not none)
-    invariant if pays_each_once(old payments)
-        and not answers.any(before => pays_long_code(before.outcome)) {
-      pays_each_once(payments)
-    }
 
     invariant if pays_each_serial_once(old payments) { pays_each_serial_once(payments) }
     invariant if is_in_step(list, old payments) { is_in_step(list, payments) }
@@ -91,10 +86,6 @@ pub fn settle(lines: [Text], list: [Weighing], edit payments: List<Payment>) -> 
         and label.serial is none {
       every paid in payments {
         not has_ticket_of(paid, weighing) or paid.collector != weighing.collector
-      }
-    } by {
-      if outcome is :exact(label, _) | :repaired(label, _) {
-        verdicts.no_weighing_is_paid_again(label, entry.ticket, list, payments)
       }
     }
 

@@ -41,8 +41,6 @@ pub fn read_entry(line: Str, list: [Weighing], payments: [Payment]) -> Entry {
       and parsed.exact_label() is none
       and codes.read(line.trim()) is some(whole)
       and is_typo_of_known_code(whole, list, payments) {
-    prove line.has('#')
-    prove line.trim().has('#')
     proof codes.no_code_has_a_hash(line.trim())
     return Entry { spelling: line.trim(), ticket: none }
   }

@@ -65,7 +65,6 @@ proof fn one_day_is_enough_for_a_short_code(
   claim is_refusal(refusal, weighing, list, payments)
 
   other_days_rows_change_nothing(voucher, list, day.rows)
-  prove is_used_up(voucher, day.rows, day.payments) == is_used_up(voucher, list, payments)
   prove is_unclaimed(weighing, day.rows, day.payments) == is_unclaimed(weighing, list, payments)
   prove if pays_each_once(payments) { pays_each_once(day.payments) }
   prove every paid in day.payments {

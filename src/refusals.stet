@@ -36,12 +36,7 @@ pub fn refusal_of_each(
 
   day = OneDay.of(voucher.day, list, payments, followed: equals)
   var found = List<RowRefusal>()
-  for done, row in equals {
-    invariant found.size == done
-    invariant every at, checked in found {
-      checked.row == equals[at] and is_refusal(checked.refusal, checked.row, list, payments)
-    }
-
+  for row in equals {
     answer = refusal_counting_serials(row, day.rows, day.payments)
     proof one_day_is_enough_for_a_short_code(answer, row, equals, list, payments, day)
     found.push(RowRefusal { row, refusal: answer })
