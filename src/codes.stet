@@ -176,9 +176,7 @@ fn corrections_at(written: Code, place: Place) -> List<Label> {
 }
 
 // A quick way to rule out most days, since it's the day's last character that changes daily.
-pub fn may_have_day(written: Code, day: Day) -> Bool {
-  written[plastic_start - 1] == symbol(day % 32)
-}
+pub fn may_have_day(written: Code, day: Day) -> Bool { written[day_start + 2] == symbol(day % 32) }
 
 pub proof fn every_code_decodes(label: Label) { claim decode(encode(label)) == label }
 
@@ -192,9 +190,7 @@ pub proof fn no_code_has_a_hash(text: Str) {
   prove utf8_chars(text[at..])[0] == Int('#')
   prove text.char_list().has('#')
   prove spelled(text.char_list()).has('?')
-  if read(text) is some(code) {
-    if decode(code) is some(label) { codes_spell_digits(label) }
-  }
+  if read(text) is some(code) and decode(code) is some(label) { codes_spell_digits(label) }
 }
 
 // Any one wrong character, or any two neighbors that were swapped, make a code invalid.

@@ -81,6 +81,7 @@ fn candidate(written: Code, label: Label) -> Label? {
   if is_possible_copy(written, encode(label)) { label } else { none }
 }
 
+// It's the code of a listed weighing or of a payment.
 pub spec fn is_known(label: Label, list: [Weighing], payments: [Payment]) -> Bool {
   list.any(row => is_code_for(label, row.voucher, row.serial))
     or payments.any(paid => is_code_for(label, paid.voucher, paid.serial))
@@ -105,6 +106,7 @@ pub spec fn stands_for(written: Code, label: Label, list: [Weighing], payments: 
   }
 }
 
+// It's the one label that the code is read as, with or without a repair.
 pub spec fn is_reading(written: Code, label: Label, list: [Weighing], payments: [Payment]) -> Bool {
   stands_for(written, label, list, payments)
     and (decode(written) is not none or is_known(label, list, payments))

@@ -20,11 +20,11 @@ pub fn OneDay.of(day: Day, list: [Weighing], payments: [Payment], followed: [Wei
   }
 }
 
-pub spec fn bears_on(paid: Payment, day: Day, followed: [Weighing]) -> Bool {
+spec fn bears_on(paid: Payment, day: Day, followed: [Weighing]) -> Bool {
   paid.voucher.day == day or any row in followed { has_serial_of(paid, row) }
 }
 
-pub spec fn is_all_on(day: Day, list: [Weighing]) -> Bool {
+spec fn is_all_on(day: Day, list: [Weighing]) -> Bool {
   every row in list { row.voucher.day == day }
 }
 

@@ -37,15 +37,15 @@ pub fn refusal_of_each(
   day = OneDay.of(voucher.day, list, payments, followed: equals)
   var found = List<RowRefusal>()
   for row in equals {
-    answer = refusal_counting_serials(row, day.rows, day.payments)
-    proof one_day_is_enough_for_a_short_code(answer, row, equals, list, payments, day)
-    found.push(RowRefusal { row, refusal: answer })
+    refusal = refusal_counting_serials(row, day.rows, day.payments)
+    proof one_day_is_enough_for_a_short_code(refusal, row, equals, list, payments, day)
+    found.push(RowRefusal { row, refusal: refusal })
   }
 
   found
 }
 
-// Returns none if the weighing is unclaimed.
+// This is how a short code is refused. Returns none if the weighing is unclaimed.
 fn refusal_counting_serials(weighing: Weighing, list: [Weighing], payments: [Payment]) -> Refusal? {
   proved require list.has(weighing), is_all_on(weighing.voucher.day, list)
   claim is_refusal(result, weighing, list, payments)
@@ -65,14 +65,14 @@ fn refusal_counting_serials(weighing: Weighing, list: [Weighing], payments: [Pay
     return refusal_for_paid_serial(paid, weighing)
   }
 
-  answer = try refusal_ignoring_serials(weighing, list, payments)
+  refusal = try refusal_ignoring_serials(weighing, list, payments)
 
   // This payment has another serial, so it may have been for another voucher.
-  if answer is :own_payment(paid) | :reused_ticket(paid) and paid.serial is not none {
+  if refusal is :own_payment(paid) | :reused_ticket(paid) and paid.serial is not none {
     return :doubtful_payment(paid)
   }
 
-  answer
+  refusal
 }
 
 // The serial's row may have been renamed, or else the serial may have been used again.
@@ -157,12 +157,12 @@ pub fn most_doubtful(refusals: [Refusal]) -> Refusal {
 // There's no refusal just if the weighing is unclaimed. ALREADY PAID shows its own payment, and
 // CHECK shows a doubtful one that holds it up.
 pub spec fn is_refusal(
-  answer: Refusal?,
+  refusal: Refusal?,
   weighing: Weighing,
   list: [Weighing],
   payments: [Payment],
 ) -> Bool {
-  (answer is none) == is_unclaimed(weighing, list, payments) and match answer {
+  (refusal is none) == is_unclaimed(weighing, list, payments) and match refusal {
     none => true
     some(:own_payment(paid)) => payments.has(paid)
       and is_own(paid, weighing, list)
@@ -175,6 +175,7 @@ pub spec fn is_refusal(
   }
 }
 
+// No payment holds the weighing up, so it may be paid.
 pub spec fn is_unclaimed(weighing: Weighing, list: [Weighing], payments: [Payment]) -> Bool {
   is_unclaimed_ignoring_serials(weighing, list, payments)
     and every paid in payments { not has_serial_of(paid, weighing) }

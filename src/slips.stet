@@ -3,7 +3,7 @@
 part lost_serial, lost_zeros
 
 import ./codes {
-  Code, encode, has_one_mistake, exceeds_short_size, is_swapped_at, is_wrong_at, padded, size_of,
+  Code, encode, exceeds_short_size, has_one_mistake, is_swapped_at, is_wrong_at, padded, size_of,
 }
 import ./layout {
   long_check_start, long_size, serial_start, short_check_start, short_size, weight_end,

@@ -118,6 +118,7 @@ fn verdict_for_long_code(
   weighing = listed else return :not_listed(Label { voucher, serial })
   if weighing.voucher != voucher { return :changed(weighing) }
 
+  // Its own serial is unpaid, and payments with other serials don't hold a long code up.
   day = OneDay.of(voucher.day, list, payments, followed: [])
   unnumbered = day.payments.filter(paid => paid.serial is none)
   proof refusals.one_day_is_enough_for_a_long_code(weighing, list, payments, day, unnumbered)
@@ -256,6 +257,7 @@ fn verdict_for_short_code(
   ask_or_refuse(equals)
 }
 
+// For a short code that doesn't single out one of the weighings that have it.
 fn ask_or_refuse(equals: [RowRefusal]) -> Verdict {
   claim if equals.any(equal => equal.refusal is none) {
     result is :ask_whose(offered) and offered.size > 0 and every row: Weighing {
