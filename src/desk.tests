@@ -51,7 +51,7 @@ test "a damaged copy of a paid voucher doesn't claim another weighing that it fi
   expect outcomes(["2G4-1-17Z-71"], list, [paid(1, sack)]) == [:unclear(:ask_character(question))]
 }
 
-// The owner has decided this. See NOTES.md.
+// The owner has accepted this. See the limits in README.md.
 test "a valid code is paid as written, even if two slips could have made it from a paid one" {
   (first, second) = (
     Voucher { day: 2564, plastic: :hdpe, weight: 1360 },

@@ -103,7 +103,7 @@ test "a long code that's down to nine characters is repaired, and paid once" wit
   })
 }
 
-// The owner has decided this. See NOTES.md. Musa's code is 2G4-5-0FM-00A8-02.
+// The owner has accepted this. See the limits in README.md. Musa's code is 2G4-5-0FM-00A8-02.
 test "nine characters that make a valid short code are taken as written" with scenarios {
   musa = "2027-01-08,5,Musa,PP,5.00,120,328"
   at_kiosk(() => {
