@@ -11,13 +11,18 @@ pub fn OneDay.of(day: Day, list: [Weighing], payments: [Payment], followed: [Wei
   claim result.rows == list.filter(row => row.voucher.day == day)
   claim result.payments == payments.filter(paid => bears_on(paid, day, followed))
 
+  rows = list.filter(row => row.voucher.day == day)
   serials = Set.of(followed.filter_map(row => row.serial))
-  OneDay {
-    rows: list.filter(row => row.voucher.day == day),
-    payments: payments.filter(
-      paid => paid.voucher.day == day or (paid.serial is some(serial) and serials.has(serial))
-    ),
+
+  // This saves looking each of a year's serials up in an empty set.
+  if serials.is_empty() {
+    return OneDay { rows, payments: payments.filter(paid => paid.voucher.day == day) }
   }
+
+  related = payments.filter(
+    paid => paid.voucher.day == day or (paid.serial is some(serial) and serials.has(serial))
+  )
+  OneDay { rows, payments: related }
 }
 
 spec fn bears_on(paid: Payment, day: Day, followed: [Weighing]) -> Bool {
